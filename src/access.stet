@@ -1,0 +1,41 @@
+// Who may do what. Handlers ask here, and don't test the caller's role themselves.
+import error
+import server/http { SignedIn }
+import server/saved_state { Tx }
+import ./people { Role }
+import ./state { State, admin_role }
+
+pub type Action = read_books | keep_books
+
+type Standing = admin | enrolled(Role)
+
+table may(standing: Standing, action: Action) -> Bool {
+  :enrolled(:former) | _           => false
+  _                  | :read_books => true
+  :admin             | :keep_books => true
+  _                  | _           => false
+}
+
+// Someone who belongs to the company. Anyone can sign up, but gets no Viewer until they're
+// enrolled.
+pub check Viewer { pub readonly id: Text, standing: Standing }
+
+pub fn viewer(state: State, caller: SignedIn<Text>) -> Viewer {
+  look_up(state, caller.id, caller.role)
+}
+
+// Who a change is for, which a handler can't set.
+pub fn writer(state: State, tx: Tx) -> Viewer { look_up(state, tx.user_id, tx.role) }
+
+fn look_up(state: State, id: Str, sign_in_role: Int) -> Viewer {
+  if sign_in_role >= admin_role { return Viewer { id, standing: :admin } }
+  person = state.chart.people.get(id)
+    else fail error.forbidden("the admin hasn't enrolled you", code: "not_enrolled")
+  Viewer { id, standing: :enrolled(person.role) }
+}
+
+pub fn Viewer.permit(self, action: Action) {
+  if not may(@standing, action) { fail not_allowed() }
+}
+
+fn not_allowed() -> error.Error { error.forbidden("you may not do that", code: "not_allowed") }

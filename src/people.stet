@@ -1,0 +1,49 @@
+// The company's people, and who reports to whom.
+import error
+import server/store
+
+// Being a manager isn't a role: a manager is whoever has reports.
+pub type Role = sales | finance | arbiter | former
+
+pub data Person { name: Text, role: Role, manager: Text? }
+
+// People are stored under the id of their sign-in. The field is readonly so that only `enroll` can
+// change it, which keeps the chart free of loops.
+pub type OrgChart { pub readonly people: store.Table<Text, Person> = store.Table() }
+pub OrgChart is store.Tables
+
+pub fn OrgChart.new() -> OrgChart { OrgChart {} }
+
+// Adds someone, or changes their role and manager.
+pub fn OrgChart.enroll(edit self, id: Str, take person: Person) {
+  if person.manager is some(manager) {
+    @check_enrolled(manager)
+    if manager == id or @managers_of(manager).has(id) {
+      fail error.conflict("nobody can be above their own manager", code: "manager_loop")
+    }
+  }
+
+  @people.put(id, person)
+}
+
+pub fn OrgChart.check_enrolled(self, id: Str) {
+  if not @people.has(id) {
+    fail error.bad_request("there is no such person", code: "no_such_person")
+  }
+}
+
+// Returns a person whose id was stored earlier. Nobody is ever removed from the chart.
+pub fn OrgChart.person(self, id: Str) -> Person {
+  @people.get(id) else panic("a stored id belongs to someone who is enrolled")
+}
+
+// Returns everyone above this person, starting with their own manager.
+pub fn OrgChart.managers_of(self, id: Str) -> List<Text> {
+  var managers = List<Text>(), next = @person(id).manager
+  while next is some(manager) {
+    managers.push(manager)
+    next = @person(manager).manager
+  }
+
+  managers
+}

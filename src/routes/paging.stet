@@ -1,0 +1,14 @@
+// What every list's request and reply have in common.
+import json { Json }
+import server/http
+import server/store
+
+pub type PageSize = Int where 1 <= it <= 200
+pub data Paging is http.Query { from: Text = "", limit: PageSize = 50 }
+
+pub data Listing<T> { items: List<T>, next: Text? }
+pub Listing<T: Json> is Json { writes_null = true }
+
+pub fn Listing.new<T: Owned>(take page: store.Page<T>) -> Listing<T> {
+  Listing { items: take page.items, next: take page.next }
+}

@@ -1,0 +1,34 @@
+// Helpers for the scenes, which run the real server on a simulated network, disk and clock. A scene
+// starts on 2027-03-01.
+import json
+import server/scenarios { Reply, TestClient, anonymous, as_user }
+import /src/main
+
+pub fn with_server(scene: fn()) {
+  scenarios.run(main.main, settings: ["ADMIN_NAME=admin", "ADMIN_PASSWORD=admin password"], scene)
+}
+
+pub data Employee { id: Text, api: TestClient }
+
+fn enter(path: Str, name: Str) -> Employee {
+  reply = anonymous().post(path, "name={name}&password={name}+password", :form)
+  Employee { id: reply.text_at("id"), api: as_user(name).with_login(reply) }
+}
+
+pub fn sign_up(name: Str) -> Employee { enter("/join", name) }
+
+pub fn log_in(name: Str) -> Employee { enter("/login", name) }
+
+pub fn enroll(admin: Employee, person: Employee, role: Str, manager: Employee? = none) -> Reply {
+  body = json.object().put("role", role).put("manager", manager?.id).finish()
+  admin.api.put("/people/{person.id}", body)
+}
+
+pub fn hire(admin: Employee, name: Str, role: Str, manager: Employee? = none) -> Employee {
+  person = sign_up(name)
+  expect enroll(admin, person, role, manager).status() == 200
+  person
+}
+
+// Returns a refusal's status and code, as in "409 manager_loop".
+pub fn refusal(reply: Reply) -> Text { "{reply.status()} {reply.text_at("error")}" }

@@ -1,0 +1,34 @@
+import server/scenarios { anonymous, kill, start }
+import ./company { enroll, hire, log_in, refusal, sign_up, with_server }
+
+with scenarios
+
+test "someone who signs up sees nothing until the admin enrolls them" {
+  with_server(() => {
+    (admin, ann) = (log_in("admin"), sign_up("ann"))
+    expect anonymous().get("/people").status() == 401
+    expect refusal(ann.api.get("/people")) == "403 not_enrolled"
+    expect refusal(enroll(ann, ann, "finance")) == "403 not_enrolled"
+
+    expect enroll(admin, ann, "sales").status() == 200
+    kill()
+    start([])
+    expect ann.api.get("/people").text_at("items.0.name") == "ann"
+    expect refusal(enroll(ann, ann, "finance")) == "403 not_allowed"
+
+    expect enroll(admin, ann, "former").status() == 200
+    expect refusal(ann.api.get("/people")) == "403 not_allowed"
+  })
+}
+
+test "the org chart has no loops, no strangers and no admin" {
+  with_server(() => {
+    admin = log_in("admin")
+    vic = hire(admin, "vic", "sales")
+    ann = hire(admin, "ann", "sales", hire(admin, "mia", "sales", vic))
+    expect refusal(enroll(admin, vic, "sales", ann)) == "409 manager_loop"
+    expect refusal(enroll(admin, vic, "sales", vic)) == "409 manager_loop"
+    expect refusal(enroll(admin, vic, "sales", sign_up("eve"))) == "400 no_such_person"
+    expect refusal(enroll(admin, admin, "sales")) == "409 is_admin"
+  })
+}

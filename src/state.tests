@@ -1,0 +1,19 @@
+// These tests break each rule in `State.rules` on purpose. The routes never do, so nothing else
+// would notice if a rule were weakened or removed.
+import ./people { Person }
+
+// Returns whether the rules let `user_id` make this edit to `before`.
+fn is_allowed(before: State, user_id: Str, make_edit: fn(edit State)) -> Bool {
+  role = if user_id == "admin" { admin_role } else { 0 }
+  var after = copy before, tx = saved_state.fake_tx(user_id, Moment.epoch(), role: role)
+  make_edit(edit after)
+  saved_state.run_rules(before, after, edit tx)
+  tx.broken_rule is none
+}
+
+test "only the admin changes the org chart, and never joins it" {
+  person = Person { name: "Ann", role: :finance, manager: none }
+  expect is_allowed(State {}, "admin", state => state.chart.enroll("ann", person))
+  expect not is_allowed(State {}, "bo", state => state.chart.enroll("ann", person))
+  expect not is_allowed(State {}, "admin", state => state.chart.enroll("admin", person))
+}
