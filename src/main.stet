@@ -9,6 +9,7 @@ import server/config
 import server/http
 import server/members
 import server/saved_state
+import ./routes/history
 import ./routes/sessions
 import ./routes/staff
 import ./state { admin_role, database }
@@ -16,6 +17,7 @@ import ./state { admin_role, database }
 fn add_routes(edit router: http.Router<Text>) {
   sessions.add_routes(edit router)
   staff.add_routes(edit router)
+  history.add_routes(edit router)
   router.health("/healthz", () => true)
 }
 

@@ -1,5 +1,6 @@
 // These tests break each rule in `State.rules` on purpose. The routes never do, so nothing else
 // would notice if a rule were weakened or removed.
+import time { Date }
 import ./people { Person }
 
 // Returns whether the rules let `user_id` make this edit to `before`.
@@ -16,4 +17,18 @@ test "only the admin changes the org chart, and never joins it" {
   expect is_allowed(State {}, "admin", state => state.chart.enroll("ann", person))
   expect not is_allowed(State {}, "bo", state => state.chart.enroll("ann", person))
   expect not is_allowed(State {}, "admin", state => state.chart.enroll("admin", person))
+}
+
+const new_year = Date { year: 2027, month: 1, day: 1 }
+
+test "only the admin writes ownership history" {
+  user = each("admin", "ann")
+  may_assign_account = is_allowed(
+    State {},
+    user,
+    state => state.ownership.assign_account("acme", new_year, :owner("ann")),
+  )
+  may_assign_territory =
+    is_allowed(State {}, user, state => state.ownership.assign_territory("west", new_year, "ann"))
+  expect may_assign_account == (user == "admin") and may_assign_territory == (user == "admin")
 }

@@ -32,3 +32,9 @@ pub fn hire(admin: Employee, name: Str, role: Str, manager: Employee? = none) ->
 
 // Returns a refusal's status and code, as in "409 manager_loop".
 pub fn refusal(reply: Reply) -> Text { "{reply.status()} {reply.text_at("error")}" }
+
+// Adds an entry to the history at `path`, such as "/accounts/acme".
+pub fn assign(admin: Employee, path: Str, since: Str, kind: Str, target: Str) -> Reply {
+  body = json.object().object("holding", json.object().put(kind, target)).finish()
+  admin.api.put("{path}/history/{since}", body)
+}
