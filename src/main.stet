@@ -10,6 +10,7 @@ import server/http
 import server/members
 import server/saved_state
 import ./routes/history
+import ./routes/orders
 import ./routes/sessions
 import ./routes/staff
 import ./state { admin_role, database }
@@ -18,6 +19,7 @@ fn add_routes(edit router: http.Router<Text>) {
   sessions.add_routes(edit router)
   staff.add_routes(edit router)
   history.add_routes(edit router)
+  orders.add_routes(edit router)
   router.health("/healthz", () => true)
 }
 

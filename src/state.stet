@@ -1,13 +1,19 @@
 // The stored data, and the rules that every change to it has to pass.
 import server/saved_state { Tx }
 import server/store
+import ./order { Order, OrderIndexes }
 import ./ownership { Ownership }
 import ./people { OrgChart }
 
 // The sign-in role of the admin, who keeps the books and is never in the org chart.
 pub const admin_role = 1
 
-pub type State { pub chart: OrgChart = OrgChart(), pub ownership: Ownership = Ownership() }
+pub type State {
+  pub chart: OrgChart = OrgChart(),
+  pub ownership: Ownership = Ownership(),
+  pub orders: store.Table<Text, Order, store.InMemory, OrderIndexes> = store.Table(),
+}
+
 pub State is store.Tables
 
 pub const database = saved_state.Database<State>.new()
@@ -19,7 +25,7 @@ pub State is saved_state.Stored {
   // saved. Each rule has a test in state.tests.
   fn rules(before: State, after: State, edit tx: Tx) {
     // A new table won't compile until it's listed here.
-    State { chart, ownership } = after
+    State { chart, ownership, orders } = after
     is_admin = tx.role >= admin_role
 
     admin_keeps_chart = chart.people.all_changes(before.chart.people, (id, _, person) => {
@@ -33,5 +39,22 @@ pub State is saved_state.Stored {
       (_, _, _) => is_admin,
     ) and ownership.territories.all_changes(before.ownership.territories, (_, _, _) => is_admin)
     tx.guard_rule("only the admin writes ownership history", admin_keeps_history)
+
+    // A Split's shares add up to its total, so this ties them to the order's value.
+    fully_credited = orders.all_changes(before.orders, (_, _, changed) => {
+      changed is some(order) and order.credit.total == order.value
+    })
+
+    tx.guard_rule("an order's shares add up to its value", fully_credited)
+
+    facts_are_fixed = orders.all_changes(before.orders, (_, earlier, changed) => {
+      booked = earlier else return is_admin
+      changed is some(order)
+        and order.account == booked.account
+        and order.value == booked.value
+        and order.dates == booked.dates
+    })
+
+    tx.guard_rule("only the admin books an order, and its facts never change", facts_are_fixed)
   }
 }

@@ -1,7 +1,9 @@
 // These tests break each rule in `State.rules` on purpose. The routes never do, so nothing else
 // would notice if a rule were weakened or removed.
 import time { Date }
+import ./order { StageDates }
 import ./people { Person }
+import ./split { Split }
 
 // Returns whether the rules let `user_id` make this edit to `before`.
 fn is_allowed(before: State, user_id: Str, make_edit: fn(edit State)) -> Bool {
@@ -31,4 +33,25 @@ test "only the admin writes ownership history" {
   may_assign_territory =
     is_allowed(State {}, user, state => state.ownership.assign_territory("west", new_year, "ann"))
   expect may_assign_account == (user == "admin") and may_assign_territory == (user == "admin")
+}
+
+fn sample_order() -> Order {
+  dates = StageDates { lead: new_year, proposal: new_year, close: new_year }
+  Order { account: "acme", value: 100, dates, credit: Split.whole("ann", 100) }
+}
+
+test "an order's shares add up to its value" {
+  expect is_allowed(State {}, "admin", state => state.orders.insert("1", sample_order()))
+  short = Order { ..sample_order(), credit: Split.whole("ann", 99.99) }
+  expect not is_allowed(State {}, "admin", state => state.orders.insert("1", short))
+}
+
+test "only the admin books an order, and its facts never change" {
+  expect not is_allowed(State {}, "ann", state => state.orders.insert("1", sample_order()))
+
+  var booked = State {}
+  booked.orders.insert("1", sample_order())
+  moved = Order { ..sample_order(), account: "globex" }
+  expect not is_allowed(booked, "admin", state => state.orders.put("1", moved))
+  expect not is_allowed(booked, "admin", state => state.orders.remove("1"))
 }

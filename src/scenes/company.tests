@@ -38,3 +38,18 @@ pub fn assign(admin: Employee, path: Str, since: Str, kind: Str, target: Str) ->
   body = json.object().object("holding", json.object().put(kind, target)).finish()
   admin.api.put("{path}/history/{since}", body)
 }
+
+pub fn order_json(id: Str, account: Str, value: Str, lead: Str, proposal: Str, close: Str) -> Text {
+  dates = json.object().put("lead", lead).put("proposal", proposal).put("close", close)
+  json.object()
+    .put("id", id)
+    .put("account", account)
+    .raw("value", value)
+    .object("dates", dates)
+    .finish()
+}
+
+// Books an order that went through all of its stages in one day.
+pub fn book(admin: Employee, id: Str, account: Str, value: Str, day: Str) -> Reply {
+  admin.api.post("/orders", order_json(id, account, value, day, day, day))
+}

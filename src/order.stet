@@ -1,0 +1,19 @@
+// A sale, and who is credited with it.
+import json { Json }
+import time { Date }
+import server/store
+import ./money { Amount }
+import ./reference { Reference }
+import ./split { Split }
+
+// The day on which a sale reached each stage.
+pub data StageDates is Json { lead: Date, proposal: Date, close: Date }
+  where lead <= proposal <= close, "must be in the order lead, proposal, close"
+
+pub data Order { account: Reference, value: Amount, dates: StageDates, credit: Split }
+
+pub data OrderIndexes { account: store.Index<Text> }
+
+pub OrderIndexes is store.Indexes<Text, Order> {
+  fn add_keys(edit self, _id: Text, order: Order) { @account.add(order.account) }
+}

@@ -1,0 +1,83 @@
+// The routes for booking orders and looking them up.
+import error
+import json { Json }
+import time
+import server/http { Request, Response, SignedIn }
+import server/verbs { Verbs }
+import /src/access
+import /src/money { Amount }
+import /src/order { Order, StageDates }
+import /src/reference { Reference }
+import /src/split { Split }
+import /src/state { database }
+import ./paging { Listing, Paging }
+
+pub fn add_routes(edit router: http.Router<Text>) {
+  router.write("POST /orders", book)
+  router.read("GET /orders/:id", show)
+  router.read("GET /accounts/:account/orders", list)
+}
+
+data OrderReply is Json {
+  id: Text,
+  account: Text,
+  value: Amount,
+  dates: StageDates,
+  shares: Map<Text, Amount>,
+}
+
+fn reply_for(id: Str, order: Order) -> OrderReply {
+  OrderReply {
+    id,
+    account: order.account,
+    value: order.value,
+    dates: order.dates,
+    shares: order.credit.shares,
+  }
+}
+
+data NewOrder is Json { id: Reference, account: Reference, value: Amount, dates: StageDates }
+
+// Until someone disputes it, all of the credit goes to whoever held the account at the close.
+fn book(caller: SignedIn<Text>, request: Request, new: NewOrder) -> Response {
+  database.write(request, caller, (state, tx) => {
+    access.writer(state, tx).permit(:keep_books)
+    NewOrder { id, account, value, dates } = new
+
+    // The company's date may be a day ahead of the date in UTC.
+    if time.days_between(time.date(tx.now), dates.close) > 1 {
+      fail error.bad_request("the order hasn't closed yet", code: "not_closed_yet")
+    }
+
+    if state.orders.has(id) {
+      fail error.conflict("that order is already booked", code: "taken")
+    }
+
+    closer = state.ownership.holder(account, dates.close)
+      else fail error.conflict("nobody held the account at the close", code: "not_held")
+
+    order = Order { account, value, dates, credit: Split.whole(closer.person, value) }
+    state.orders.insert(id, order)
+    http.json_of(201, reply_for(id, order))
+  })
+}
+
+fn show(caller: SignedIn<Text>, request: Request, id: Reference) -> OrderReply {
+  database.read(request, state => {
+    access.viewer(state, caller).permit(:read_books)
+    reply_for(id, error.found(state.orders.get(id)))
+  })
+}
+
+fn list(
+  caller: SignedIn<Text>,
+  request: Request,
+  account: Reference,
+  paging: Paging,
+) -> Listing<OrderReply> {
+  database.read(request, state => {
+    access.viewer(state, caller).permit(:read_books)
+    rows = state.orders.all_with_key(it => it.account, account)
+    Listing(rows.page(paging.from, paging.limit, (id, order) => reply_for(id, order)))
+  })
+}
