@@ -5,15 +5,16 @@ import server/saved_state { Tx }
 import ./people { Role }
 import ./state { State, admin_role }
 
-pub type Action = read_books | keep_books
+pub type Action = read_books | keep_books | manage_pay | read_all_pay
 
 type Standing = admin | enrolled(Role)
 
 table may(standing: Standing, action: Action) -> Bool {
-  :enrolled(:former) | _           => false
-  _                  | :read_books => true
-  :admin             | :keep_books => true
-  _                  | _           => false
+  :enrolled(:former)  | _                            => false
+  _                   | :read_books                  => true
+  :admin              | :keep_books or :read_all_pay => true
+  :enrolled(:finance) | :manage_pay or :read_all_pay => true
+  _                   | _                            => false
 }
 
 // Someone who belongs to the company. Anyone can sign up, but gets no Viewer until they're
@@ -36,6 +37,13 @@ fn look_up(state: State, id: Str, sign_in_role: Int) -> Viewer {
 
 pub fn Viewer.permit(self, action: Action) {
   if not may(@standing, action) { fail not_allowed() }
+}
+
+// A statement is for its owner, even after they've left, and for their managers.
+pub fn Viewer.permit_statement(self, state: State, owner: Str) {
+  _ = error.found(state.chart.people.get(owner))
+  is_manager = may(@standing, :read_books) and state.chart.managers_of(owner).has(@id)
+  if @id != owner and not is_manager { @permit(:read_all_pay) }
 }
 
 fn not_allowed() -> error.Error { error.forbidden("you may not do that", code: "not_allowed") }

@@ -11,6 +11,7 @@ import server/members
 import server/saved_state
 import ./routes/history
 import ./routes/orders
+import ./routes/pay
 import ./routes/sessions
 import ./routes/staff
 import ./state { admin_role, database }
@@ -20,6 +21,7 @@ fn add_routes(edit router: http.Router<Text>) {
   staff.add_routes(edit router)
   history.add_routes(edit router)
   orders.add_routes(edit router)
+  pay.add_routes(edit router)
   router.health("/healthz", () => true)
 }
 

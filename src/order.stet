@@ -3,6 +3,7 @@ import json { Json }
 import time { Date }
 import server/store
 import ./money { Amount }
+import ./quarter { Quarter }
 import ./reference { Reference }
 import ./split { Split }
 
@@ -12,8 +13,14 @@ pub data StageDates is Json { lead: Date, proposal: Date, close: Date }
 
 pub data Order { account: Reference, value: Amount, dates: StageDates, credit: Split }
 
-pub data OrderIndexes { account: store.Index<Text> }
+// The quarter that the order counts toward.
+pub fn Order.quarter(self) -> Quarter { Quarter.containing(@dates.close) }
+
+pub data OrderIndexes { account: store.Index<Text>, credited: store.Index<(Text, Date)> }
 
 pub OrderIndexes is store.Indexes<Text, Order> {
-  fn add_keys(edit self, _id: Text, order: Order) { @account.add(order.account) }
+  fn add_keys(edit self, _id: Text, order: Order) {
+    @account.add(order.account)
+    for person, _ in order.credit.shares { @credited.add((person, order.dates.close)) }
+  }
 }

@@ -1,9 +1,11 @@
 // The stored data, and the rules that every change to it has to pass.
 import server/saved_state { Tx }
 import server/store
+import ./commission { Plan, Sale }
 import ./order { Order, OrderIndexes }
 import ./ownership { Ownership }
 import ./people { OrgChart }
+import ./quarter { Quarter }
 
 // The sign-in role of the admin, who keeps the books and is never in the org chart.
 pub const admin_role = 1
@@ -12,11 +14,28 @@ pub type State {
   pub chart: OrgChart = OrgChart(),
   pub ownership: Ownership = Ownership(),
   pub orders: store.Table<Text, Order, store.InMemory, OrderIndexes> = store.Table(),
+  pub plans: store.Table<Quarter, Plan> = store.Table(),  // by the first quarter that each covers
 }
 
 pub State is store.Tables
 
 pub const database = saved_state.Database<State>.new()
+
+pub fn State.plan_for(self, quarter: Quarter) -> Plan? {
+  @plans.all().through(quarter).reversed().limit(1).values().first()
+}
+
+// Returns a person's sales for a quarter, by day and then by order number.
+pub fn State.sales(self, person: Str, quarter: Quarter) -> List<Sale> {
+  rows = @orders
+    .all_by(it => it.credited)
+    .from((person, quarter.first_day()))
+    .through((person, quarter.last_day()))
+  rows.map(row => {
+    order = row.value()
+    Sale { order: row.key(), closed: order.dates.close, share: order.credit.share(person) }
+  })
+}
 
 pub State is saved_state.Stored {
   keeps_members = true
@@ -25,8 +44,9 @@ pub State is saved_state.Stored {
   // saved. Each rule has a test in state.tests.
   fn rules(before: State, after: State, edit tx: Tx) {
     // A new table won't compile until it's listed here.
-    State { chart, ownership, orders } = after
+    State { chart, ownership, orders, plans } = after
     is_admin = tx.role >= admin_role
+    is_finance = before.chart.people.get(tx.user_id)?.role == :finance
 
     admin_keeps_chart = chart.people.all_changes(before.chart.people, (id, _, person) => {
       is_admin and id != tx.user_id and person is not none
@@ -56,5 +76,9 @@ pub State is saved_state.Stored {
     })
 
     tx.guard_rule("only the admin books an order, and its facts never change", facts_are_fixed)
+
+    finance_sets_plans =
+      plans.all_changes(before.plans, (_, _, plan) => is_finance and plan is not none)
+    tx.guard_rule("only finance sets a plan, and none is removed", finance_sets_plans)
   }
 }

@@ -1,6 +1,7 @@
 // These tests break each rule in `State.rules` on purpose. The routes never do, so nothing else
 // would notice if a rule were weakened or removed.
 import time { Date }
+import ./commission { Tier }
 import ./order { StageDates }
 import ./people { Person }
 import ./split { Split }
@@ -54,4 +55,27 @@ test "only the admin books an order, and its facts never change" {
   moved = Order { ..sample_order(), account: "globex" }
   expect not is_allowed(booked, "admin", state => state.orders.put("1", moved))
   expect not is_allowed(booked, "admin", state => state.orders.remove("1"))
+}
+
+// Fay is in finance, and the others are in sales.
+fn staffed() -> State {
+  var state = State {}
+  for name in ["ann", "bo", "mia", "fay"] {
+    role: people.Role = if name == "fay" { :finance } else { :sales }
+    state.chart.enroll(name, Person { name, role, manager: none })
+  }
+
+  state
+}
+
+const first_quarter = Quarter { year: 2027, number: 1 }
+const flat_plan = Plan { tiers: [Tier { from: 0, rate: 0.1 }] }
+
+test "only finance sets a plan, and none is removed" {
+  var planned = staffed()
+  user = each("fay", "ann", "admin")
+  expect is_allowed(planned, user, state => state.plans.put(first_quarter, flat_plan))
+    == (user == "fay")
+  planned.plans.put(first_quarter, flat_plan)
+  expect not is_allowed(planned, user, state => state.plans.remove(first_quarter))
 }

@@ -57,6 +57,10 @@ fn book(caller: SignedIn<Text>, request: Request, new: NewOrder) -> Response {
       else fail error.conflict("nobody held the account at the close", code: "not_held")
 
     order = Order { account, value, dates, credit: Split.whole(closer.person, value) }
+    if state.plan_for(order.quarter()) is none {
+      fail error.conflict("finance hasn't set a plan for that quarter", code: "no_plan")
+    }
+
     state.orders.insert(id, order)
     http.json_of(201, reply_for(id, order))
   })

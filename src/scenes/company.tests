@@ -53,3 +53,34 @@ pub fn order_json(id: Str, account: Str, value: Str, lead: Str, proposal: Str, c
 pub fn book(admin: Employee, id: Str, account: Str, value: Str, day: Str) -> Reply {
   admin.api.post("/orders", order_json(id, account, value, day, day, day))
 }
+
+// This pays 5% of a quarter's first 1,000, and 10% of the rest.
+pub const usual_plan = `{"tiers":[{"from":0,"rate":0.05},{"from":1000,"rate":0.10}]}`
+
+// Vic manages Mia and Cy, and Mia manages Ann and Bo. Fay is in finance.
+pub data Company {
+  admin: Employee,
+  vic: Employee,
+  mia: Employee,
+  ann: Employee,
+  bo: Employee,
+  cy: Employee,
+  fay: Employee,
+}
+
+// Starts a company that has the usual plan. Ann holds acme until Bo takes it on 2027-02-01.
+pub fn found_company() -> Company {
+  admin = log_in("admin")
+  vic = hire(admin, "vic", "sales")
+  mia = hire(admin, "mia", "sales", vic)
+  (ann, bo) = (hire(admin, "ann", "sales", mia), hire(admin, "bo", "sales", mia))
+  (cy, fay) = (hire(admin, "cy", "sales", vic), hire(admin, "fay", "finance"))
+  expect fay.api.put("/quarters/2026-Q1/plan", usual_plan).status() == 204
+  expect assign(admin, "/accounts/acme", "2026-01-01", "owner", ann.id).status() == 204
+  expect assign(admin, "/accounts/acme", "2027-02-01", "owner", bo.id).status() == 204
+  Company { admin, vic, mia, ann, bo, cy, fay }
+}
+
+pub fn Employee.statement(self, quarter: Str = "2027-Q1") -> Reply {
+  @api.get("/people/{@id}/statements/{quarter}")
+}

@@ -1,14 +1,11 @@
 import server/scenarios
-import ./company { assign, book, hire, log_in, order_json, refusal, with_server }
+import ./company { Company, assign, book, found_company, order_json, refusal, with_server }
 
 with scenarios
 
 test "an order is credited to whoever held the account at the close, and stays so" {
   with_server(() => {
-    admin = log_in("admin")
-    (ann, bo) = (hire(admin, "ann", "sales"), hire(admin, "bo", "sales"))
-    _ = assign(admin, "/accounts/acme", "2026-01-01", "owner", ann.id)
-    _ = assign(admin, "/accounts/acme", "2027-02-01", "owner", bo.id)
+    Company { admin, ann, bo, .. } = found_company()
     order = order_json("SO-1", "acme", "1000.5", "2026-12-01", "2027-01-10", "2027-02-01")
     expect admin.api.post("/orders", order).status() == 201
 
@@ -22,9 +19,7 @@ test "an order is credited to whoever held the account at the close, and stays s
 
 test "a bad order is refused" {
   with_server(() => {
-    admin = log_in("admin")
-    ann = hire(admin, "ann", "sales")
-    _ = assign(admin, "/accounts/acme", "2026-01-01", "owner", ann.id)
+    Company { admin, ann, .. } = found_company()
     expect refusal(book(ann, "SO-1", "acme", "5", "2027-03-01")) == "403 not_allowed"
     expect refusal(book(admin, "SO-1", "acme", "5", "2025-12-31")) == "409 not_held"
     expect refusal(book(admin, "SO-1", "acme", "5", "2027-03-03")) == "400 not_closed_yet"

@@ -1,0 +1,62 @@
+// The routes for commission plans and statements.
+import error
+import json { Json }
+import time { Date }
+import server/http { Request, Response, SignedIn }
+import server/verbs { Verbs }
+import /src/access
+import /src/commission { Plan, Tiers }
+import /src/money { Amount, Money }
+import /src/quarter { Quarter }
+import /src/state { database }
+
+pub fn add_routes(edit router: http.Router<Text>) {
+  router.read("GET /quarters/:quarter", show_quarter)
+  router.write("PUT /quarters/:quarter/plan", set_plan)
+  router.read("GET /people/:id/statements/:quarter", statement)
+}
+
+data QuarterReply is Json { quarter: Quarter, plan: Plan? }
+
+fn show_quarter(caller: SignedIn<Text>, request: Request, quarter: Quarter) -> QuarterReply {
+  database.read(request, state => {
+    access.viewer(state, caller).permit(:read_books)
+    QuarterReply { quarter, plan: state.plan_for(quarter) }
+  })
+}
+
+data NewPlan is Json { tiers: Tiers }
+
+fn set_plan(caller: SignedIn<Text>, request: Request, quarter: Quarter, new: NewPlan) -> Response {
+  database.write(request, caller, (state, tx) => {
+    access.writer(state, tx).permit(:manage_pay)
+    state.plans.put(quarter, Plan { tiers: new.tiers })
+    http.empty(204)
+  })
+}
+
+data StatementLine is Json { order: Text, closed: Date, share: Amount, commission: Money }
+data Statement is Json { credited: Money, commission: Money, sales: List<StatementLine> }
+
+fn statement(caller: SignedIn<Text>, request: Request, id: Str, quarter: Quarter) -> Statement {
+  database.read(request, state => {
+    access.viewer(state, caller).permit_statement(state, id)
+    sales = state.sales(id, quarter)
+    commissions = error.found(state.plan_for(quarter)).commissions(sales)
+    lines = List.filled_by(sales.size, at => {
+      sale = sales[at]
+      StatementLine {
+        order: sale.order,
+        closed: sale.closed,
+        share: sale.share,
+        commission: commissions[at],
+      }
+    })
+
+    Statement {
+      credited: sales.sum(sale => sale.share),
+      commission: commissions.sum(),
+      sales: lines,
+    }
+  })
+}

@@ -1,0 +1,60 @@
+import server/scenarios
+import ./company { Company, assign, book, enroll, found_company, refusal, with_server }
+
+with scenarios
+
+test "a statement pays a quarter's sales in order of day, and then of order number" {
+  with_server(() => {
+    Company { admin, ann, .. } = found_company()
+    for (id, value, day) in [
+      ("C", "600", "2027-01-20"),
+      ("B", "600", "2027-01-20"),
+      ("D", "200", "2027-01-01"),
+      ("A", "9000", "2026-12-31"),
+    ] {
+      expect book(admin, id, "acme", value, day).status() == 201
+    }
+
+    statement = ann.statement()
+    expect statement.json_at("credited") == "1400.00" and statement.json_at("commission") == "90.00"
+    for at, (order, commission) in [("D", "10.00"), ("B", "30.00"), ("C", "50.00")] {
+      expect statement.text_at("sales.{at}.order") == order
+      expect statement.json_at("sales.{at}.commission") == commission
+    }
+
+    expect ann.statement("2026-Q4").json_at("commission") == "850.00"
+  })
+}
+
+test "finance sets a plan, which holds until the next one" {
+  with_server(() => {
+    Company { admin, ann, fay, .. } = found_company()
+    flat = `{"tiers":[{"from":0,"rate":0.2}]}`
+    expect refusal(each(admin, ann).api.put("/quarters/2027-Q1/plan", flat)) == "403 not_allowed"
+    expect fay.api.put("/quarters/2027-Q1/plan", flat).status() == 204
+    expect ann.api.get("/quarters/2026-Q4").int_at("plan.tiers.size") == 2
+    expect ann.api.get("/quarters/2028-Q3").int_at("plan.tiers.size") == 1
+
+    falling = `[{"from":0,"rate":0.2},{"from":5,"rate":0.1}]`
+    tied = `[{"from":0,"rate":0.1},{"from":0,"rate":0.2}]`
+    for tiers in ["[]", `[{"from":1,"rate":0.1}]`, `[{"from":0,"rate":1.01}]`, falling, tied] {
+      expect fay.api.put("/quarters/2027-Q1/plan", "\{\"tiers\":{tiers}}").status() == 400
+    }
+
+    _ = assign(admin, "/accounts/acme", "2025-01-01", "owner", ann.id)
+    expect refusal(book(admin, "SO-1", "acme", "5", "2025-12-31")) == "409 no_plan"
+  })
+}
+
+test "a statement is for its owner, their managers, finance and the admin" {
+  with_server(() => {
+    Company { admin, vic, mia, ann, bo, cy, fay } = found_company()
+    path = "/people/{ann.id}/statements/2027-Q1"
+    for reader in [ann, mia, vic, fay, admin] { expect reader.api.get(path).status() == 200 }
+    for reader in [bo, cy] { expect reader.api.get(path).status() == 403 }
+    expect fay.api.get("/people/nobody/statements/2027-Q1").status() == 404
+
+    _ = enroll(admin, mia, "former", vic)
+    expect mia.api.get(path).status() == 403 and mia.statement().status() == 200
+  })
+}
