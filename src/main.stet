@@ -9,6 +9,7 @@ import server/config
 import server/http
 import server/members
 import server/saved_state
+import ./routes/company_policy
 import ./routes/history
 import ./routes/orders
 import ./routes/pay
@@ -22,6 +23,7 @@ fn add_routes(edit router: http.Router<Text>) {
   history.add_routes(edit router)
   orders.add_routes(edit router)
   pay.add_routes(edit router)
+  company_policy.add_routes(edit router)
   router.health("/healthz", () => true)
 }
 

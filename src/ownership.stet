@@ -11,7 +11,7 @@ pub type Holding = owner(Text) | territory(Reference) | acquired_by(Reference)
 pub Holding is Json
 
 // Who held an account on one day, and the entries that lead from the account to them.
-pub data Holder { person: Text, trail: List<Holding> }
+pub data Holder is Json { person: Text, trail: List<Holding> }
 
 // Every entry leads to a person on each day that it covers. The methods that add one check that,
 // and none is ever removed. So an account that has been held stays held.

@@ -15,4 +15,16 @@ pub fn Split.whole(person: Str, total: Amount) -> Split {
   Split { total, shares }
 }
 
+// Returns none unless the shares add up to the total. Shares of 0 are left out.
+pub fn Split.of(total: Amount, take shares: Map<Text, Amount>) -> Split? {
+  claim (result is not none) == ((old shares).values().sum() == total)
+  claim if result is some(split) {
+    split.total == total
+      and every person: Text { split.share(person) == ((old shares).get(person) else 0) }
+  }
+
+  shares.retain((_, share) => share > 0)
+  if shares.values().sum() == total { Split { total, shares } } else { none }
+}
+
 pub fn Split.share(self, person: Str) -> Amount { @shares.get(person) else 0 }

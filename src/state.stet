@@ -5,6 +5,7 @@ import ./commission { Plan, Sale }
 import ./order { Order, OrderIndexes }
 import ./ownership { Ownership }
 import ./people { OrgChart }
+import ./policy { Policy, default_policy }
 import ./quarter { Quarter }
 
 // The sign-in role of the admin, who keeps the books and is never in the org chart.
@@ -13,6 +14,7 @@ pub const admin_role = 1
 pub type State {
   pub chart: OrgChart = OrgChart(),
   pub ownership: Ownership = Ownership(),
+  pub policy: Policy = default_policy,
   pub orders: store.Table<Text, Order, store.InMemory, OrderIndexes> = store.Table(),
   pub plans: store.Table<Quarter, Plan> = store.Table(),  // by the first quarter that each covers
 }
@@ -44,7 +46,7 @@ pub State is saved_state.Stored {
   // saved. Each rule has a test in state.tests.
   fn rules(before: State, after: State, edit tx: Tx) {
     // A new table won't compile until it's listed here.
-    State { chart, ownership, orders, plans } = after
+    State { chart, ownership, policy, orders, plans } = after
     is_admin = tx.role >= admin_role
     is_finance = before.chart.people.get(tx.user_id)?.role == :finance
 
@@ -59,6 +61,7 @@ pub State is saved_state.Stored {
       (_, _, _) => is_admin,
     ) and ownership.territories.all_changes(before.ownership.territories, (_, _, _) => is_admin)
     tx.guard_rule("only the admin writes ownership history", admin_keeps_history)
+    tx.guard_rule("only the admin sets the policy", is_admin or policy == before.policy)
 
     // A Split's shares add up to its total, so this ties them to the order's value.
     fully_credited = orders.all_changes(before.orders, (_, _, changed) => {

@@ -79,3 +79,8 @@ test "only finance sets a plan, and none is removed" {
   planned.plans.put(first_quarter, flat_plan)
   expect not is_allowed(planned, user, state => state.plans.remove(first_quarter))
 }
+
+test "only the admin sets the policy" {
+  user = each("admin", "fay")
+  expect is_allowed(staffed(), user, state => state.policy.appeal_days = 1) == (user == "admin")
+}

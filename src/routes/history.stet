@@ -5,7 +5,7 @@ import time { Date }
 import server/http { Request, Response, SignedIn }
 import server/verbs { Verbs }
 import /src/access
-import /src/ownership { Holding }
+import /src/ownership { Holder, Holding }
 import /src/reference { Reference }
 import /src/state { database }
 import ./paging { Listing, Paging }
@@ -83,12 +83,9 @@ fn assign_territory(
   })
 }
 
-data HolderReply is Json { person: Text, trail: List<Holding> }
-
-fn holder(caller: SignedIn<Text>, request: Request, account: Reference, day: Date) -> HolderReply {
+fn holder(caller: SignedIn<Text>, request: Request, account: Reference, day: Date) -> Holder {
   database.read(request, state => {
     access.viewer(state, caller).permit(:read_books)
-    found = error.found(state.ownership.holder(account, day))
-    HolderReply { person: found.person, trail: found.trail }
+    error.found(state.ownership.holder(account, day))
   })
 }
