@@ -2,19 +2,21 @@
 import error
 import server/http { SignedIn }
 import server/saved_state { Tx }
+import ./dispute { Dispute }
+import ./order { Order }
 import ./people { Role }
 import ./state { State, admin_role }
 
-pub type Action = read_books | keep_books | manage_pay | read_all_pay
+pub type Action = read_books | keep_books | manage_pay | read_all_pay | read_all_disputes
 
 type Standing = admin | enrolled(Role)
 
 table may(standing: Standing, action: Action) -> Bool {
-  :enrolled(:former)  | _                            => false
-  _                   | :read_books                  => true
-  :admin              | :keep_books or :read_all_pay => true
-  :enrolled(:finance) | :manage_pay or :read_all_pay => true
-  _                   | _                            => false
+  :enrolled(:former)  | _           => false
+  _                   | :read_books => true
+  :admin              | :keep_books or :read_all_pay or :read_all_disputes => true
+  :enrolled(:finance) | :manage_pay or :read_all_pay or :read_all_disputes => true
+  _                   | _           => false
 }
 
 // Someone who belongs to the company. Anyone can sign up, but gets no Viewer until they're
@@ -44,6 +46,27 @@ pub fn Viewer.permit_statement(self, state: State, owner: Str) {
   _ = error.found(state.chart.people.get(owner))
   is_manager = may(@standing, :read_books) and state.chart.managers_of(owner).has(@id)
   if @id != owner and not is_manager { @permit(:read_all_pay) }
+}
+
+// Anyone who is enrolled may claim an order. But a dispute shows other people's pay, so someone who
+// has left may claim only one that they had a part in.
+pub fn Viewer.order_to_claim(self, state: State, id: Str) -> Order {
+  if @standing is :admin { fail not_allowed() }
+  order = error.found(state.orders.get(id))
+  had_a_part = order.credit.shares.has(@id)
+    or state.policy.reconstruct(state.ownership, order).any(stage => stage.credited_to == @id)
+  error.found(if had_a_part or may(@standing, :read_books) { order } else { none })
+}
+
+// Claimants keep this right after they leave, so that they can still defend their share.
+pub fn Viewer.may_see(self, dispute: Dispute) -> Bool {
+  dispute.claimants.has(@id) or may(@standing, :read_all_disputes)
+}
+
+// A dispute that the viewer may not see gets 404, as if it didn't exist.
+pub fn Viewer.dispute(self, state: State, id: Str) -> Dispute {
+  dispute = error.found(state.disputes.get(id))
+  error.found(if @may_see(dispute) { dispute } else { none })
 }
 
 fn not_allowed() -> error.Error { error.forbidden("you may not do that", code: "not_allowed") }

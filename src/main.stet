@@ -10,6 +10,7 @@ import server/http
 import server/members
 import server/saved_state
 import ./routes/company_policy
+import ./routes/disputes
 import ./routes/history
 import ./routes/orders
 import ./routes/pay
@@ -24,6 +25,7 @@ fn add_routes(edit router: http.Router<Text>) {
   orders.add_routes(edit router)
   pay.add_routes(edit router)
   company_policy.add_routes(edit router)
+  disputes.add_routes(edit router)
   router.health("/healthz", () => true)
 }
 

@@ -2,6 +2,7 @@
 import server/saved_state { Tx }
 import server/store
 import ./commission { Plan, Sale }
+import ./dispute { Dispute, DisputeIndexes }
 import ./order { Order, OrderIndexes }
 import ./ownership { Ownership }
 import ./people { OrgChart }
@@ -16,6 +17,7 @@ pub type State {
   pub ownership: Ownership = Ownership(),
   pub policy: Policy = default_policy,
   pub orders: store.Table<Text, Order, store.InMemory, OrderIndexes> = store.Table(),
+  pub disputes: store.Table<Text, Dispute, store.InMemory, DisputeIndexes> = store.Table(),
   pub plans: store.Table<Quarter, Plan> = store.Table(),  // by the first quarter that each covers
 }
 
@@ -46,7 +48,7 @@ pub State is saved_state.Stored {
   // saved. Each rule has a test in state.tests.
   fn rules(before: State, after: State, edit tx: Tx) {
     // A new table won't compile until it's listed here.
-    State { chart, ownership, policy, orders, plans } = after
+    State { chart, ownership, policy, orders, disputes, plans } = after
     is_admin = tx.role >= admin_role
     is_finance = before.chart.people.get(tx.user_id)?.role == :finance
 
@@ -83,5 +85,15 @@ pub State is saved_state.Stored {
     finance_sets_plans =
       plans.all_changes(before.plans, (_, _, plan) => is_finance and plan is not none)
     tx.guard_rule("only finance sets a plan, and none is removed", finance_sets_plans)
+
+    record_is_kept = disputes.all_changes(before.disputes, (_, earlier, changed) => {
+      dispute = changed else return false
+      was = earlier else return before.orders.get(dispute.order)?.credit == dispute.original
+      was.order == dispute.order
+        and was.original == dispute.original
+        and was.policy == dispute.policy
+    })
+
+    tx.guard_rule("a dispute starts from its order's credit, and keeps its terms", record_is_kept)
   }
 }

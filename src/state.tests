@@ -50,11 +50,9 @@ test "an order's shares add up to its value" {
 test "only the admin books an order, and its facts never change" {
   expect not is_allowed(State {}, "ann", state => state.orders.insert("1", sample_order()))
 
-  var booked = State {}
-  booked.orders.insert("1", sample_order())
   moved = Order { ..sample_order(), account: "globex" }
-  expect not is_allowed(booked, "admin", state => state.orders.put("1", moved))
-  expect not is_allowed(booked, "admin", state => state.orders.remove("1"))
+  expect not is_allowed(booked(), "admin", state => state.orders.put("1", moved))
+  expect not is_allowed(booked(), "admin", state => state.orders.remove("1"))
 }
 
 // Fay is in finance, and the others are in sales.
@@ -83,4 +81,32 @@ test "only finance sets a plan, and none is removed" {
 test "only the admin sets the policy" {
   user = each("admin", "fay")
   expect is_allowed(staffed(), user, state => state.policy.appeal_days = 1) == (user == "admin")
+}
+
+// Order 1 is credited to Ann, though Bo held the account.
+fn booked() -> State {
+  var state = staffed()
+  state.ownership.assign_account("acme", new_year, :owner("bo"))
+  state.orders.insert("1", sample_order())
+  state
+}
+
+fn dispute_by_bo(state: State, original: Split) -> Dispute {
+  stages = state.policy.reconstruct(state.ownership, sample_order())
+  Dispute.open("1", original, state.policy, stages, "bo", "It's mine.", Moment.epoch())
+}
+
+fn disputed() -> State {
+  var state = booked()
+  state.disputes.insert("d", dispute_by_bo(state, sample_order().credit))
+  state
+}
+
+test "a dispute starts from its order's credit, and keeps its terms" {
+  fair = dispute_by_bo(booked(), sample_order().credit)
+  without_ann = dispute_by_bo(booked(), Split.whole("mia", 100))
+  expect is_allowed(booked(), "bo", state => state.disputes.insert("d", fair))
+  expect not is_allowed(booked(), "bo", state => state.disputes.insert("d", without_ann))
+  expect not is_allowed(disputed(), "bo", state => state.disputes.put("d", without_ann))
+  expect not is_allowed(disputed(), "bo", state => state.disputes.remove("d"))
 }

@@ -84,3 +84,23 @@ pub fn found_company() -> Company {
 pub fn Employee.statement(self, quarter: Str = "2027-Q1") -> Reply {
   @api.get("/people/{@id}/statements/{quarter}")
 }
+
+// Books an order of 1,000 with acme. Ann had its lead and its proposal, and Bo closed it on
+// February
+// 10. So Bo is credited with all of it, and the policy would give each of them 500.
+pub fn book_contested(admin: Employee, id: Str = "SO-1") {
+  order = order_json(id, "acme", "1000", "2026-12-01", "2027-01-10", "2027-02-10")
+  expect admin.api.post("/orders", order).status() == 201
+}
+
+pub const a_reason = `{"reason":"I did the work."}`
+
+pub fn Employee.claim_order(self, id: Str = "SO-1") -> Reply {
+  @api.post("/orders/{id}/claims", a_reason)
+}
+
+// Has Ann claim the contested order, and returns the dispute's path.
+pub fn Company.open_dispute(self, order: Str = "SO-1") -> Text {
+  book_contested(@admin, order)
+  "/disputes/{@ann.claim_order(order).text_at("id")}"
+}

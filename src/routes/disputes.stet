@@ -1,0 +1,65 @@
+// The routes for claiming an order and resolving the dispute.
+import json { Json }
+import server/http { Request, Response, SignedIn }
+import server/verbs { Verbs }
+import /src/access
+import /src/dispute { Dispute, Reason, Status }
+import /src/reference { Reference }
+import /src/state { database }
+import ./dispute_replies { Details, Summary, details, summary }
+import ./paging { Listing, PageSize }
+
+pub fn add_routes(edit router: http.Router<Text>) {
+  router.write("POST /orders/:id/claims", claim_order)
+  router.read("GET /disputes", list)
+  router.read("GET /disputes/:id", show)
+}
+
+data Explanation is Json { reason: Reason }
+
+// Joins the order's open dispute, or opens one if there's none.
+fn claim_order(
+  caller: SignedIn<Text>,
+  request: Request,
+  id: Reference,
+  sent: Explanation,
+) -> Response {
+  database.write(request, caller, (state, tx) => {
+    order = access.writer(state, tx).order_to_claim(state, id)
+    if state.disputes.find(it => it.open_for_order, id) is some((dispute_id, found)) {
+      var dispute = found
+      dispute.join(tx.user_id, sent.reason, tx.now)
+      state.disputes.put(dispute_id, dispute)
+      return http.json_of(200, summary(dispute_id, dispute))
+    }
+
+    stages = state.policy.reconstruct(state.ownership, order)
+    dispute = Dispute.open(id, order.credit, state.policy, stages, tx.user_id, sent.reason, tx.now)
+    dispute_id = tx.new_id()
+    state.disputes.insert(dispute_id, dispute)
+    http.json_of(201, summary(dispute_id, dispute))
+  })
+}
+
+data Search is http.Query {
+  order: Reference?,
+  status: Status?,
+  from: Text = "",
+  limit: PageSize = 50,
+}
+
+// Lists the disputes that the caller may see, newest first.
+fn list(caller: SignedIn<Text>, request: Request, search: Search) -> Listing<Summary> {
+  database.read(request, state => {
+    viewer = access.viewer(state, caller)
+    Listing(state.disputes.all().reversed().page(search.from, search.limit, (id, dispute) => {
+      if search.order is some(order) and order != dispute.order { return none }
+      if search.status is some(status) and status != dispute.status { return none }
+      if viewer.may_see(dispute) { summary(id, dispute) } else { none }
+    }))
+  })
+}
+
+fn show(caller: SignedIn<Text>, request: Request, id: Str) -> Details {
+  database.read(request, state => details(id, access.viewer(state, caller).dispute(state, id)))
+}

@@ -1,0 +1,65 @@
+import server/scenarios
+import ./company {
+  Company, assign, book, book_contested, enroll, found_company, refusal, with_server,
+}
+
+with scenarios
+
+test "a claim shows who held the account at each stage, and proposes the policy's split" {
+  with_server(() => {
+    company = found_company()
+    Company { admin, ann, bo, cy, .. } = company
+    _ = assign(admin, "/territories/west", "2026-01-01", "owner", cy.id)
+    _ = assign(admin, "/accounts/globex", "2026-01-01", "territory", "west")
+    _ = assign(admin, "/accounts/acme", "2027-01-05", "acquired_by", "globex")
+    path = company.open_dispute()
+
+    // The dispute keeps the history that it began with.
+    _ = assign(admin, "/accounts/acme", "2027-01-05", "owner", ann.id)
+    dispute = cy.api.get(path)
+    expect dispute.text_at("status") == "negotiating" and dispute.int_at("claimants.size") == 3
+    expect dispute.text_at("stages.1.holder.trail.0.acquired_by") == "globex"
+    for at, (person, share) in [(ann, "250.00"), (cy, "250.00"), (bo, "500.00")] {
+      expect dispute.text_at("stages.{at}.credited_to") == person.id
+      expect dispute.json_at("proposals.0.shares.{person.id}") == share
+    }
+
+    expect bo.api.get("/orders/SO-1").json_at("shares.{bo.id}") == "1000.00"
+  })
+}
+
+test "a second claim joins the dispute, which other salespeople can't see" {
+  with_server(() => {
+    company = found_company()
+    Company { admin, bo, cy, fay, .. } = company
+    path = company.open_dispute()
+    for reader in [bo, fay, admin] { expect reader.api.get(path).status() == 200 }
+    expect cy.api.get(path).status() == 404
+    expect cy.api.get("/disputes").int_at("items.size") == 0
+
+    expect "/disputes/{cy.claim_order().text_at("id")}" == path
+    expect cy.api.get("/disputes?order=SO-1&status=negotiating").int_at("items.size") == 1
+    expect cy.api.get("/disputes?order=SO-2").int_at("items.size") == 0
+    expect refusal(bo.claim_order()) == "409 is_claimant"
+    expect refusal(admin.claim_order()) == "403 not_allowed"
+  })
+}
+
+test "an order that nobody else has a claim to can't be disputed" {
+  with_server(() => {
+    Company { admin, bo, .. } = found_company()
+    _ = book(admin, "SO-1", "acme", "10", "2027-02-10")
+    expect refusal(bo.claim_order()) == "409 uncontested"
+    expect bo.claim_order("SO-2").status() == 404
+  })
+}
+
+test "someone who has left can claim only the orders that they had a part in" {
+  with_server(() => {
+    Company { admin, ann, cy, .. } = found_company()
+    book_contested(admin)
+    for leaver in [ann, cy] { _ = enroll(admin, leaver, "former") }
+    expect cy.claim_order().status() == 404
+    expect ann.claim_order().status() == 201
+  })
+}
