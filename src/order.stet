@@ -11,7 +11,14 @@ import ./split { Split }
 pub data StageDates is Json { lead: Date, proposal: Date, close: Date }
   where lead <= proposal <= close, "must be in the order lead, proposal, close"
 
-pub data Order { account: Reference, value: Amount, dates: StageDates, credit: Split }
+// `settled_by` is the dispute that last set the credit, if there has been one.
+pub data Order {
+  account: Reference,
+  value: Amount,
+  dates: StageDates,
+  credit: Split,
+  settled_by: Text? = none,
+}
 
 // The quarter that the order counts toward.
 pub fn Order.quarter(self) -> Quarter { Quarter.containing(@dates.close) }

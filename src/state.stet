@@ -2,7 +2,7 @@
 import server/saved_state { Tx }
 import server/store
 import ./commission { Plan, Sale }
-import ./dispute { Dispute, DisputeIndexes }
+import ./dispute { Dispute, DisputeIndexes, Proposal }
 import ./order { Order, OrderIndexes }
 import ./ownership { Ownership }
 import ./people { OrgChart }
@@ -39,6 +39,21 @@ pub fn State.sales(self, person: Str, quarter: Quarter) -> List<Sale> {
     order = row.value()
     Sale { order: row.key(), closed: order.dates.close, share: order.credit.share(person) }
   })
+}
+
+// Saves a dispute that was open, along with whatever follows from its latest step, and returns it.
+// This is the only place where credit moves.
+pub fn State.save_dispute(edit self, id: Str, take dispute: Dispute, now: Moment) -> Dispute {
+  var order = @orders.get(dispute.order) else panic("orders are never removed")
+  dispute.advance(now)
+  if dispute.status is :settled {
+    order.credit = dispute.current.split
+    order.settled_by = id
+    @orders.put(dispute.order, order)
+  }
+
+  @disputes.put(id, dispute)
+  dispute
 }
 
 pub State is saved_state.Stored {
@@ -95,5 +110,40 @@ pub State is saved_state.Stored {
     })
 
     tx.guard_rule("a dispute starts from its order's credit, and keeps its terms", record_is_kept)
+
+    // Dispute's own claims say what it takes for one to be settled.
+    credit_follows_disputes = orders.all_changes(before.orders, (order_id, earlier, changed) => {
+      (some(was), some(order)) = (earlier, changed) else return true
+      if order.credit == was.credit { return true }
+      order.settled_by is some(id)
+        and before.disputes.get(id) is some(open)
+        and open.is_open()
+        and disputes.get(id) is some(dispute)
+        and dispute.status is :settled
+        and dispute.order == order_id
+        and dispute.original == was.credit
+        and dispute.current.split == order.credit
+    })
+
+    tx.guard_rule("credit moves only as a dispute over it is settled", credit_follows_disputes)
+
+    in_own_name = disputes.all_changes(before.disputes, (_, earlier, changed) => {
+      dispute = changed else return true
+      is_own_doing(tx.user_id, earlier, dispute)
+    })
+
+    tx.guard_rule("nobody acts on a dispute in someone else's name", in_own_name)
   }
+}
+
+// Returns whether all that's new in a dispute was put down to this user. An acceptance carries over
+// only to the very proposal that it was given for.
+fn is_own_doing(user: Str, earlier: Dispute?, dispute: Dispute) -> Bool {
+  proposal = dispute.current
+  was = earlier else return proposal.by is none and proposal.accepted_by.is_empty()
+  is_same_proposal = Proposal { ..proposal, accepted_by: was.current.accepted_by } == was.current
+  (is_same_proposal or proposal.by == user)
+    and proposal.accepted_by.all(
+      person => person == user or (is_same_proposal and was.current.accepted_by.has(person))
+    )
 }

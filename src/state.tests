@@ -110,3 +110,34 @@ test "a dispute starts from its order's credit, and keeps its terms" {
   expect not is_allowed(disputed(), "bo", state => state.disputes.put("d", without_ann))
   expect not is_allowed(disputed(), "bo", state => state.disputes.remove("d"))
 }
+
+// Has these people accept the policy's proposal, which gives everything to Bo.
+fn accept_as(edit state: State, claimants: [Str]) {
+  var dispute = state.disputes.get("d") else panic("the test opened it")
+  for person in claimants { dispute.accept(person, 1, Moment.epoch()) }
+  _ = state.save_dispute("d", dispute, Moment.epoch())
+}
+
+fn credit_to(edit state: State, person: Str) {
+  state.orders.put("1", Order {
+    ..sample_order(),
+    credit: Split.whole(person, 100),
+    settled_by: "d",
+  })
+}
+
+test "credit moves only as a dispute over it is settled" {
+  var state = disputed()
+  accept_as(edit state, ["ann"])
+  expect is_allowed(state, "bo", after => accept_as(edit after, ["bo"]))
+  expect not is_allowed(state, each("bo", "admin"), after => credit_to(edit after, "bo"))
+  expect not is_allowed(state, "bo", after => {
+    accept_as(edit after, ["bo"])
+    credit_to(edit after, "mia")
+  })
+}
+
+test "nobody accepts in someone else's name" {
+  expect is_allowed(disputed(), "ann", state => accept_as(edit state, ["ann"]))
+  expect not is_allowed(disputed(), "bo", state => accept_as(edit state, ["ann", "bo"]))
+}

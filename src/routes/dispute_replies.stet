@@ -26,12 +26,21 @@ pub fn summary(id: Str, dispute: Dispute) -> Summary {
 pub data ProposalReply is Json {
   number: Int,
   source: Source,
+  by: Text?,
   at: Moment,
   shares: Map<Text, Amount>,
+  accepted_by: List<Text>,
 }
 
 fn proposal_reply(number: Int, proposal: Proposal) -> ProposalReply {
-  ProposalReply { number, source: proposal.source, at: proposal.at, shares: proposal.split.shares }
+  ProposalReply {
+    number,
+    source: proposal.source,
+    by: proposal.by,
+    at: proposal.at,
+    shares: proposal.split.shares,
+    accepted_by: proposal.accepted_by,
+  }
 }
 
 pub data Details is Json {

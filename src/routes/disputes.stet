@@ -1,11 +1,13 @@
 // The routes for claiming an order and resolving the dispute.
 import json { Json }
 import server/http { Request, Response, SignedIn }
+import server/saved_state { Tx }
 import server/verbs { Verbs }
 import /src/access
 import /src/dispute { Dispute, Reason, Status }
+import /src/money { Amount }
 import /src/reference { Reference }
-import /src/state { database }
+import /src/state { State, database }
 import ./dispute_replies { Details, Summary, details, summary }
 import ./paging { Listing, PageSize }
 
@@ -13,6 +15,8 @@ pub fn add_routes(edit router: http.Router<Text>) {
   router.write("POST /orders/:id/claims", claim_order)
   router.read("GET /disputes", list)
   router.read("GET /disputes/:id", show)
+  router.write("POST /disputes/:id/accept", accept)
+  router.write("POST /disputes/:id/counter", counter)
 }
 
 data Explanation is Json { reason: Reason }
@@ -29,8 +33,7 @@ fn claim_order(
     if state.disputes.find(it => it.open_for_order, id) is some((dispute_id, found)) {
       var dispute = found
       dispute.join(tx.user_id, sent.reason, tx.now)
-      state.disputes.put(dispute_id, dispute)
-      return http.json_of(200, summary(dispute_id, dispute))
+      return save(edit state, tx, dispute_id, dispute)
     }
 
     stages = state.policy.reconstruct(state.ownership, order)
@@ -62,4 +65,28 @@ fn list(caller: SignedIn<Text>, request: Request, search: Search) -> Listing<Sum
 
 fn show(caller: SignedIn<Text>, request: Request, id: Str) -> Details {
   database.read(request, state => details(id, access.viewer(state, caller).dispute(state, id)))
+}
+
+data Acceptance is Json { proposal: Int }
+
+fn accept(caller: SignedIn<Text>, request: Request, id: Str, sent: Acceptance) -> Response {
+  database.write(request, caller, (state, tx) => {
+    var dispute = access.writer(state, tx).dispute(state, id)
+    dispute.accept(tx.user_id, sent.proposal, tx.now)
+    save(edit state, tx, id, dispute)
+  })
+}
+
+data NewProposal is Json { shares: Map<Text, Amount>, reason: Reason }
+
+fn counter(caller: SignedIn<Text>, request: Request, id: Str, sent: NewProposal) -> Response {
+  database.write(request, caller, (state, tx) => {
+    var dispute = access.writer(state, tx).dispute(state, id)
+    dispute.counter(tx.user_id, sent.shares, sent.reason, tx.now)
+    save(edit state, tx, id, dispute)
+  })
+}
+
+fn save(edit state: State, tx: Tx, id: Str, take dispute: Dispute) -> Response {
+  http.json_of(200, summary(id, state.save_dispute(id, dispute, tx.now)))
 }

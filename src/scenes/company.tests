@@ -104,3 +104,24 @@ pub fn Company.open_dispute(self, order: Str = "SO-1") -> Text {
   book_contested(@admin, order)
   "/disputes/{@ann.claim_order(order).text_at("id")}"
 }
+
+pub fn Employee.accept(self, dispute: Str, number: Int) -> Reply {
+  @api.post("{dispute}/accept", json.object().put("proposal", number).finish())
+}
+
+pub fn shares_json(shares: [(Employee, Str)]) -> Text {
+  "\{" + shares.map(((person, share)) => "\"{person.id}\":{share}").join(",") + "}"
+}
+
+fn proposal_json(shares: [(Employee, Str)]) -> Text {
+  json.object().raw("shares", shares_json(shares)).put("reason", "That's fair.").finish()
+}
+
+pub fn Employee.counter(self, dispute: Str, shares: [(Employee, Str)]) -> Reply {
+  @api.post("{dispute}/counter", proposal_json(shares))
+}
+
+// The shares that an order is credited with now, in the form that `shares_json` gives.
+pub fn Company.credit(self, order: Str = "SO-1") -> Text {
+  @admin.api.get("/orders/{order}").json_at("shares")
+}

@@ -1,0 +1,80 @@
+import tasks
+import server/scenarios
+import ./company { Company, found_company, refusal, shares_json, with_server }
+
+with scenarios
+
+test "credit moves once every claimant has accepted, and not before" {
+  with_server(() => {
+    company = found_company()
+    Company { ann, bo, cy, fay, .. } = company
+    path = company.open_dispute()
+    for _ in 0..2 {
+      expect ann.accept(path, 1).text_at("status") == "negotiating"
+    }
+
+    _ = cy.claim_order()
+    expect bo.accept(path, 1).text_at("status") == "negotiating"
+    expect refusal(fay.accept(path, 1)) == "403 not_allowed"
+    expect company.credit() == shares_json([(bo, "1000.00")])
+
+    expect cy.accept(path, 1).text_at("status") == "settled"
+    expect company.credit() == shares_json([(ann, "500.00"), (bo, "500.00")])
+    expect ann.statement().json_at("commission") == "25.00"
+    expect refusal(bo.counter(path, [(bo, "1000")])) == "409 wrong_status"
+  })
+}
+
+test "a counter replaces the proposal, and acceptances don't carry over" {
+  with_server(() => {
+    company = found_company()
+    Company { ann, bo, .. } = company
+    path = company.open_dispute()
+    _ = bo.accept(path, 1)
+    expect ann.counter(path, [(ann, "1000"), (bo, "0")]).text_at("status") == "negotiating"
+    expect refusal(bo.accept(path, 1)) == "409 not_current"
+
+    expect bo.accept(path, 2).text_at("status") == "settled"
+    expect company.credit() == shares_json([(ann, "1000.00")])
+    expect bo.statement().int_at("sales.size") == 0
+    expect ann.api.get(path).text_at("history.2.step") == "countered"
+  })
+}
+
+test "a counter has to divide exactly the order's value among the claimants" {
+  with_server(() => {
+    company = found_company()
+    Company { ann, bo, cy, .. } = company
+    path = company.open_dispute()
+    for share in ["499.99", "500.01"] {
+      expect refusal(ann.counter(path, [(ann, share), (bo, "500")])) == "400 wrong_total"
+    }
+
+    expect refusal(ann.counter(path, [(ann, "500"), (cy, "500")])) == "400 not_a_claimant"
+    expect ann.counter(path, [(ann, "1001"), (bo, "-1")]).status() == 400
+    expect ann.counter(path, [(ann, "500"), (ann, "500")]).status() == 400
+
+    for _ in 0..50 { expect ann.counter(path, [(ann, "1000")]).status() == 200 }
+    expect refusal(ann.counter(path, [(ann, "1000")])) == "409 too_many_counters"
+  })
+}
+
+test "an acceptance that races a counter never settles the counter" {
+  with_server(() => {
+    company = found_company()
+    Company { ann, bo, .. } = company
+    path = company.open_dispute()
+    _ = ann.accept(path, 1)
+    replies = simulate(only: [], () => tasks.map_index(2, i => {
+      if i == 0 { bo.accept(path, 1) } else { ann.counter(path, [(ann, "1000")]) }
+    }))
+
+    expect replies.map(reply => reply.status()).sorted() == [200, 409]
+    expect company.credit()
+      == if replies[0].status() == 200 {
+        shares_json([(ann, "500.00"), (bo, "500.00")])
+      } else {
+        shares_json([(bo, "1000.00")])
+      }
+  })
+}
