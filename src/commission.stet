@@ -41,6 +41,11 @@ pub fn Plan.commission(self, sold: Money, share: Amount) -> Money {
 // One person's share of one order.
 pub data Sale { order: Text, closed: Date, share: Amount }
 
+// Sales count toward a quarter's total by day, and then by order number.
+pub fn Sale.is_before(self, other: Sale) -> Bool {
+  @closed < other.closed or (@closed == other.closed and @order < other.order)
+}
+
 // Returns the commission on each of a person's sales for a quarter, which have to be in order.
 pub fn Plan.commissions(self, sales: [Sale]) -> List<Money> {
   claim result.size == sales.size

@@ -139,6 +139,8 @@ pub fn Dispute.is_open(self) -> Bool { @status is not :settled }
 // Proposals are numbered from 1, which is the policy's.
 pub fn Dispute.current_number(self) -> Int { @superseded.size + 1 }
 
+pub fn Dispute.proposals(self) -> List<Proposal> { @superseded + [@current] }
+
 fn Dispute.check_claimant(self, person: Str) {
   if not @claimants.has(person) {
     fail error.forbidden("you aren't a claimant", code: "not_allowed")

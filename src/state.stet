@@ -3,11 +3,13 @@ import server/saved_state { Tx }
 import server/store
 import ./commission { Plan, Sale }
 import ./dispute { Dispute, DisputeIndexes, Proposal }
+import ./effect { Effect, effect_of }
 import ./order { Order, OrderIndexes }
 import ./ownership { Ownership }
 import ./people { OrgChart }
 import ./policy { Policy, default_policy }
 import ./quarter { Quarter }
+import ./split { Split }
 
 // The sign-in role of the admin, who keeps the books and is never in the org chart.
 pub const admin_role = 1
@@ -41,10 +43,30 @@ pub fn State.sales(self, person: Str, quarter: Quarter) -> List<Sale> {
   })
 }
 
+// Returns what this split does for each claimant, compared with the credit that the dispute began
+// with. It uses their other sales as they are now, so it can change as orders are booked.
+pub fn State.effects(self, dispute: Dispute, split: Split) -> Map<Text, Effect> {
+  order = @disputed_order(dispute)
+  plan = @plan_for(order.quarter()) else panic("an order's quarter has a plan")
+  Map.of(dispute.claimants, person => {
+    disputed = Sale {
+      order: dispute.order,
+      closed: order.dates.close,
+      share: dispute.original.share(person),
+    }
+
+    (person, effect_of(plan, @sales(person, order.quarter()), disputed, split.share(person)))
+  })
+}
+
+fn State.disputed_order(self, dispute: Dispute) -> Order {
+  @orders.get(dispute.order) else panic("orders are never removed")
+}
+
 // Saves a dispute that was open, along with whatever follows from its latest step, and returns it.
 // This is the only place where credit moves.
 pub fn State.save_dispute(edit self, id: Str, take dispute: Dispute, now: Moment) -> Dispute {
-  var order = @orders.get(dispute.order) else panic("orders are never removed")
+  var order = @disputed_order(dispute)
   dispute.advance(now)
   if dispute.status is :settled {
     order.credit = dispute.current.split

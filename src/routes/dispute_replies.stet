@@ -2,8 +2,10 @@
 import format
 import json { Json }
 import /src/dispute { Dispute, Event, Proposal, Source, Status }
+import /src/effect { Effect }
 import /src/money { Amount }
 import /src/policy { StageCredit }
+import /src/state { State }
 
 pub data Summary is Json {
   id: Text,
@@ -43,21 +45,38 @@ fn proposal_reply(number: Int, proposal: Proposal) -> ProposalReply {
   }
 }
 
+pub data ProposalDetails is Json {
+  proposal: format.Flat<ProposalReply>,
+  effects: Map<Text, Effect>,
+}
+
+// Returns none if the dispute has no proposal with that number.
+pub fn proposal_details(state: State, dispute: Dispute, number: Size) -> ProposalDetails? {
+  proposal = try dispute.proposals().get(number - 1)
+  ProposalDetails {
+    proposal: format.Flat(proposal_reply(number, proposal)),
+    effects: state.effects(dispute, proposal.split),
+  }
+}
+
+// `effects` are those of the current proposal.
 pub data Details is Json {
   summary: format.Flat<Summary>,
   original_shares: Map<Text, Amount>,
   stages: List<StageCredit>,
   proposals: List<ProposalReply>,
+  effects: Map<Text, Effect>,
   history: List<Event>,
 }
 
-pub fn details(id: Str, dispute: Dispute) -> Details {
-  proposals = dispute.superseded + [dispute.current]
+pub fn details(state: State, id: Str, dispute: Dispute) -> Details {
+  proposals = dispute.proposals()
   Details {
     summary: format.Flat(summary(id, dispute)),
     original_shares: dispute.original.shares,
     stages: dispute.stages,
     proposals: List.filled_by(proposals.size, at => proposal_reply(at + 1, proposals[at])),
+    effects: state.effects(dispute, dispute.current.split),
     history: dispute.history,
   }
 }

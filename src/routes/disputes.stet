@@ -1,20 +1,24 @@
 // The routes for claiming an order and resolving the dispute.
+import error
 import json { Json }
 import server/http { Request, Response, SignedIn }
 import server/saved_state { Tx }
 import server/verbs { Verbs }
 import /src/access
 import /src/dispute { Dispute, Reason, Status }
+import /src/effect { Effect }
 import /src/money { Amount }
 import /src/reference { Reference }
 import /src/state { State, database }
-import ./dispute_replies { Details, Summary, details, summary }
+import ./dispute_replies { Details, ProposalDetails, Summary, details, proposal_details, summary }
 import ./paging { Listing, PageSize }
 
 pub fn add_routes(edit router: http.Router<Text>) {
   router.write("POST /orders/:id/claims", claim_order)
   router.read("GET /disputes", list)
   router.read("GET /disputes/:id", show)
+  router.read("GET /disputes/:id/proposals/:number", show_proposal)
+  router.read("POST /disputes/:id/preview", preview)
   router.write("POST /disputes/:id/accept", accept)
   router.write("POST /disputes/:id/counter", counter)
 }
@@ -64,7 +68,33 @@ fn list(caller: SignedIn<Text>, request: Request, search: Search) -> Listing<Sum
 }
 
 fn show(caller: SignedIn<Text>, request: Request, id: Str) -> Details {
-  database.read(request, state => details(id, access.viewer(state, caller).dispute(state, id)))
+  database.read(
+    request,
+    state => details(state, id, access.viewer(state, caller).dispute(state, id)),
+  )
+}
+
+fn show_proposal(
+  caller: SignedIn<Text>,
+  request: Request,
+  id: Str,
+  number: Size,
+) -> ProposalDetails {
+  database.read(request, state => {
+    dispute = access.viewer(state, caller).dispute(state, id)
+    error.found(proposal_details(state, dispute, number))
+  })
+}
+
+data Draft is Json { shares: Map<Text, Amount> }
+data Preview is Json { effects: Map<Text, Effect> }
+
+// Shows the effects of a split without proposing it.
+fn preview(caller: SignedIn<Text>, request: Request, id: Str, draft: Draft) -> Preview {
+  database.read(request, state => {
+    dispute = access.viewer(state, caller).dispute(state, id)
+    Preview { effects: state.effects(dispute, dispute.split_of(draft.shares)) }
+  })
 }
 
 data Acceptance is Json { proposal: Int }

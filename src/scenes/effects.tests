@@ -1,0 +1,58 @@
+import server/scenarios
+import ./company { Company, assign, book, found_company, refusal, shares_json, with_server }
+
+with scenarios
+
+test "a proposal shows its effect on each claimant's later sales in the quarter" {
+  with_server(() => {
+    company = found_company()
+    Company { admin, ann, bo, .. } = company
+    _ = assign(admin, "/accounts/globex", "2026-01-01", "owner", ann.id)
+    _ = book(admin, "ANN-1", "globex", "400", "2027-01-05")
+    _ = book(admin, "ANN-2", "globex", "300", "2027-02-20")
+    _ = book(admin, "BO-1", "acme", "800", "2027-02-11")
+    _ = book(admin, "BO-2", "acme", "100", "2027-02-12")
+    path = company.open_dispute()
+    dispute = ann.api.get(path)
+
+    // Ann gains 5% of 500, and 200 of her later sale moves up to 10%.
+    expect dispute.json_at("effects.{ann.id}.this_order") == "25.00"
+    expect dispute.json_at("effects.{ann.id}.later_sales")
+      == `[{"order":"ANN-2","closed":"2027-02-20","change":10.00}]`
+    expect dispute.json_at("effects.{ann.id}.total") == "35.00"
+
+    // 500 of Bo's next sale drops to 5%, and the one after it stays at 10%.
+    expect dispute.json_at("effects.{bo.id}.later_sales")
+      == `[{"order":"BO-1","closed":"2027-02-11","change":-25.00}]`
+    expect dispute.json_at("effects.{bo.id}.total") == "-50.00"
+
+    expect ann.statement().json_at("commission") == "35.00"
+    expect bo.statement().json_at("commission") == "140.00"
+    for claimant in [ann, bo] { _ = claimant.accept(path, 1) }
+    expect ann.statement().json_at("commission") == "70.00"
+    expect bo.statement().json_at("commission") == "90.00"
+  })
+}
+
+test "a split can be previewed, and an earlier proposal still shows its effects" {
+  with_server(() => {
+    company = found_company()
+    Company { ann, bo, cy, .. } = company
+    path = company.open_dispute()
+    draft = "\{\"shares\":{shares_json([(ann, "200"), (bo, "800")])}}"
+    expect bo.api.post("{path}/preview", draft).json_at("effects.{bo.id}.total") == "-10.00"
+    expect refusal(bo.api.post("{path}/preview", draft.replace(":800", ":801")))
+      == "400 wrong_total"
+    expect cy.api.post("{path}/preview", draft).status() == 404
+    expect bo.api.get(path).int_at("proposal") == 1
+
+    _ = bo.counter(path, [(ann, "200"), (bo, "800")])
+    expect ann.api.get(path).json_at("effects.{ann.id}.total") == "10.00"
+    expect ann.api.get("{path}/proposals/1").json_at("effects.{ann.id}.total") == "25.00"
+    for number in [0, 3] {
+      expect ann.api.get("{path}/proposals/{number}").status() == 404
+    }
+
+    expect cy.api.get("{path}/proposals/1").status() == 404
+  })
+}
