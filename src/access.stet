@@ -59,14 +59,14 @@ pub fn Viewer.order_to_claim(self, state: State, id: Str) -> Order {
 }
 
 // Claimants keep this right after they leave, so that they can still defend their share.
-pub fn Viewer.may_see(self, dispute: Dispute) -> Bool {
-  dispute.claimants.has(@id) or may(@standing, :read_all_disputes)
+pub fn Viewer.may_see(self, state: State, dispute: Dispute) -> Bool {
+  dispute.claimants.has(@id) or may(@standing, :read_all_disputes) or state.judges(dispute).has(@id)
 }
 
 // A dispute that the viewer may not see gets 404, as if it didn't exist.
 pub fn Viewer.dispute(self, state: State, id: Str) -> Dispute {
   dispute = error.found(state.disputes.get(id))
-  error.found(if @may_see(dispute) { dispute } else { none })
+  error.found(if @may_see(state, dispute) { dispute } else { none })
 }
 
 fn not_allowed() -> error.Error { error.forbidden("you may not do that", code: "not_allowed") }

@@ -7,7 +7,7 @@ import ./money { Amount }
 import ./policy { Policy, StageCredit, split_by_stage }
 import ./split { Split }
 
-pub type Status = negotiating | settled
+pub type Status = negotiating | escalated | settled
 
 pub type Source = policy | counter
 
@@ -25,7 +25,7 @@ const max_counters = 50
 
 pub type Reason = Text where 1 <= it.char_count() <= 2_000
 
-pub type Step = claimed | countered | accepted | settled
+pub type Step = claimed | countered | accepted | escalated | settled
 
 // `proposal` is the number of the one that was on the table once the step had been taken.
 pub data Event is Json { step: Step, at: Moment, by: Text?, reason: Reason?, proposal: Int }
@@ -37,6 +37,7 @@ pub type Dispute {
   pub readonly original: Split,
   pub readonly policy: Policy,
   pub readonly stages: List<StageCredit>,
+  pub readonly opened_at: Moment,
   pub readonly claimants: List<Text>,
   pub readonly status: Status = :negotiating,
   pub readonly current: Proposal,
@@ -76,13 +77,13 @@ pub fn Dispute.open(
   }
 
   current = Proposal { source: :policy, by: none, split, at: now }
-  var dispute = Dispute { order, original, policy, stages, claimants, current }
+  var dispute = Dispute { order, original, policy, stages, opened_at: now, claimants, current }
   dispute.record(:claimed, now, by, reason)
   dispute
 }
 
 pub fn Dispute.join(edit self, by: Str, reason: Reason, now: Moment) {
-  @check_status(:negotiating)
+  @check_status(:negotiating, now)
   if @claimants.has(by) {
     fail error.conflict("you're already a claimant", code: "is_claimant")
   }
@@ -94,7 +95,7 @@ pub fn Dispute.join(edit self, by: Str, reason: Reason, now: Moment) {
 // Replaces the proposal on the table. Its author accepts it, and everyone else has to decide anew.
 pub fn Dispute.counter(edit self, by: Str, shares: Map<Text, Amount>, reason: Reason, now: Moment) {
   @check_claimant(by)
-  @check_status(:negotiating)
+  @check_status(:negotiating, now)
   if @superseded.size >= max_counters {
     fail error.conflict("a dispute has at most {max_counters} counters", code: "too_many_counters")
   }
@@ -109,18 +110,33 @@ pub fn Dispute.counter(edit self, by: Str, shares: Map<Text, Amount>, reason: Re
 // reading.
 pub fn Dispute.accept(edit self, by: Str, number: Int, now: Moment) {
   @check_claimant(by)
-  @check_status(:negotiating)
+  @check_status(:negotiating, now)
   @check_is_current(number)
   if @current.accepted_by.has(by) { return }
   @current.accepted_by.push(by)
   @record(:accepted, now, by)
 }
 
-// Takes whichever step follows by itself. Call it after each of the others.
+// Declares a deadlock, without waiting for the deadline.
+pub fn Dispute.escalate(edit self, by: Str, reason: Reason, now: Moment) {
+  @check_claimant(by)
+  @check_status(:negotiating, now)
+  if @current.source is :policy {
+    fail error.conflict("there's no deadlock until someone has countered", code: "no_deadlock")
+  }
+
+  @status = :escalated
+  @record(:escalated, now, by, reason)
+}
+
+// Takes whichever step follows by itself. Call it after each of the others, and at the deadline.
 pub fn Dispute.advance(edit self, now: Moment) {
   if @status is :negotiating and @claimants.all(person => @current.accepted_by.has(person)) {
     @status = :settled
     @record(:settled, now, none)
+  } else if @is_overdue(now) {
+    @status = :escalated
+    @record(:escalated, now, none)
   }
 }
 
@@ -132,6 +148,17 @@ pub fn Dispute.split_of(self, shares: Map<Text, Amount>) -> Split {
 
   Split.of(@original.total, shares)
     else fail error.bad_request("the shares must add up to the order's value", code: "wrong_total")
+}
+
+pub fn Dispute.deadline(self) -> Moment? {
+  match @status {
+    :negotiating => @opened_at + 24h * @policy.negotiation_days
+    :escalated | :settled => none
+  }
+}
+
+fn Dispute.is_overdue(self, now: Moment) -> Bool {
+  @deadline() is some(deadline) and now >= deadline
 }
 
 pub fn Dispute.is_open(self) -> Bool { @status is not :settled }
@@ -147,9 +174,14 @@ fn Dispute.check_claimant(self, person: Str) {
   }
 }
 
-fn Dispute.check_status(self, needed: Status) {
+// The job that acts on a deadline may run late, so this tests the time too.
+fn Dispute.check_status(self, needed: Status, now: Moment) {
   if @status != needed {
     fail error.conflict("the dispute is {@status}", code: "wrong_status")
+  }
+
+  if @is_overdue(now) {
+    fail error.conflict("the deadline has passed", code: "too_late")
   }
 }
 
@@ -163,11 +195,16 @@ fn Dispute.record(edit self, step: Step, now: Moment, take by: Text?, take reaso
   @history.push(Event { step, at: now, by, reason, proposal: @current_number() })
 }
 
-pub data DisputeIndexes { order: store.Index<Text>, open_for_order: store.Index<Text> }
+pub data DisputeIndexes {
+  order: store.Index<Text>,
+  open_for_order: store.Index<Text>,
+  deadline: store.Due,
+}
 
 pub DisputeIndexes is store.Indexes<Text, Dispute> {
   fn add_keys(edit self, _id: Text, dispute: Dispute) {
     @order.add(dispute.order)
+    @deadline.add(dispute.deadline())
     if dispute.is_open() { @open_for_order.add_unique(dispute.order) }
   }
 }

@@ -7,9 +7,18 @@ pub type Role = sales | finance | arbiter | former
 
 pub data Person { name: Text, role: Role, manager: Text? }
 
+pub data PersonIndexes { role: store.Index<Text> }
+
+pub PersonIndexes is store.Indexes<Text, Person> {
+  fn add_keys(edit self, _id: Text, person: Person) { @role.add(person.role.name) }
+}
+
 // People are stored under the id of their sign-in. The field is readonly so that only `enroll` can
 // change it, which keeps the chart free of loops.
-pub type OrgChart { pub readonly people: store.Table<Text, Person> = store.Table() }
+pub type OrgChart {
+  pub readonly people: store.Table<Text, Person, store.InMemory, PersonIndexes> = store.Table(),
+}
+
 pub OrgChart is store.Tables
 
 pub fn OrgChart.new() -> OrgChart { OrgChart {} }
@@ -46,4 +55,21 @@ pub fn OrgChart.managers_of(self, id: Str) -> List<Text> {
   }
 
   managers
+}
+
+// Returns who may rule on a dispute. That's the claimants' lowest shared manager, passing over any
+// who is a claimant or has left. If there's none, it's each arbiter who isn't a claimant.
+pub fn OrgChart.judges(self, claimants: [Text]) -> List<Text> {
+  claim every judge in result { not claimants.has(judge) }
+
+  chains = claimants.map(claimant => @managers_of(claimant))
+  manager = lowest_shared(chains, id => not claimants.has(id) and @person(id).role is not :former)
+  if manager is some(id) { return [id] }
+  @people.all_with_key(it => it.role, Role.arbiter.name).keys().filter(id => not claimants.has(id))
+}
+
+// Each chain is one person's managers, from the bottom up. The chart is a tree, so the managers
+// that they share come in the same order in all of them.
+fn lowest_shared(chains: [List<Text>], is_eligible: fn(Str) -> Bool) -> Text? {
+  (try chains.first()).first_where(id => is_eligible(id) and chains.all(chain => chain.has(id)))
 }

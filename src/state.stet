@@ -59,6 +59,12 @@ pub fn State.effects(self, dispute: Dispute, split: Split) -> Map<Text, Effect> 
   })
 }
 
+// Returns who may rule on the dispute now. It goes by today's org chart, so a dispute doesn't stay
+// with a manager who has moved or left.
+pub fn State.judges(self, dispute: Dispute) -> List<Text> {
+  if dispute.status is :escalated { @chart.judges(dispute.claimants) } else { [] }
+}
+
 fn State.disputed_order(self, dispute: Dispute) -> Order {
   @orders.get(dispute.order) else panic("orders are never removed")
 }

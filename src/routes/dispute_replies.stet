@@ -7,21 +7,26 @@ import /src/money { Amount }
 import /src/policy { StageCredit }
 import /src/state { State }
 
+// `judges` is who may rule now. If an escalated dispute has none, the admin has to name an arbiter.
 pub data Summary is Json {
   id: Text,
   order: Text,
   status: Status,
   claimants: List<Text>,
   proposal: Int,
+  deadline: Moment?,
+  judges: List<Text>,
 }
 
-pub fn summary(id: Str, dispute: Dispute) -> Summary {
+pub fn summary(state: State, id: Str, dispute: Dispute) -> Summary {
   Summary {
     id,
     order: dispute.order,
     status: dispute.status,
     claimants: dispute.claimants,
     proposal: dispute.current_number(),
+    deadline: dispute.deadline(),
+    judges: state.judges(dispute),
   }
 }
 
@@ -72,7 +77,7 @@ pub data Details is Json {
 pub fn details(state: State, id: Str, dispute: Dispute) -> Details {
   proposals = dispute.proposals()
   Details {
-    summary: format.Flat(summary(id, dispute)),
+    summary: format.Flat(summary(state, id, dispute)),
     original_shares: dispute.original.shares,
     stages: dispute.stages,
     proposals: List.filled_by(proposals.size, at => proposal_reply(at + 1, proposals[at])),

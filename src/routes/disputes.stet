@@ -2,6 +2,7 @@
 import error
 import json { Json }
 import server/http { Request, Response, SignedIn }
+import server/jobs
 import server/saved_state { Tx }
 import server/verbs { Verbs }
 import /src/access
@@ -21,6 +22,10 @@ pub fn add_routes(edit router: http.Router<Text>) {
   router.read("POST /disputes/:id/preview", preview)
   router.write("POST /disputes/:id/accept", accept)
   router.write("POST /disputes/:id/counter", counter)
+  router.write("POST /disputes/:id/escalate", escalate)
+  router.background(
+    () => jobs.when_due(database, state => state.disputes.times(it => it.deadline), pass_deadline)
+  )
 }
 
 data Explanation is Json { reason: Reason }
@@ -44,7 +49,7 @@ fn claim_order(
     dispute = Dispute.open(id, order.credit, state.policy, stages, tx.user_id, sent.reason, tx.now)
     dispute_id = tx.new_id()
     state.disputes.insert(dispute_id, dispute)
-    http.json_of(201, summary(dispute_id, dispute))
+    http.json_of(201, summary(state, dispute_id, dispute))
   })
 }
 
@@ -62,7 +67,7 @@ fn list(caller: SignedIn<Text>, request: Request, search: Search) -> Listing<Sum
     Listing(state.disputes.all().reversed().page(search.from, search.limit, (id, dispute) => {
       if search.order is some(order) and order != dispute.order { return none }
       if search.status is some(status) and status != dispute.status { return none }
-      if viewer.may_see(dispute) { summary(id, dispute) } else { none }
+      if viewer.may_see(state, dispute) { summary(state, id, dispute) } else { none }
     }))
   })
 }
@@ -117,6 +122,20 @@ fn counter(caller: SignedIn<Text>, request: Request, id: Str, sent: NewProposal)
   })
 }
 
+fn escalate(caller: SignedIn<Text>, request: Request, id: Str, sent: Explanation) -> Response {
+  database.write(request, caller, (state, tx) => {
+    var dispute = access.writer(state, tx).dispute(state, id)
+    dispute.escalate(tx.user_id, sent.reason, tx.now)
+    save(edit state, tx, id, dispute)
+  })
+}
+
+fn pass_deadline(edit state: State, edit tx: Tx, id: Str) {
+  dispute = state.disputes.get(id) else panic("a row that's due is there")
+  _ = state.save_dispute(id, dispute, tx.now)
+}
+
 fn save(edit state: State, tx: Tx, id: Str, take dispute: Dispute) -> Response {
-  http.json_of(200, summary(id, state.save_dispute(id, dispute, tx.now)))
+  saved = state.save_dispute(id, dispute, tx.now)
+  http.json_of(200, summary(state, id, saved))
 }

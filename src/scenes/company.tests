@@ -125,3 +125,17 @@ pub fn Employee.counter(self, dispute: Str, shares: [(Employee, Str)]) -> Reply 
 pub fn Company.credit(self, order: Str = "SO-1") -> Text {
   @admin.api.get("/orders/{order}").json_at("shares")
 }
+
+pub fn Employee.escalate(self, dispute: Str) -> Reply { @api.post("{dispute}/escalate", a_reason) }
+
+// Has Ann claim the contested order, ask for all of it and declare a deadlock.
+pub fn Company.deadlock(self, order: Str = "SO-1") -> Text {
+  path = @open_dispute(order)
+  _ = @ann.counter(path, [(@ann, "1000")])
+  expect @ann.escalate(path).text_at("status") == "escalated"
+  path
+}
+
+pub fn judges(reply: Reply) -> List<Text> {
+  List.filled_by(reply.int_at("judges.size"), at => reply.text_at("judges.{at}"))
+}

@@ -1,0 +1,33 @@
+type Seat = Int where 0 <= it <= 5
+data Hire { role: Role, manager: Seat?, is_claimant: Bool }
+
+// The model numbers people by their place in the list, and a manager is always earlier in it.
+fn manager_of(hires: [Hire], person: Int) -> Int? {
+  manager = try hires[person].manager
+  if manager < person { manager } else { none }
+}
+
+fn is_above(hires: [Hire], boss: Int, person: Int) -> Bool {
+  manager_of(hires, person) is some(manager) and (manager == boss or is_above(hires, boss, manager))
+}
+
+test "the judge is the lowest shared manager who may rule, or else any arbiter" (hires: [Hire; 7]) {
+  var chart = OrgChart()
+  for at, hire in hires {
+    manager = manager_of(hires, at).map(number => "{number}")
+    chart.enroll("{at}", Person { name: "", role: hire.role, manager })
+  }
+
+  everyone = List.filled_by(hires.size, at => at)
+  claimants = everyone.filter(at => hires[at].is_claimant or at == 6)
+  neutral = everyone.filter(at => not claimants.has(at) and hires[at].role is not :former)
+  shared = neutral.filter(boss => claimants.all(claimant => is_above(hires, boss, claimant)))
+  lowest = shared.filter(boss => not shared.any(other => is_above(hires, boss, other)))
+  expected = if lowest.is_empty() {
+    neutral.filter(at => hires[at].role is :arbiter)
+  } else {
+    lowest
+  }
+
+  expect chart.judges(claimants.map(at => "{at}")) == expected.map(at => "{at}")
+}
