@@ -60,7 +60,16 @@ pub fn Viewer.order_to_claim(self, state: State, id: Str) -> Order {
 
 // Claimants keep this right after they leave, so that they can still defend their share.
 pub fn Viewer.may_see(self, state: State, dispute: Dispute) -> Bool {
-  dispute.claimants.has(@id) or may(@standing, :read_all_disputes) or state.judges(dispute).has(@id)
+  dispute.claimants.has(@id)
+    or may(@standing, :read_all_disputes)
+    or state.judges(dispute).has(@id)
+    or (dispute.ruled_by.has(@id) and may(@standing, :read_books))
+}
+
+pub fn Viewer.dispute_to_rule_on(self, state: State, id: Str) -> Dispute {
+  dispute = @dispute(state, id)
+  if not state.judges(dispute).has(@id) { fail not_allowed() }
+  dispute
 }
 
 // A dispute that the viewer may not see gets 404, as if it didn't exist.

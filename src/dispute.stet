@@ -7,9 +7,9 @@ import ./money { Amount }
 import ./policy { Policy, StageCredit, split_by_stage }
 import ./split { Split }
 
-pub type Status = negotiating | escalated | settled
+pub type Status = negotiating | escalated | ruled | settled
 
-pub type Source = policy | counter
+pub type Source = policy | counter | ruling
 
 // `by` is none for the policy's proposal.
 pub data Proposal {
@@ -25,7 +25,7 @@ const max_counters = 50
 
 pub type Reason = Text where 1 <= it.char_count() <= 2_000
 
-pub type Step = claimed | countered | accepted | escalated | settled
+pub type Step = claimed | countered | accepted | escalated | ruled | appealed | settled
 
 // `proposal` is the number of the one that was on the table once the step had been taken.
 pub data Event is Json { step: Step, at: Moment, by: Text?, reason: Reason?, proposal: Int }
@@ -42,6 +42,9 @@ pub type Dispute {
   pub readonly status: Status = :negotiating,
   pub readonly current: Proposal,
   pub readonly superseded: List<Proposal> = [],
+  pub readonly ruled_by: List<Text> = [],
+  pub readonly appellants: List<Text> = [],
+  pub readonly decided_at: Moment? = none,
   pub readonly history: List<Event> = [],
 }
   claim @current.split.total == @original.total
@@ -50,11 +53,26 @@ pub type Dispute {
   // allow(slow-guard): a dispute has only a few claimants, all of them enrolled by the admin.
   claim every person, _ in @original.shares { @claimants.has(person) }
 
-  // A dispute is settled only if every claimant has accepted the proposal.
+  // A dispute is settled only if every claimant has had their say.
   // allow(slow-guard): as above.
   claim if @status is :settled {
-    every person in @claimants { @current.accepted_by.has(person) }
+    @decided_at is some(decided) and every person in @claimants {
+      @current.accepted_by.has(person)
+        or (@current.source is :ruling
+          and (@appellants.has(person) or decided >= @current.at + 24h * @policy.appeal_days))
+    }
   }
+
+  claim if @status is :ruled { @current.source is :ruling }
+  claim if @status is :negotiating { @ruled_by.is_empty() }
+
+  // No claimant rules, nobody rules twice, and nobody appeals twice.
+  // allow(slow-guard): as above.
+  claim every judge in @ruled_by {
+    not @claimants.has(judge) and @ruled_by.count(other => other == judge) == 1
+  }
+  // allow(slow-guard): as above.
+  claim every person in @appellants { @appellants.count(other => other == person) == 1 }
 
 pub Dispute is store.Row
 
@@ -107,10 +125,10 @@ pub fn Dispute.counter(edit self, by: Str, shares: Map<Text, Amount>, reason: Re
 }
 
 // The claimant names the proposal, so that they can't accept one that replaced it as they were
-// reading.
+// reading. Accepting a ruling gives up the right to appeal it.
 pub fn Dispute.accept(edit self, by: Str, number: Int, now: Moment) {
   @check_claimant(by)
-  @check_status(:negotiating, now)
+  @check_status(if @status is :ruled { :ruled } else { :negotiating }, now)
   @check_is_current(number)
   if @current.accepted_by.has(by) { return }
   @current.accepted_by.push(by)
@@ -129,9 +147,46 @@ pub fn Dispute.escalate(edit self, by: Str, reason: Reason, now: Moment) {
   @record(:escalated, now, by, reason)
 }
 
+// The caller has to check that `by` is one of the dispute's judges, which takes the org chart.
+pub fn Dispute.rule(edit self, by: Str, shares: Map<Text, Amount>, reason: Reason, now: Moment) {
+  require not @claimants.has(by) and not @ruled_by.has(by)
+
+  @check_status(:escalated, now)
+  ruling = Proposal { source: :ruling, by, split: @split_of(shares), at: now }
+  @superseded.push(replace(edit @current, ruling))
+  @ruled_by.push(by)
+  @status = :ruled
+  @record(:ruled, now, by, reason)
+}
+
+// Each claimant has one appeal, which they can use against any of the dispute's rulings.
+pub fn Dispute.appeal(edit self, by: Str, number: Int, reason: Reason, now: Moment) {
+  @check_claimant(by)
+  @check_status(:ruled, now)
+  @check_is_current(number)
+  if not @may_appeal(by) {
+    fail error.conflict("you've used your appeal, or accepted this ruling", code: "no_appeal_left")
+  }
+
+  @appellants.push(by)
+  @status = :escalated
+  @record(:appealed, now, by, reason)
+}
+
+fn Dispute.may_appeal(self, person: Str) -> Bool {
+  not @appellants.has(person) and not @current.accepted_by.has(person)
+}
+
 // Takes whichever step follows by itself. Call it after each of the others, and at the deadline.
 pub fn Dispute.advance(edit self, now: Moment) {
-  if @status is :negotiating and @claimants.all(person => @current.accepted_by.has(person)) {
+  is_decided = match @status {
+    :negotiating => @claimants.all(person => @current.accepted_by.has(person))
+    :ruled => @is_overdue(now) or not @claimants.any(person => @may_appeal(person))
+    :escalated | :settled => false
+  }
+
+  if is_decided {
+    @decided_at = now
     @status = :settled
     @record(:settled, now, none)
   } else if @is_overdue(now) {
@@ -153,6 +208,7 @@ pub fn Dispute.split_of(self, shares: Map<Text, Amount>) -> Split {
 pub fn Dispute.deadline(self) -> Moment? {
   match @status {
     :negotiating => @opened_at + 24h * @policy.negotiation_days
+    :ruled => @current.at + 24h * @policy.appeal_days
     :escalated | :settled => none
   }
 }
@@ -162,6 +218,12 @@ fn Dispute.is_overdue(self, now: Moment) -> Bool {
 }
 
 pub fn Dispute.is_open(self) -> Bool { @status is not :settled }
+
+// Whether a ruling in this dispute is final for this person. Otherwise they could get any number of
+// appeals, by claiming the order again.
+pub fn Dispute.binds(self, person: Str) -> Bool {
+  @status is :settled and @current.source is :ruling and @claimants.has(person)
+}
 
 // Proposals are numbered from 1, which is the policy's.
 pub fn Dispute.current_number(self) -> Int { @superseded.size + 1 }

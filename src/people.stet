@@ -58,14 +58,22 @@ pub fn OrgChart.managers_of(self, id: Str) -> List<Text> {
 }
 
 // Returns who may rule on a dispute. That's the claimants' lowest shared manager, passing over any
-// who is a claimant or has left. If there's none, it's each arbiter who isn't a claimant.
-pub fn OrgChart.judges(self, claimants: [Text]) -> List<Text> {
-  claim every judge in result { not claimants.has(judge) }
+// who is a claimant or has left. On appeal it also passes over those who have ruled, and anyone
+// below them. If no manager is left, it's each arbiter who is neither a claimant nor an earlier
+// judge.
+pub fn OrgChart.judges(self, claimants: [Text], earlier_judges: [Text]) -> List<Text> {
+  claim every judge in result { not claimants.has(judge) and not earlier_judges.has(judge) }
 
+  involved = claimants + earlier_judges
   chains = claimants.map(claimant => @managers_of(claimant))
-  manager = lowest_shared(chains, id => not claimants.has(id) and @person(id).role is not :former)
+  manager = lowest_shared(chains, id => {
+    not involved.has(id)
+      and @person(id).role is not :former
+      and not @managers_of(id).any(above => earlier_judges.has(above))
+  })
+
   if manager is some(id) { return [id] }
-  @people.all_with_key(it => it.role, Role.arbiter.name).keys().filter(id => not claimants.has(id))
+  @people.all_with_key(it => it.role, Role.arbiter.name).keys().filter(id => not involved.has(id))
 }
 
 // Each chain is one person's managers, from the bottom up. The chart is a tree, so the managers

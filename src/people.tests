@@ -1,5 +1,6 @@
 type Seat = Int where 0 <= it <= 5
-data Hire { role: Role, manager: Seat?, is_claimant: Bool }
+type Part = bystander | claimant | earlier_judge
+data Hire { role: Role, manager: Seat?, part: Part }
 
 // The model numbers people by their place in the list, and a manager is always earlier in it.
 fn manager_of(hires: [Hire], person: Int) -> Int? {
@@ -19,9 +20,13 @@ test "the judge is the lowest shared manager who may rule, or else any arbiter" 
   }
 
   everyone = List.filled_by(hires.size, at => at)
-  claimants = everyone.filter(at => hires[at].is_claimant or at == 6)
-  neutral = everyone.filter(at => not claimants.has(at) and hires[at].role is not :former)
-  shared = neutral.filter(boss => claimants.all(claimant => is_above(hires, boss, claimant)))
+  claimants = everyone.filter(at => hires[at].part is :claimant or at == 6)
+  earlier = everyone.filter(at => hires[at].part is :earlier_judge and at != 6)
+  neutral =
+    everyone.filter(at => not (claimants + earlier).has(at) and hires[at].role is not :former)
+  shared = neutral
+    .filter(boss => claimants.all(claimant => is_above(hires, boss, claimant)))
+    .filter(boss => not earlier.any(judge => is_above(hires, judge, boss)))
   lowest = shared.filter(boss => not shared.any(other => is_above(hires, boss, other)))
   expected = if lowest.is_empty() {
     neutral.filter(at => hires[at].role is :arbiter)
@@ -29,5 +34,6 @@ test "the judge is the lowest shared manager who may rule, or else any arbiter" 
     lowest
   }
 
-  expect chart.judges(claimants.map(at => "{at}")) == expected.map(at => "{at}")
+  expect chart.judges(claimants.map(at => "{at}"), earlier.map(at => "{at}"))
+    == expected.map(at => "{at}")
 }

@@ -62,7 +62,7 @@ pub fn State.effects(self, dispute: Dispute, split: Split) -> Map<Text, Effect> 
 // Returns who may rule on the dispute now. It goes by today's org chart, so a dispute doesn't stay
 // with a manager who has moved or left.
 pub fn State.judges(self, dispute: Dispute) -> List<Text> {
-  if dispute.status is :escalated { @chart.judges(dispute.claimants) } else { [] }
+  if dispute.status is :escalated { @chart.judges(dispute.claimants, dispute.ruled_by) } else { [] }
 }
 
 fn State.disputed_order(self, dispute: Dispute) -> Order {
@@ -161,6 +161,15 @@ pub State is saved_state.Stored {
     })
 
     tx.guard_rule("nobody acts on a dispute in someone else's name", in_own_name)
+
+    judges_rule = disputes.all_changes(before.disputes, (_, earlier, changed) => {
+      (some(was), some(dispute)) = (earlier, changed) else return true
+      is_new_ruling =
+        dispute.current.source is :ruling and dispute.current_number() != was.current_number()
+      not is_new_ruling or before.judges(was).has(tx.user_id)
+    })
+
+    tx.guard_rule("only a dispute's judge rules on it", judges_rule)
   }
 }
 
@@ -171,6 +180,7 @@ fn is_own_doing(user: Str, earlier: Dispute?, dispute: Dispute) -> Bool {
   was = earlier else return proposal.by is none and proposal.accepted_by.is_empty()
   is_same_proposal = Proposal { ..proposal, accepted_by: was.current.accepted_by } == was.current
   (is_same_proposal or proposal.by == user)
+    and (dispute.appellants == was.appellants or dispute.appellants == was.appellants + [user])
     and proposal.accepted_by.all(
       person => person == user or (is_same_proposal and was.current.accepted_by.has(person))
     )

@@ -1,7 +1,9 @@
 // These tests break each rule in `State.rules` on purpose. The routes never do, so nothing else
 // would notice if a rule were weakened or removed.
+import error
 import time { Date }
 import ./commission { Tier }
+import ./money { Amount }
 import ./order { StageDates }
 import ./people { Person }
 import ./split { Split }
@@ -113,8 +115,12 @@ test "a dispute starts from its order's credit, and keeps its terms" {
 
 // Has these people accept the policy's proposal, which gives everything to Bo.
 fn accept_as(edit state: State, claimants: [Str]) {
+  act(edit state, dispute => for person in claimants { dispute.accept(person, 1, Moment.epoch()) })
+}
+
+fn act(edit state: State, step: fn(edit Dispute) fails error.Error) {
   var dispute = state.disputes.get("d") else panic("the test opened it")
-  for person in claimants { dispute.accept(person, 1, Moment.epoch()) }
+  step(edit dispute)
   _ = state.save_dispute("d", dispute, Moment.epoch())
 }
 
@@ -140,4 +146,37 @@ test "credit moves only as a dispute over it is settled" {
 test "nobody accepts in someone else's name" {
   expect is_allowed(disputed(), "ann", state => accept_as(edit state, ["ann"]))
   expect not is_allowed(disputed(), "bo", state => accept_as(edit state, ["ann", "bo"]))
+}
+
+const all_to_bo = Map.of_pairs<Text, Amount>([("bo", 100)])
+
+// Ann and Bo are deadlocked, and have no manager. Mia is an arbiter.
+fn deadlocked() -> State {
+  var state = disputed()
+  state.chart.enroll("mia", Person { name: "mia", role: :arbiter, manager: none })
+  act(edit state, dispute => {
+    dispute.counter("bo", all_to_bo, "It's mine.", Moment.epoch())
+    dispute.escalate("bo", "Ann won't answer.", Moment.epoch())
+  })
+
+  state
+}
+
+fn rule_as(edit state: State, judge: Str) {
+  act(edit state, dispute => dispute.rule(judge, all_to_bo, "It's Bo's.", Moment.epoch()))
+}
+
+test "only a dispute's judge rules on it" {
+  expect is_allowed(deadlocked(), "mia", state => rule_as(edit state, "mia"))
+  expect not is_allowed(deadlocked(), "fay", state => rule_as(edit state, "fay"))
+  expect not is_allowed(deadlocked(), "mia", state => rule_as(edit state, "fay"))
+}
+
+test "nobody spends someone else's appeal" {
+  var ruled = deadlocked()
+  rule_as(edit ruled, "mia")
+  user = each("ann", "bo")
+  expect (user == "ann") == is_allowed(ruled, user, state => {
+    act(edit state, dispute => dispute.appeal("ann", 3, "It's mine.", Moment.epoch()))
+  })
 }

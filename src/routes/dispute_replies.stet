@@ -69,6 +69,7 @@ pub data Details is Json {
   summary: format.Flat<Summary>,
   original_shares: Map<Text, Amount>,
   stages: List<StageCredit>,
+  appellants: List<Text>,
   proposals: List<ProposalReply>,
   effects: Map<Text, Effect>,
   history: List<Event>,
@@ -80,6 +81,7 @@ pub fn details(state: State, id: Str, dispute: Dispute) -> Details {
     summary: format.Flat(summary(state, id, dispute)),
     original_shares: dispute.original.shares,
     stages: dispute.stages,
+    appellants: dispute.appellants,
     proposals: List.filled_by(proposals.size, at => proposal_reply(at + 1, proposals[at])),
     effects: state.effects(dispute, dispute.current.split),
     history: dispute.history,

@@ -23,6 +23,8 @@ pub fn add_routes(edit router: http.Router<Text>) {
   router.write("POST /disputes/:id/accept", accept)
   router.write("POST /disputes/:id/counter", counter)
   router.write("POST /disputes/:id/escalate", escalate)
+  router.write("POST /disputes/:id/rule", rule)
+  router.write("POST /disputes/:id/appeal", appeal)
   router.background(
     () => jobs.when_due(database, state => state.disputes.times(it => it.deadline), pass_deadline)
   )
@@ -43,6 +45,10 @@ fn claim_order(
       var dispute = found
       dispute.join(tx.user_id, sent.reason, tx.now)
       return save(edit state, tx, dispute_id, dispute)
+    }
+
+    if state.disputes.all_with_key(it => it.order, id).any(row => row.value().binds(tx.user_id)) {
+      fail error.conflict("you've had a final ruling on this order", code: "already_ruled")
     }
 
     stages = state.policy.reconstruct(state.ownership, order)
@@ -126,6 +132,24 @@ fn escalate(caller: SignedIn<Text>, request: Request, id: Str, sent: Explanation
   database.write(request, caller, (state, tx) => {
     var dispute = access.writer(state, tx).dispute(state, id)
     dispute.escalate(tx.user_id, sent.reason, tx.now)
+    save(edit state, tx, id, dispute)
+  })
+}
+
+fn rule(caller: SignedIn<Text>, request: Request, id: Str, sent: NewProposal) -> Response {
+  database.write(request, caller, (state, tx) => {
+    var dispute = access.writer(state, tx).dispute_to_rule_on(state, id)
+    dispute.rule(tx.user_id, sent.shares, sent.reason, tx.now)
+    save(edit state, tx, id, dispute)
+  })
+}
+
+data Appeal is Json { proposal: Int, reason: Reason }
+
+fn appeal(caller: SignedIn<Text>, request: Request, id: Str, sent: Appeal) -> Response {
+  database.write(request, caller, (state, tx) => {
+    var dispute = access.writer(state, tx).dispute(state, id)
+    dispute.appeal(tx.user_id, sent.proposal, sent.reason, tx.now)
     save(edit state, tx, id, dispute)
   })
 }

@@ -139,3 +139,11 @@ pub fn Company.deadlock(self, order: Str = "SO-1") -> Text {
 pub fn judges(reply: Reply) -> List<Text> {
   List.filled_by(reply.int_at("judges.size"), at => reply.text_at("judges.{at}"))
 }
+
+pub fn Employee.rule(self, dispute: Str, shares: [(Employee, Str)]) -> Reply {
+  @api.post("{dispute}/rule", proposal_json(shares))
+}
+
+pub fn Employee.appeal(self, dispute: Str, number: Int) -> Reply {
+  @api.post("{dispute}/appeal", json.object().put("proposal", number).put("reason", "No.").finish())
+}

@@ -1,0 +1,64 @@
+import server/scenarios { day, wait }
+import ./company { Company, found_company, hire, judges, refusal, shares_json, with_server }
+
+with scenarios
+
+test "a ruling moves no credit until the time to appeal has passed, and is then final" {
+  with_server(() => {
+    company = found_company()
+    Company { admin, vic, mia, ann, bo, cy, fay } = company
+    path = company.deadlock()
+    for other in [ann, fay, admin] { expect other.rule(path, [(ann, "1000")]).status() == 403 }
+    expect vic.rule(path, [(ann, "1000")]).status() == 404
+    expect refusal(mia.rule(path, [(ann, "900"), (mia, "100")])) == "400 not_a_claimant"
+    expect mia.rule(path, [(ann, "700"), (bo, "300")]).text_at("status") == "ruled"
+    expect mia.rule(path, [(ann, "1000")]).status() == 403
+
+    _ = ann.accept(path, 3)
+    expect refusal(ann.appeal(path, 3)) == "409 no_appeal_left"
+    wait(7 * day - 1m)
+    expect company.credit() == shares_json([(bo, "1000.00")])
+    wait(2m)
+    expect company.credit() == shares_json([(ann, "700.00"), (bo, "300.00")])
+    expect refusal(bo.appeal(path, 3)) == "409 wrong_status"
+
+    // Bo can't start again, but the ruling doesn't bind someone who wasn't heard.
+    expect refusal(bo.claim_order()) == "409 already_ruled"
+    expect cy.claim_order().status() == 201
+  })
+}
+
+test "each claimant can appeal once, each time to someone new" {
+  with_server(() => {
+    company = found_company()
+    Company { admin, vic, mia, ann, bo, .. } = company
+    art = hire(admin, "art", "arbiter")
+    path = company.deadlock()
+    _ = mia.rule(path, [(bo, "1000")])
+    expect judges(ann.appeal(path, 3)) == [vic.id]
+    wait(8 * day)
+    expect mia.rule(path, [(bo, "1000")]).status() == 403
+
+    // Bo won the first ruling, so this is the first that cuts his share.
+    expect vic.rule(path, [(ann, "900"), (bo, "100")]).text_at("status") == "ruled"
+    expect refusal(ann.appeal(path, 4)) == "409 no_appeal_left"
+    expect refusal(bo.appeal(path, 3)) == "409 not_current"
+    expect judges(bo.appeal(path, 4)) == [art.id]
+    expect company.credit() == shares_json([(bo, "1000.00")])
+
+    // Nobody has an appeal left, so there's nothing to wait for.
+    expect art.rule(path, [(ann, "600"), (bo, "400")]).text_at("status") == "settled"
+    expect company.credit() == shares_json([(ann, "600.00"), (bo, "400.00")])
+  })
+}
+
+test "a ruling that everyone accepts takes effect at once" {
+  with_server(() => {
+    company = found_company()
+    Company { mia, ann, bo, .. } = company
+    path = company.deadlock()
+    _ = mia.rule(path, [(ann, "1000")])
+    expect bo.accept(path, 3).text_at("status") == "ruled"
+    expect ann.accept(path, 3).text_at("status") == "settled"
+  })
+}
