@@ -7,7 +7,7 @@ import ./money { Amount }
 import ./policy { Policy, StageCredit, split_by_stage }
 import ./split { Split }
 
-pub type Status = negotiating | escalated | ruled | settled
+pub type Status = negotiating | escalated | ruled | awaiting_finance | settled | rejected
 
 pub type Source = policy | counter | ruling
 
@@ -25,7 +25,16 @@ const max_counters = 50
 
 pub type Reason = Text where 1 <= it.char_count() <= 2_000
 
-pub type Step = claimed | countered | accepted | escalated | ruled | appealed | settled
+pub type Step =
+  | claimed
+  | countered
+  | accepted
+  | escalated
+  | ruled
+  | appealed
+  | sent_to_finance
+  | settled
+  | rejected
 
 // `proposal` is the number of the one that was on the table once the step had been taken.
 pub data Event is Json { step: Step, at: Moment, by: Text?, reason: Reason?, proposal: Int }
@@ -53,9 +62,9 @@ pub type Dispute {
   // allow(slow-guard): a dispute has only a few claimants, all of them enrolled by the admin.
   claim every person, _ in @original.shares { @claimants.has(person) }
 
-  // A dispute is settled only if every claimant has had their say.
+  // A dispute is decided only if every claimant has had their say.
   // allow(slow-guard): as above.
-  claim if @status is :settled {
+  claim if @status is :awaiting_finance | :settled {
     @decided_at is some(decided) and every person in @claimants {
       @current.accepted_by.has(person)
         or (@current.source is :ruling
@@ -177,18 +186,31 @@ fn Dispute.may_appeal(self, person: Str) -> Bool {
   not @appellants.has(person) and not @current.accepted_by.has(person)
 }
 
+// Finance's answer to a change in a closed quarter. The caller has to check that `by` is in
+// finance.
+pub fn Dispute.review(edit self, by: Str, is_approved: Bool, reason: Reason, now: Moment) {
+  if @claimants.has(by) {
+    fail error.forbidden("a claimant can't review their own dispute", code: "is_claimant")
+  }
+
+  @check_status(:awaiting_finance, now)
+  @status = if is_approved { :settled } else { :rejected }
+  @record(if is_approved { :settled } else { :rejected }, now, by, reason)
+}
+
 // Takes whichever step follows by itself. Call it after each of the others, and at the deadline.
-pub fn Dispute.advance(edit self, now: Moment) {
+pub fn Dispute.advance(edit self, is_quarter_closed: Bool, now: Moment) {
   is_decided = match @status {
     :negotiating => @claimants.all(person => @current.accepted_by.has(person))
     :ruled => @is_overdue(now) or not @claimants.any(person => @may_appeal(person))
-    :escalated | :settled => false
+    :escalated | :awaiting_finance | :settled | :rejected => false
   }
 
   if is_decided {
     @decided_at = now
-    @status = :settled
-    @record(:settled, now, none)
+    needs_finance = is_quarter_closed and @current.split != @original
+    @status = if needs_finance { :awaiting_finance } else { :settled }
+    @record(if needs_finance { :sent_to_finance } else { :settled }, now, none)
   } else if @is_overdue(now) {
     @status = :escalated
     @record(:escalated, now, none)
@@ -209,7 +231,7 @@ pub fn Dispute.deadline(self) -> Moment? {
   match @status {
     :negotiating => @opened_at + 24h * @policy.negotiation_days
     :ruled => @current.at + 24h * @policy.appeal_days
-    :escalated | :settled => none
+    :escalated | :awaiting_finance | :settled | :rejected => none
   }
 }
 
@@ -217,7 +239,7 @@ fn Dispute.is_overdue(self, now: Moment) -> Bool {
   @deadline() is some(deadline) and now >= deadline
 }
 
-pub fn Dispute.is_open(self) -> Bool { @status is not :settled }
+pub fn Dispute.is_open(self) -> Bool { @status is not :settled | :rejected }
 
 // Whether a ruling in this dispute is final for this person. Otherwise they could get any number of
 // appeals, by claiming the order again.

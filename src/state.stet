@@ -1,4 +1,5 @@
 // The stored data, and the rules that every change to it has to pass.
+import error
 import server/saved_state { Tx }
 import server/store
 import ./commission { Plan, Sale }
@@ -21,11 +22,22 @@ pub type State {
   pub orders: store.Table<Text, Order, store.InMemory, OrderIndexes> = store.Table(),
   pub disputes: store.Table<Text, Dispute, store.InMemory, DisputeIndexes> = store.Table(),
   pub plans: store.Table<Quarter, Plan> = store.Table(),  // by the first quarter that each covers
+  pub closed_through: Quarter? = none,
 }
 
 pub State is store.Tables
 
 pub const database = saved_state.Database<State>.new()
+
+pub fn State.is_closed(self, quarter: Quarter) -> Bool {
+  @closed_through is some(last) and quarter <= last
+}
+
+pub fn State.check_open(self, quarter: Quarter) {
+  if @is_closed(quarter) {
+    fail error.conflict("that quarter is closed", code: "quarter_closed")
+  }
+}
 
 pub fn State.plan_for(self, quarter: Quarter) -> Plan? {
   @plans.all().through(quarter).reversed().limit(1).values().first()
@@ -73,7 +85,7 @@ fn State.disputed_order(self, dispute: Dispute) -> Order {
 // This is the only place where credit moves.
 pub fn State.save_dispute(edit self, id: Str, take dispute: Dispute, now: Moment) -> Dispute {
   var order = @disputed_order(dispute)
-  dispute.advance(now)
+  dispute.advance(@is_closed(order.quarter()), now)
   if dispute.status is :settled {
     order.credit = dispute.current.split
     order.settled_by = id
@@ -91,7 +103,7 @@ pub State is saved_state.Stored {
   // saved. Each rule has a test in state.tests.
   fn rules(before: State, after: State, edit tx: Tx) {
     // A new table won't compile until it's listed here.
-    State { chart, ownership, policy, orders, disputes, plans } = after
+    State { chart, ownership, policy, orders, disputes, plans, closed_through } = after
     is_admin = tx.role >= admin_role
     is_finance = before.chart.people.get(tx.user_id)?.role == :finance
 
@@ -170,6 +182,23 @@ pub State is saved_state.Stored {
     })
 
     tx.guard_rule("only a dispute's judge rules on it", judges_rule)
+
+    finance_approves = orders.all_changes(before.orders, (_, earlier, changed) => {
+      order = changed else return true
+      if not before.is_closed(order.quarter()) or earlier?.credit == order.credit { return true }
+      is_finance
+        and order.settled_by is some(id)
+        and before.disputes.get(id) is some(dispute)
+        and dispute.status is :awaiting_finance
+        and not dispute.claimants.has(tx.user_id)
+    })
+
+    tx.guard_rule("credit in a closed quarter moves only with finance's approval", finance_approves)
+
+    stays_closed = (is_finance or closed_through == before.closed_through)
+      and not (before.closed_through is some(last) and not after.is_closed(last))
+      and plans.all_changes(before.plans, (quarter, _, _) => not before.is_closed(quarter))
+    tx.guard_rule("finance closes a quarter for good, along with its plan", stays_closed)
   }
 }
 

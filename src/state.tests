@@ -180,3 +180,31 @@ test "nobody spends someone else's appeal" {
     act(edit state, dispute => dispute.appeal("ann", 3, "It's mine.", Moment.epoch()))
   })
 }
+
+test "credit in a closed quarter moves only with finance's approval" {
+  var state = disputed()
+  state.closed_through = first_quarter
+  expect not is_allowed(state, "admin", after => after.orders.insert("2", sample_order()))
+
+  accept_as(edit state, ["ann", "bo"])
+  state.chart.enroll("bo", Person { name: "bo", role: :finance, manager: none })
+  user = each("fay", "bo", "mia", "admin")
+  expect (user == "fay") == is_allowed(state, user, after => {
+    act(edit after, dispute => dispute.review("fay", true, "Seen.", Moment.epoch()))
+  })
+}
+
+test "finance closes a quarter for good, along with its plan" {
+  var state = staffed()
+  expect is_allowed(state, "fay", after => after.closed_through = first_quarter)
+  expect not is_allowed(state, "admin", after => after.closed_through = first_quarter)
+
+  state.closed_through = first_quarter
+  expect not is_allowed(state, "fay", after => after.closed_through = none)
+  expect not is_allowed(state, "fay", after => after.closed_through = Quarter {
+    year: 2026,
+    number: 4,
+  })
+
+  expect not is_allowed(state, "fay", after => after.plans.put(first_quarter, flat_plan))
+}

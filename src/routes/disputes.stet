@@ -25,6 +25,7 @@ pub fn add_routes(edit router: http.Router<Text>) {
   router.write("POST /disputes/:id/escalate", escalate)
   router.write("POST /disputes/:id/rule", rule)
   router.write("POST /disputes/:id/appeal", appeal)
+  router.write("POST /disputes/:id/review", review)
   router.background(
     () => jobs.when_due(database, state => state.disputes.times(it => it.deadline), pass_deadline)
   )
@@ -150,6 +151,18 @@ fn appeal(caller: SignedIn<Text>, request: Request, id: Str, sent: Appeal) -> Re
   database.write(request, caller, (state, tx) => {
     var dispute = access.writer(state, tx).dispute(state, id)
     dispute.appeal(tx.user_id, sent.proposal, sent.reason, tx.now)
+    save(edit state, tx, id, dispute)
+  })
+}
+
+data Review is Json { approve: Bool, reason: Reason }
+
+fn review(caller: SignedIn<Text>, request: Request, id: Str, sent: Review) -> Response {
+  database.write(request, caller, (state, tx) => {
+    viewer = access.writer(state, tx)
+    viewer.permit(:manage_pay)
+    var dispute = viewer.dispute(state, id)
+    dispute.review(tx.user_id, sent.approve, sent.reason, tx.now)
     save(edit state, tx, id, dispute)
   })
 }

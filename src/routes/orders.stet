@@ -57,6 +57,7 @@ fn book(caller: SignedIn<Text>, request: Request, new: NewOrder) -> Response {
       else fail error.conflict("nobody held the account at the close", code: "not_held")
 
     order = Order { account, value, dates, credit: Split.whole(closer.person, value) }
+    state.check_open(order.quarter())
     if state.plan_for(order.quarter()) is none {
       fail error.conflict("finance hasn't set a plan for that quarter", code: "no_plan")
     }

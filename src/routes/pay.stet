@@ -1,4 +1,4 @@
-// The routes for commission plans and statements.
+// The routes for quarters, their commission plans, and statements.
 import error
 import json { Json }
 import time { Date }
@@ -13,15 +13,16 @@ import /src/state { database }
 pub fn add_routes(edit router: http.Router<Text>) {
   router.read("GET /quarters/:quarter", show_quarter)
   router.write("PUT /quarters/:quarter/plan", set_plan)
+  router.write("POST /quarters/:quarter/close", close)
   router.read("GET /people/:id/statements/:quarter", statement)
 }
 
-data QuarterReply is Json { quarter: Quarter, plan: Plan? }
+data QuarterReply is Json { quarter: Quarter, is_closed: Bool, plan: Plan? }
 
 fn show_quarter(caller: SignedIn<Text>, request: Request, quarter: Quarter) -> QuarterReply {
   database.read(request, state => {
     access.viewer(state, caller).permit(:read_books)
-    QuarterReply { quarter, plan: state.plan_for(quarter) }
+    QuarterReply { quarter, is_closed: state.is_closed(quarter), plan: state.plan_for(quarter) }
   })
 }
 
@@ -30,7 +31,21 @@ data NewPlan is Json { tiers: Tiers }
 fn set_plan(caller: SignedIn<Text>, request: Request, quarter: Quarter, new: NewPlan) -> Response {
   database.write(request, caller, (state, tx) => {
     access.writer(state, tx).permit(:manage_pay)
+    state.check_open(quarter)
     state.plans.put(quarter, Plan { tiers: new.tiers })
+    http.empty(204)
+  })
+}
+
+// Closes this quarter and all earlier ones.
+fn close(caller: SignedIn<Text>, request: Request, quarter: Quarter) -> Response {
+  database.write(request, caller, (state, tx) => {
+    access.writer(state, tx).permit(:manage_pay)
+    if time.date(tx.now) <= quarter.last_day() {
+      fail error.conflict("that quarter hasn't ended", code: "not_ended")
+    }
+
+    if not state.is_closed(quarter) { state.closed_through = quarter }
     http.empty(204)
   })
 }

@@ -147,3 +147,12 @@ pub fn Employee.rule(self, dispute: Str, shares: [(Employee, Str)]) -> Reply {
 pub fn Employee.appeal(self, dispute: Str, number: Int) -> Reply {
   @api.post("{dispute}/appeal", json.object().put("proposal", number).put("reason", "No.").finish())
 }
+
+pub fn Employee.review(self, dispute: Str, approve: Bool) -> Reply {
+  @api.post(
+    "{dispute}/review",
+    json.object().put("approve", approve).put("reason", "Seen.").finish(),
+  )
+}
+
+pub fn Employee.close(self, quarter: Str) -> Reply { @api.post("/quarters/{quarter}/close", "") }

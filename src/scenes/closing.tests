@@ -1,0 +1,93 @@
+import tasks
+import server/scenarios { day, wait }
+import ./company {
+  Company, book, book_contested, enroll, found_company, log_in, order_json, refusal, shares_json,
+  usual_plan, with_server,
+}
+
+with scenarios
+
+// Books an order that closed in 2026, all of which is Ann's, and has Bo ask for 400 of it.
+fn dispute_last_year(company: Company) -> Text {
+  expect book(company.admin, "SO-1", "acme", "1000", "2026-12-31").status() == 201
+  path = "/disputes/{company.bo.claim_order().text_at("id")}"
+  expect company.bo.counter(path, [(company.ann, "600"), (company.bo, "400")]).status() == 200
+  path
+}
+
+test "finance closes a quarter once it has ended, which fixes its orders and its plan" {
+  with_server(() => {
+    Company { admin, ann, fay, .. } = found_company()
+    expect refusal(admin.close("2026-Q4")) == "403 not_allowed"
+    expect refusal(fay.close("2027-Q1")) == "409 not_ended"
+    for quarter in ["2026-Q4", "2026-Q1"] { expect fay.close(quarter).status() == 204 }
+    expect ann.api.get("/quarters/2026-Q4").json_at("is_closed") == "true"
+    expect refusal(book(admin, "SO-1", "acme", "5", "2026-07-01")) == "409 quarter_closed"
+    expect refusal(fay.api.put("/quarters/2026-Q4/plan", usual_plan)) == "409 quarter_closed"
+    expect book(admin, "SO-1", "acme", "5", "2027-01-01").status() == 201
+  })
+}
+
+test "a quarter that closes during a dispute needs approval from a neutral person in finance" {
+  with_server(() => {
+    company = found_company()
+    Company { admin, mia, ann, bo, fay, .. } = company
+    path = dispute_last_year(company)
+    _ = fay.close("2026-Q4")
+    expect refusal(fay.review(path, true)) == "409 wrong_status"
+    expect ann.accept(path, 2).text_at("status") == "awaiting_finance"
+
+    _ = enroll(admin, bo, "finance", mia)
+    expect refusal(bo.review(path, true)) == "403 is_claimant"
+    for other in [ann, admin] {
+      expect refusal(other.review(path, true)) == "403 not_allowed"
+    }
+
+    expect company.credit() == shares_json([(ann, "1000.00")])
+
+    expect fay.review(path, true).text_at("status") == "settled"
+    expect company.credit() == shares_json([(ann, "600.00"), (bo, "400.00")])
+    expect refusal(fay.review(path, false)) == "409 wrong_status"
+  })
+}
+
+test "a ruling waits for finance too, whose rejection leaves the credit and allows a new claim" {
+  with_server(() => {
+    company = found_company()
+    Company { mia, ann, bo, fay, .. } = company
+    path = dispute_last_year(company)
+    _ = bo.escalate(path)
+    _ = mia.rule(path, [(bo, "1000")])
+    _ = fay.close("2026-Q4")
+    wait(8 * day)
+    expect fay.api.get("/disputes?status=awaiting_finance").int_at("items.size") == 1
+    expect fay.review(path, false).text_at("status") == "rejected"
+    expect company.credit() == shares_json([(ann, "1000.00")])
+    expect bo.claim_order().status() == 201
+  })
+}
+
+test "an outcome that changes nothing needs no approval" {
+  with_server(() => {
+    company = found_company()
+    Company { ann, bo, fay, .. } = company
+    path = dispute_last_year(company)
+    _ = fay.close("2026-Q4")
+    _ = bo.counter(path, [(ann, "1000"), (bo, "0")])
+    expect ann.accept(path, 3).text_at("status") == "settled"
+  })
+}
+
+test "a closing that races the last acceptance never lets credit move after it" {
+  with_server(() => {
+    company = found_company()
+    Company { ann, fay, .. } = company
+    path = dispute_last_year(company)
+    seen = simulate(only: [], () => tasks.map_index(2, i => {
+      _ = if i == 0 { fay.close("2026-Q4") } else { ann.accept(path, 2) }
+      company.credit()
+    }))
+
+    expect company.credit() == seen[0]
+  })
+}
