@@ -29,7 +29,10 @@ pub fn Plan.commission(self, sold: Money, share: Amount) -> Money {
 
   // Each tier adds its rise in rate to the part of the share that lies above its threshold.
   var ten_thousandths_of_cents = 0, rate: Rate = 0
-  for tier in @tiers {
+  for at, tier in @tiers {
+    invariant rate == if at == 0 { 0 } else { @tiers[at - 1].rate }
+    invariant 0 <= ten_thousandths_of_cents <= share.units * rate.units
+
     above = min(max(sold + share - tier.from, 0), share)
     ten_thousandths_of_cents += above.units * (tier.rate - rate).units
     rate = tier.rate

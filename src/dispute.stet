@@ -85,6 +85,20 @@ pub type Dispute {
 
 pub Dispute is store.Row
 
+// The harm, in a salesperson's words: I never lose any of my share unless I accepted that split, or
+// it's a ruling and I've either had my appeal or let the time for it run out.
+pub proof fn nobody_loses_unheard(dispute: Dispute, person: Text) {
+  require dispute.status is :settled
+  require dispute.current.split.share(person) < dispute.original.share(person)
+
+  spec outcome = dispute.current
+  claim outcome.accepted_by.has(person)
+    or (outcome.source is :ruling and dispute.appellants.has(person))
+    or (outcome.source is :ruling
+      and dispute.decided_at is some(decided)
+      and decided >= outcome.at + 24h * dispute.policy.appeal_days)
+}
+
 // Everyone who has a share, or who would get one under the policy, becomes a claimant too.
 pub fn Dispute.open(
   order: Str,
@@ -170,6 +184,18 @@ pub fn Dispute.rule(edit self, by: Str, shares: Map<Text, Amount>, reason: Reaso
 
 // Each claimant has one appeal, which they can use against any of the dispute's rulings.
 pub fn Dispute.appeal(edit self, by: Str, number: Int, reason: Reason, now: Moment) {
+  // An appeal that's in time is never turned away.
+  claim succeeds
+    == (old @status is :ruled
+      and number == (old self).current_number()
+      and now < old @current.at + 24h * @policy.appeal_days
+      and @claimants.has(by)
+      and not (old @appellants).has(by)
+      and not (old @current.accepted_by).has(by))
+  claim if succeeds {
+    @status is :escalated and @appellants == old @appellants + [by]
+  }
+
   @check_claimant(by)
   @check_status(:ruled, now)
   @check_is_current(number)
