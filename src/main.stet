@@ -1,5 +1,5 @@
 // A service that resolves competing claims to a sale. routes/ has the HTTP API, access.stet says
-// who may use it, and state.stet has the data and the rules on every change to it. NOTES.md lists
+// who may use it, state.stet has the data, and rules.stet checks each change. NOTES.md lists
 // what must always hold.
 import cores
 import settings

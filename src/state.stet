@@ -1,15 +1,16 @@
-// The stored data, and the rules that every change to it has to pass.
+// The stored data, and the questions and changes that take more than one of its tables.
 import error
 import server/saved_state { Tx }
 import server/store
 import ./commission { Plan, Sale }
-import ./dispute { Dispute, DisputeIndexes, Proposal }
+import ./dispute { Dispute, DisputeIndexes }
 import ./effect { Effect, effect_of }
 import ./order { Order, OrderIndexes }
 import ./ownership { Ownership }
 import ./people { OrgChart }
 import ./policy { Policy, default_policy }
 import ./quarter { Quarter }
+import ./rules
 import ./split { Split }
 
 // The sign-in role of the admin, who keeps the books and is never in the org chart.
@@ -100,117 +101,32 @@ pub State is saved_state.Stored {
   keeps_members = true
 
   // This runs after every change, whichever route or job made it. If a rule is broken, nothing is
-  // saved. Each rule has a test in state.tests.
+  // saved. Each rule is a function in rules.stet, and has a test in rules.tests.
   fn rules(before: State, after: State, edit tx: Tx) {
-    // A new table won't compile until it's listed here.
-    State { chart, ownership, policy, orders, disputes, plans, closed_through } = after
-    is_admin = tx.role >= admin_role
-    is_finance = before.chart.people.get(tx.user_id)?.role == :finance
+    // A new table won't compile until it's listed here. Give it a rule too.
+    State {
+      chart: _,
+      ownership: _,
+      policy: _,
+      orders: _,
+      disputes: _,
+      plans: _,
+      closed_through: _,
+    } = after
 
-    admin_keeps_chart = chart.people.all_changes(before.chart.people, (id, _, person) => {
-      is_admin and id != tx.user_id and person is not none
-    })
-
-    tx.guard_rule("only the admin changes the org chart, and never joins it", admin_keeps_chart)
-
-    admin_keeps_history = ownership.accounts.all_changes(
-      before.ownership.accounts,
-      (_, _, _) => is_admin,
-    ) and ownership.territories.all_changes(before.ownership.territories, (_, _, _) => is_admin)
-    tx.guard_rule("only the admin writes ownership history", admin_keeps_history)
-    tx.guard_rule("only the admin sets the policy", is_admin or policy == before.policy)
-
-    // A Split's shares add up to its total, so this ties them to the order's value.
-    fully_credited = orders.all_changes(before.orders, (_, _, changed) => {
-      changed is some(order) and order.credit.total == order.value
-    })
-
-    tx.guard_rule("an order's shares add up to its value", fully_credited)
-
-    facts_are_fixed = orders.all_changes(before.orders, (_, earlier, changed) => {
-      booked = earlier else return is_admin
-      changed is some(order)
-        and order.account == booked.account
-        and order.value == booked.value
-        and order.dates == booked.dates
-    })
-
-    tx.guard_rule("only the admin books an order, and its facts never change", facts_are_fixed)
-
-    finance_sets_plans =
-      plans.all_changes(before.plans, (_, _, plan) => is_finance and plan is not none)
-    tx.guard_rule("only finance sets a plan, and none is removed", finance_sets_plans)
-
-    record_is_kept = disputes.all_changes(before.disputes, (_, earlier, changed) => {
-      dispute = changed else return false
-      was = earlier else return before.orders.get(dispute.order)?.credit == dispute.original
-      was.order == dispute.order
-        and was.original == dispute.original
-        and was.policy == dispute.policy
-    })
-
-    tx.guard_rule("a dispute starts from its order's credit, and keeps its terms", record_is_kept)
-
-    // Dispute's own claims say what it takes for one to be settled.
-    credit_follows_disputes = orders.all_changes(before.orders, (order_id, earlier, changed) => {
-      (some(was), some(order)) = (earlier, changed) else return true
-      if order.credit == was.credit { return true }
-      order.settled_by is some(id)
-        and before.disputes.get(id) is some(open)
-        and open.is_open()
-        and disputes.get(id) is some(dispute)
-        and dispute.status is :settled
-        and dispute.order == order_id
-        and dispute.original == was.credit
-        and dispute.current.split == order.credit
-    })
-
-    tx.guard_rule("credit moves only as a dispute over it is settled", credit_follows_disputes)
-
-    in_own_name = disputes.all_changes(before.disputes, (_, earlier, changed) => {
-      dispute = changed else return true
-      is_own_doing(tx.user_id, earlier, dispute)
-    })
-
-    tx.guard_rule("nobody acts on a dispute in someone else's name", in_own_name)
-
-    judges_rule = disputes.all_changes(before.disputes, (_, earlier, changed) => {
-      (some(was), some(dispute)) = (earlier, changed) else return true
-      is_new_ruling =
-        dispute.current.source is :ruling and dispute.current_number() != was.current_number()
-      not is_new_ruling or before.judges(was).has(tx.user_id)
-    })
-
-    tx.guard_rule("only a dispute's judge rules on it", judges_rule)
-
-    finance_approves = orders.all_changes(before.orders, (_, earlier, changed) => {
-      order = changed else return true
-      if not before.is_closed(order.quarter()) or earlier?.credit == order.credit { return true }
-      is_finance
-        and order.settled_by is some(id)
-        and before.disputes.get(id) is some(dispute)
-        and dispute.status is :awaiting_finance
-        and not dispute.claimants.has(tx.user_id)
-    })
-
-    tx.guard_rule("credit in a closed quarter moves only with finance's approval", finance_approves)
-
-    stays_closed = (is_finance or closed_through == before.closed_through)
-      and not (before.closed_through is some(last) and not after.is_closed(last))
-      and plans.all_changes(before.plans, (quarter, _, _) => not before.is_closed(quarter))
-    tx.guard_rule("finance closes a quarter for good, along with its plan", stays_closed)
-  }
-}
-
-// Returns whether all that's new in a dispute was put down to this user. An acceptance carries over
-// only to the very proposal that it was given for.
-fn is_own_doing(user: Str, earlier: Dispute?, dispute: Dispute) -> Bool {
-  proposal = dispute.current
-  was = earlier else return proposal.by is none and proposal.accepted_by.is_empty()
-  is_same_proposal = Proposal { ..proposal, accepted_by: was.current.accepted_by } == was.current
-  (is_same_proposal or proposal.by == user)
-    and (dispute.appellants == was.appellants or dispute.appellants == was.appellants + [user])
-    and proposal.accepted_by.all(
-      person => person == user or (is_same_proposal and was.current.accepted_by.has(person))
+    tx.guard_rule("only the admin keeps the books", rules.admin_keeps_books(before, after, tx))
+    tx.guard_rule(
+      "finance sets pay, and a closing is for good",
+      rules.finance_sets_pay(before, after, tx),
     )
+    tx.guard_rule("a dispute keeps its terms", rules.terms_are_kept(before, after))
+    tx.guard_rule("an order's shares add up to its value", rules.fully_credited(before, after))
+    tx.guard_rule("credit moves only by a settlement", rules.credit_follows_disputes(before, after))
+    tx.guard_rule("nobody acts in someone else's name", rules.in_own_name(before, after, tx))
+    tx.guard_rule("only a dispute's judge rules on it", rules.judges_rule(before, after, tx))
+    tx.guard_rule(
+      "a closed quarter needs finance's approval",
+      rules.finance_approves(before, after, tx),
+    )
+  }
 }

@@ -2,10 +2,13 @@
 // would notice if a rule were weakened or removed.
 import error
 import time { Date }
-import ./commission { Tier }
+import server/saved_state
+import ./commission { Plan, Tier }
+import ./dispute { Dispute }
 import ./money { Amount }
-import ./order { StageDates }
+import ./order { Order, StageDates }
 import ./people { Person }
+import ./quarter { Quarter }
 import ./split { Split }
 
 // Returns whether the rules let `user_id` make this edit to `before`.
@@ -47,6 +50,8 @@ test "an order's shares add up to its value" {
   expect is_allowed(State {}, "admin", state => state.orders.insert("1", sample_order()))
   short = Order { ..sample_order(), credit: Split.whole("ann", 99.99) }
   expect not is_allowed(State {}, "admin", state => state.orders.insert("1", short))
+  dearer = Order { ..sample_order(), value: 101 }
+  expect not is_allowed(booked(), "admin", state => state.orders.put("1", dearer))
 }
 
 test "only the admin books an order, and its facts never change" {

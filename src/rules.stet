@@ -1,0 +1,116 @@
+// The rules that every change to the stored data has to pass. Each compares the data before and
+// after. The routes refuse a bad request themselves, so these only fail if a route has a bug.
+import server/saved_state { Tx }
+import ./dispute { Proposal }
+import ./state { State, admin_role }
+
+// Only the admin edits the org chart, the history and the policy, and books orders. The admin never
+// joins the chart, nobody is removed from it, and the facts of an order never change.
+pub fn admin_keeps_books(before: State, after: State, tx: Tx) -> Bool {
+  is_admin = tx.role >= admin_role
+  keeps_chart = after.chart.people.all_changes(before.chart.people, (id, _, person) => {
+    is_admin and id != tx.user_id and person is not none
+  })
+
+  keeps_accounts =
+    after.ownership.accounts.all_changes(before.ownership.accounts, (_, _, _) => is_admin)
+  keeps_territories =
+    after.ownership.territories.all_changes(before.ownership.territories, (_, _, _) => is_admin)
+  keeps_orders = after.orders.all_changes(before.orders, (_, earlier, changed) => {
+    was = earlier else return is_admin
+    changed is some(order) and order.account == was.account and order.dates == was.dates
+  })
+
+  keeps_policy = is_admin or after.policy == before.policy
+  keeps_chart and keeps_accounts and keeps_territories and keeps_orders and keeps_policy
+}
+
+// Only finance sets plans and closes quarters. A closed quarter stays closed, and keeps its plan.
+pub fn finance_sets_pay(before: State, after: State, tx: Tx) -> Bool {
+  sets_plans = after.plans.all_changes(before.plans, (quarter, _, plan) => {
+    is_finance(before, tx) and plan is not none and not before.is_closed(quarter)
+  })
+
+  reopens = before.closed_through is some(last) and not after.is_closed(last)
+  sets_plans
+    and not reopens
+    and (is_finance(before, tx) or after.closed_through == before.closed_through)
+}
+
+// A dispute starts from its order's credit, is never removed, and keeps the terms that it began
+// with.
+pub fn terms_are_kept(before: State, after: State) -> Bool {
+  after.disputes.all_changes(before.disputes, (_, earlier, changed) => {
+    dispute = changed else return false
+    was = earlier else return before.orders.get(dispute.order)?.credit == dispute.original
+    was.order == dispute.order and was.original == dispute.original and was.policy == dispute.policy
+  })
+}
+
+// A Split's shares add up to its total. That starts as the order's value, and neither ever changes.
+pub fn fully_credited(before: State, after: State) -> Bool {
+  after.orders.all_changes(before.orders, (_, earlier, changed) => {
+    order = changed else return false
+    was = earlier else return order.credit.total == order.value
+    order.value == was.value and order.credit.total == was.credit.total
+  })
+}
+
+// Credit moves only as a dispute over that very credit is settled, and only to its outcome.
+// Dispute's own claims say what it takes for one to be settled.
+pub fn credit_follows_disputes(before: State, after: State) -> Bool {
+  after.orders.all_changes(before.orders, (order_id, earlier, changed) => {
+    (some(was), some(order)) = (earlier, changed) else return true
+    if order.credit == was.credit { return true }
+    order.settled_by is some(id)
+      and before.disputes.get(id) is some(open)
+      and open.is_open()
+      and after.disputes.get(id) is some(dispute)
+      and dispute.status is :settled
+      and dispute.order == order_id
+      and dispute.original == was.credit
+      and dispute.current.split == order.credit
+  })
+}
+
+// A new proposal, acceptance or appeal is the signed-in user's own. An acceptance carries over only
+// to the very proposal that it was given for.
+pub fn in_own_name(before: State, after: State, tx: Tx) -> Bool {
+  user = tx.user_id
+  after.disputes.all_changes(before.disputes, (_, earlier, changed) => {
+    dispute = changed else return true
+    proposal = dispute.current
+    was = earlier else return proposal.by is none and proposal.accepted_by.is_empty()
+    is_same_proposal = Proposal { ..proposal, accepted_by: was.current.accepted_by } == was.current
+    (is_same_proposal or proposal.by == user)
+      and (dispute.appellants == was.appellants or dispute.appellants == was.appellants + [user])
+      and proposal.accepted_by.all(
+        person => person == user or (is_same_proposal and was.current.accepted_by.has(person))
+      )
+  })
+}
+
+pub fn judges_rule(before: State, after: State, tx: Tx) -> Bool {
+  after.disputes.all_changes(before.disputes, (_, earlier, changed) => {
+    (some(was), some(dispute)) = (earlier, changed) else return true
+    is_new_ruling =
+      dispute.current.source is :ruling and dispute.current_number() != was.current_number()
+    not is_new_ruling or before.judges(was).has(tx.user_id)
+  })
+}
+
+// No credit is added or moved in a closed quarter, except by someone in finance who is approving a
+// dispute that they have no claim in.
+pub fn finance_approves(before: State, after: State, tx: Tx) -> Bool {
+  after.orders.all_changes(before.orders, (_, earlier, changed) => {
+    order = changed else return true
+    if not before.is_closed(order.quarter()) or earlier?.credit == order.credit { return true }
+    is_finance(before, tx)
+      and order.settled_by is some(id)
+      and before.disputes.get(id) is some(dispute)
+      and dispute.status is :awaiting_finance
+      and not dispute.claimants.has(tx.user_id)
+  })
+}
+
+fn is_finance(state: State, tx: Tx) -> Bool { state.chart.people.get(tx.user_id)?.role == :finance }
