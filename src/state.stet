@@ -86,6 +86,10 @@ fn State.disputed_order(self, dispute: Dispute) -> Order {
 // This is the only place where credit moves.
 pub fn State.save_dispute(edit self, id: Str, take dispute: Dispute, now: Moment) -> Dispute {
   var order = @disputed_order(dispute)
+  if order.credit != dispute.original {
+    panic("an order has one open dispute at a time, so its credit hasn't moved")
+  }
+
   dispute.advance(@is_closed(order.quarter()), now)
   if dispute.status is :settled {
     order.credit = dispute.current.split
@@ -120,13 +124,26 @@ pub State is saved_state.Stored {
       rules.finance_sets_pay(before, after, tx),
     )
     tx.guard_rule("a dispute keeps its terms", rules.terms_are_kept(before, after))
-    tx.guard_rule("an order's shares add up to its value", rules.fully_credited(before, after))
-    tx.guard_rule("credit moves only by a settlement", rules.credit_follows_disputes(before, after))
-    tx.guard_rule("nobody acts in someone else's name", rules.in_own_name(before, after, tx))
-    tx.guard_rule("only a dispute's judge rules on it", rules.judges_rule(before, after, tx))
-    tx.guard_rule(
+
+    // These are also proved, for every route and job.
+    adds_up =
+      tx.keeps_rule("an order's shares add up to its value", rules.fully_credited(before, after))
+    proved require adds_up
+    is_settled = tx.keeps_rule(
+      "credit moves only by a settlement",
+      rules.credit_follows_disputes(before, after),
+    )
+    proved require is_settled
+    is_own =
+      tx.keeps_rule("nobody acts in someone else's name", rules.in_own_name(before, after, tx))
+    proved require is_own
+    is_judged =
+      tx.keeps_rule("only a dispute's judge rules on it", rules.judges_rule(before, after, tx))
+    proved require is_judged
+    is_approved = tx.keeps_rule(
       "a closed quarter needs finance's approval",
       rules.finance_approves(before, after, tx),
     )
+    proved require is_approved
   }
 }

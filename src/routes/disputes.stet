@@ -169,6 +169,7 @@ fn review(caller: SignedIn<Text>, request: Request, id: Str, sent: Review) -> Re
 
 fn pass_deadline(edit state: State, edit tx: Tx, id: Str) {
   dispute = state.disputes.get(id) else panic("a row that's due is there")
+  if dispute.deadline() is none { panic("a row that's due has a deadline") }
   _ = state.save_dispute(id, dispute, tx.now)
 }
 
