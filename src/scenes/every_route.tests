@@ -1,0 +1,75 @@
+// These find each route by themselves, including any that's added later.
+import server/access_test { Customer }
+import server/request_search
+import server/scenarios
+import ./company { assign, book, hire, log_in, shares_json, sign_up, usual_plan, with_server }
+
+// The server holds one company, so a "customer" here is a team in it. The team takes one dispute
+// through every step, and leaves one with finance and one in negotiation.
+fn set_up_team(name: Str) -> Customer {
+  admin = log_in("admin")
+  (fay, art) = (hire(admin, "{name}-fay", "finance"), hire(admin, "{name}-art", "arbiter"))
+  mia = hire(admin, "{name}-mia", "sales")
+  (ann, bo) = (hire(admin, "{name}-ann", "sales", mia), hire(admin, "{name}-bo", "sales", mia))
+  _ = hire(admin, "{name}-gus", "former")
+  stranger = sign_up("{name}-eve")
+
+  // The teams share the calendar, so each closes a quarter of its own.
+  (quarter, day) = if name == access_test.names[0] {
+    ("2026-Q3", "2026-09-30")
+  } else {
+    ("2026-Q4", "2026-12-31")
+  }
+
+  _ = admin.api.put(
+    "/policy",
+    `{"weights":{"lead":10,"proposal":20,"close":70},"negotiation_days":9,"appeal_days":2}`,
+  )
+  _ = fay.api.put("/quarters/{quarter}/plan", usual_plan)
+  _ = assign(admin, "/territories/{name}", "2026-01-01", "owner", ann.id)
+  _ = assign(admin, "/accounts/{name}", "2026-01-01", "territory", name)
+  _ = assign(admin, "/accounts/{name}-sub", "2026-01-01", "owner", bo.id)
+  _ = assign(admin, "/accounts/{name}-sub", "2026-06-01", "acquired_by", name)
+  for order in 1..=3 { _ = book(admin, "{name}-{order}", name, "1000", day) }
+  _ = fay.close(quarter)
+
+  path = "/disputes/{bo.claim_order("{name}-1").text_at("id")}"
+  _ = bo.counter(path, [(bo, "1000")])
+  _ = ann.escalate(path)
+  _ = mia.rule(path, [(ann, "1000")])
+  _ = bo.appeal(path, 3)
+  _ = art.rule(path, [(ann, "500"), (bo, "500")])
+  _ = ann.accept(path, 4)
+  expect fay.review(path, true).text_at("status") == "settled"
+
+  agreed = "/disputes/{bo.claim_order("{name}-3").text_at("id")}"
+  _ = bo.counter(agreed, [(bo, "1000")])
+  _ = ann.accept(agreed, 2)
+
+  open = "/disputes/{bo.claim_order("{name}-2").text_at("id")}"
+  _ = bo.api.post("{open}/preview", "\{\"shares\":{shares_json([(bo, "1000")])}}")
+  for read in ["{open}/proposals/1", "/accounts/{name}/holder/{day}"] { _ = bo.api.get(read) }
+  _ = ann.statement(quarter)
+
+  Customer {
+    people: [admin.api, fay.api, art.api, mia.api, ann.api, bo.api],
+    refused: [
+      (stranger.api, "/* except /join /login /logout /healthz"),
+      (ann.api, "PUT /*"),
+      (ann.api, "POST /orders"),
+      (ann.api, "POST /quarters/*"),
+      (ann.api, "POST /disputes/:id/review"),
+      (ann.api, "POST /disputes/:id/rule"),
+    ],
+  }
+}
+
+test "each route refuses those who may not use it" with scenarios {
+  set_time_limit(5m)
+  access_test.run(with_server, set_up_team, [:shared("/*")])
+}
+
+test "no sequence of requests breaks a rule" (seed: request_search.Seed) with scenarios {
+  set_time_limit(5m)
+  request_search.run(with_server, seed, set_up_team)
+}

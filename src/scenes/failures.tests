@@ -1,0 +1,27 @@
+import server/scenarios { power_loss, start }
+import ./company { Company, Employee, found_company, shares_json, with_server }
+
+// This runs many times, with a crash, a power loss, a full disk or a failed sync at each write.
+test "whatever fails, a dispute is settled just when its credit has moved" with scenarios {
+  set_time_limit(5m)
+  with_server(() => {
+    company = found_company()
+    Company { ann, bo, .. } = company
+    path = company.open_dispute()
+    _ = ann.accept(path, 1)
+    (whole, halves) =
+      (shares_json([(bo, "1000.00")]), shares_json([(ann, "500.00"), (bo, "500.00")]))
+    retrying = Employee { ..bo, api: bo.api.with_header("idempotency-key", "k") }
+    reply = simulate(() => retrying.accept(path, 1))
+
+    is_settled = ann.api.get(path).text_at("status") == "settled"
+    if reply.end is :status(200) { expect is_settled }
+    expect company.credit() == if is_settled { halves } else { whole }
+
+    // Bo may have had no reply, so he tries again.
+    expect retrying.accept(path, 1).text_at("status") == "settled"
+    power_loss()
+    start([])
+    expect company.credit() == halves
+  })
+}
