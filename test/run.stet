@@ -1,0 +1,103 @@
+// Takes the built server through one dispute at the largest sizes, with real sockets and files: the
+// largest order, a plan and reasons that fill a request, every counter, and a very busy quarter.
+import exec
+import json { Json }
+import settings
+import tasks
+import web
+
+type Money = Decimal(2)
+
+const later_sales = 20_000
+const tiers = 1_900  // about as many as fit in a request
+
+data Login is Json { id: Text, token: Text }
+data Employee { id: Text, api: web.Client }
+
+fn start() -> exec.Child {
+  program = settings.program("PROGRAM") else panic("PROGRAM isn't set")
+  options = exec.Start {
+    output: :pipe,
+    settings: [
+      exec.EnvVar { name: "ADMIN_NAME", value: "admin" },
+      exec.EnvVar { name: "ADMIN_PASSWORD", value: "admin password" },
+    ],
+    overrides: exec.any_environment(),
+  }
+
+  :started(server) = exec.start(program, options) else panic("the server didn't start")
+  if Exec.stream(server, :output)?.next() is none { panic("the server didn't start") }
+  server
+}
+
+fn enter(path: Url, name: Str) -> Employee {
+  url = settings.url("URL") else panic("URL isn't set")
+  var api = web.Client { site: web.site(url) }
+  login = api.post_json<Login>(
+    path,
+    json.object().put("name", name).put("password", "{name} password").finish(),
+  )
+  api.auth = web.bearer_from_secret(copy login.token, url)
+  Employee { id: login.id, api }
+}
+
+// Fails unless the reply is a 2xx.
+fn Employee.send(self, method: Str, path: Url, body: Str) -> List<u8> {
+  @api.request(path, web.Request { method, body: :bytes("application/json", body) }).body
+}
+
+fn Employee.commission(self) -> Money {
+  json.parse(@api.get("/people/{@id}/statements/2024-Q1").body).at("commission").decode<Money>()
+}
+
+fn book(admin: Employee, id: Str, value: Int, day: Str) {
+  dates = json.object().put("lead", day).put("proposal", day).put("close", day)
+  order =
+    json.object().put("id", id).put("account", "acme").put("value", value).object("dates", dates)
+  _ = admin.send("POST", "/orders", order.finish())
+}
+
+fn main() {
+  var server = start()
+  admin = enter("/login", "admin")
+  (ann, bo, fay) = (enter("/join", "ann"), enter("/join", "bo"), enter("/join", "fay"))
+  for (id, role) in [(ann.id, "sales"), (bo.id, "sales"), (fay.id, "finance")] {
+    _ = admin.send("PUT", "/people/{id}", json.object().put("role", role).finish())
+  }
+
+  plan = List
+    .filled_by(tiers, at => "\{\"from\":{at * 5_000_000},\"rate\":0.{at.zero_pad(4)}}")
+    .join(",")
+  _ = fay.send("PUT", "/quarters/2024-Q1/plan", "\{\"tiers\":[{plan}]}")
+  _ = admin.send(
+    "PUT",
+    "/accounts/acme/history/2024-01-01",
+    "\{\"holding\":\{\"owner\":\"{ann.id}\"}}",
+  )
+  book(admin, "big", 10_000_000_000, "2024-01-02")
+  _ = tasks.map_index(20, task => {
+    for at in 0..later_sales / 20 { book(admin, "{task}-{at}", 1_000, "2024-02-01") }
+  })
+
+  reason = "𝄞".repeat(2_000)
+  claim_reply = bo.send("POST", "/orders/big/claims", json.object().put("reason", reason).finish())
+  id = json.parse(claim_reply).at("id").text()
+  counter = json
+    .object()
+    .object("shares", json.object().put(bo.id, 10_000_000_000))
+    .put("reason", reason)
+    .finish()
+  for _ in 0..50 { _ = bo.send("POST", "/disputes/{id}/counter", counter) }
+
+  dispute = json.parse(ann.api.get("/disputes/{id}").body)
+  effect = dispute.at("effects").at(ann.id)
+  if effect.at("later_sales").items().count() != later_sales { panic("a later sale is missing") }
+  promised = ann.commission() + effect.at("total").decode<Money>()
+  _ = ann.send("POST", "/disputes/{id}/accept", `{"proposal":51}`)
+
+  // The settlement is really on the disk.
+  _ = exec.stop(server, :kill, 0s)
+  server = start()
+  if ann.commission() != promised { panic("Ann's commission isn't what the proposal showed") }
+  if exec.stop(server, :term, 10s) is not :exited(0) { panic("the server didn't stop cleanly") }
+}
