@@ -173,6 +173,7 @@ pub fn Dispute.escalate(edit self, by: Str, reason: Reason, now: Moment) {
 // The caller has to check that `by` is one of the dispute's judges, which takes the org chart.
 pub fn Dispute.rule(edit self, by: Str, shares: Map<Text, Amount>, reason: Reason, now: Moment) {
   require not @claimants.has(by) and not @ruled_by.has(by)
+  claim if succeeds { @current.at == now and @ruled_by == old @ruled_by + [by] }
 
   @check_status(:escalated, now)
   ruling = Proposal { source: :ruling, by, split: @split_of(shares), at: now }
@@ -226,6 +227,8 @@ pub fn Dispute.review(edit self, by: Str, is_approved: Bool, reason: Reason, now
 
 // Takes whichever step follows by itself. Call it after each of the others, and at the deadline.
 pub fn Dispute.advance(edit self, is_quarter_closed: Bool, now: Moment) {
+  claim @decided_at == old @decided_at or @decided_at == now
+
   is_decided = match @status {
     :negotiating => @claimants.all(person => @current.accepted_by.has(person))
     :ruled => @is_overdue(now) or not @claimants.any(person => @may_appeal(person))

@@ -73,8 +73,8 @@ pub fn credit_follows_disputes(before: State, after: State) -> Bool {
   })
 }
 
-// A new proposal, acceptance or appeal is the signed-in user's own. An acceptance carries over only
-// to the very proposal that it was given for.
+// A new proposal, acceptance, ruling or appeal is the signed-in user's own. An acceptance carries
+// over only to the very proposal that it was given for.
 pub fn in_own_name(before: State, after: State, tx: Tx) -> Bool {
   user = tx.user_id
   after.disputes.all_changes(before.disputes, (_, earlier, changed) => {
@@ -84,6 +84,7 @@ pub fn in_own_name(before: State, after: State, tx: Tx) -> Bool {
     is_same_proposal = Proposal { ..proposal, accepted_by: was.current.accepted_by } == was.current
     (is_same_proposal or proposal.by == user)
       and (dispute.appellants == was.appellants or dispute.appellants == was.appellants + [user])
+      and (dispute.ruled_by == was.ruled_by or dispute.ruled_by == was.ruled_by + [user])
       and proposal.accepted_by.all(
         person => person == user or (is_same_proposal and was.current.accepted_by.has(person))
       )

@@ -31,6 +31,10 @@ pub State is store.Tables
 pub const database = saved_state.Database<State>.new()
 
 pub fn State.is_closed(self, quarter: Quarter) -> Bool {
+  claim result
+    == (@closed_through is some(last)
+      and 4 * quarter.year + quarter.number <= 4 * last.year + last.number)
+
   @closed_through is some(last) and quarter <= last
 }
 

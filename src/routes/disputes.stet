@@ -140,6 +140,8 @@ fn escalate(caller: SignedIn<Text>, request: Request, id: Str, sent: Explanation
 fn rule(caller: SignedIn<Text>, request: Request, id: Str, sent: NewProposal) -> Response {
   database.write(request, caller, (state, tx) => {
     var dispute = access.writer(state, tx).dispute_to_rule_on(state, id)
+
+    // allow(slow-guard): a dispute has only a few claimants and judges.
     dispute.rule(tx.user_id, sent.shares, sent.reason, tx.now)
     save(edit state, tx, id, dispute)
   })
