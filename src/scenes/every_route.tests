@@ -11,7 +11,11 @@ fn set_up_team(name: Str) -> Customer {
   (fay, art) = (hire(admin, "{name}-fay", "finance"), hire(admin, "{name}-art", "arbiter"))
   mia = hire(admin, "{name}-mia", "sales")
   (ann, bo) = (hire(admin, "{name}-ann", "sales", mia), hire(admin, "{name}-bo", "sales", mia))
-  _ = hire(admin, "{name}-gus", "former")
+  gus = hire(admin, "{name}-gus", "former")
+  _ = gus.api.post(
+    "/password",
+    "\{\"old_password\":\"{name}-gus password\",\"new_password\":\"a better password\"}",
+  )
   stranger = sign_up("{name}-eve")
 
   // The teams share the calendar, so each closes a quarter of its own.
@@ -54,7 +58,7 @@ fn set_up_team(name: Str) -> Customer {
   Customer {
     people: [admin.api, fay.api, art.api, mia.api, ann.api, bo.api],
     refused: [
-      (stranger.api, "/* except /join /login /logout /healthz"),
+      (stranger.api, "/* except /join /login /logout /password /healthz"),
       (ann.api, "PUT /*"),
       (ann.api, "POST /orders"),
       (ann.api, "POST /quarters/*"),

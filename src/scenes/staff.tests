@@ -32,3 +32,13 @@ test "the org chart has no loops, no strangers and no admin" {
     expect refusal(enroll(admin, admin, "sales")) == "409 is_admin"
   })
 }
+
+test "a new password ends the sessions that the old one began" {
+  with_server(() => {
+    ann = hire(log_in("admin"), "ann", "sales")
+    change = `{"old_password":"ann password","new_password":"a better password"}`
+    expect ann.api.post("/password", change.replace("ann", "bo")).status() == 403
+    renewed = ann.api.with_login(ann.api.post("/password", change))
+    expect ann.api.get("/people").status() == 401 and renewed.get("/people").status() == 200
+  })
+}
