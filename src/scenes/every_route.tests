@@ -4,8 +4,7 @@ import server/request_search
 import server/scenarios
 import ./company { assign, book, hire, log_in, shares_json, sign_up, usual_plan, with_server }
 
-// The server holds one company, so a "customer" here is a team in it. The team takes one dispute
-// through every step, and leaves one with finance and one in negotiation.
+// The server holds one company, so a "customer" here is a team in it.
 fn set_up_team(name: Str) -> Customer {
   admin = log_in("admin")
   (fay, art) = (hire(admin, "{name}-fay", "finance"), hire(admin, "{name}-art", "arbiter"))
@@ -34,23 +33,24 @@ fn set_up_team(name: Str) -> Customer {
   _ = assign(admin, "/accounts/{name}", "2026-01-01", "territory", name)
   _ = assign(admin, "/accounts/{name}-sub", "2026-01-01", "owner", bo.id)
   _ = assign(admin, "/accounts/{name}-sub", "2026-06-01", "acquired_by", name)
-  for order in 1..=3 { _ = book(admin, "{name}-{order}", name, "1000", day) }
+  for order in 0..6 { _ = book(admin, "{name}-{order}", name, "1000", day) }
   _ = fay.close(quarter)
 
-  path = "/disputes/{bo.claim_order("{name}-1").text_at("id")}"
-  _ = bo.counter(path, [(bo, "1000")])
-  _ = ann.escalate(path)
-  _ = mia.rule(path, [(ann, "1000")])
-  _ = bo.appeal(path, 3)
-  _ = art.rule(path, [(ann, "500"), (bo, "500")])
-  _ = ann.accept(path, 4)
-  expect fay.review(path, true).text_at("status") == "settled"
+  // Each step leaves a dispute behind, so that the search starts with one in every status.
+  paths = List.filled_by(6, at => "/disputes/{bo.claim_order("{name}-{at}").text_at("id")}")
+  for path in paths { _ = bo.counter(path, [(bo, "1000")]) }
+  for path in paths[1..] { _ = ann.escalate(path) }
+  for path in paths[2..] { _ = mia.rule(path, [(ann, "1000")]) }
+  for path in paths[3..] {
+    _ = bo.appeal(path, 3)
+    _ = art.rule(path, [(ann, "500"), (bo, "500")])
+    _ = ann.accept(path, 4)
+  }
 
-  agreed = "/disputes/{bo.claim_order("{name}-3").text_at("id")}"
-  _ = bo.counter(agreed, [(bo, "1000")])
-  _ = ann.accept(agreed, 2)
+  expect fay.review(paths[4], true).text_at("status") == "settled"
+  expect fay.review(paths[5], false).text_at("status") == "rejected"
 
-  open = "/disputes/{bo.claim_order("{name}-2").text_at("id")}"
+  open = paths[0]
   _ = bo.api.post("{open}/preview", "\{\"shares\":{shares_json([(bo, "1000")])}}")
   for read in ["{open}/proposals/1", "/accounts/{name}/holder/{day}"] { _ = bo.api.get(read) }
   _ = ann.statement(quarter)
