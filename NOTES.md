@@ -16,6 +16,10 @@ SPEC.md is a short brief. These are the answers that the program takes until the
 - **When is a quarter closed?** When finance closes it, and not when its last day passes.
 - **Can an order be corrected or canceled?** No. That would reduce shares with neither agreement nor
   a ruling, and the brief has no rule for it.
+- **How do people hear that they have something to answer?** They poll `GET /disputes`. The service
+  sends no mail, so deadlines run whether or not they've looked, and a lost password can't be reset.
+- **Is commission confidential?** Only statements and disputes are restricted. All staff can read
+  orders and plans, so as to know what to claim, and could work out a colleague's commission.
 
 ## Rules that must always hold
 1. The credited shares of an order add up to exactly its value.
@@ -25,3 +29,34 @@ SPEC.md is a short brief. These are the answers that the program takes until the
 5. No credit in a closed quarter moves unless someone in finance, who isn't a claimant, approves.
 6. The change in commission that a proposal shows is the change that settling it would make.
 7. Nobody accepts, appeals or rules in someone else's name.
+
+## Other rules
+- An order is first credited wholly to whoever held its account on the closing day. Later edits to
+  history move no credit.
+- An order can't be booked in a closed quarter, in one with no plan, or more than a day ahead of UTC.
+  Its value is at most 10,000,000,000.00, in the company's one currency.
+- A history entry holds until the next one, and a second entry for the same day replaces the first.
+  An entry is refused if it leads to nobody, or makes a loop of acquisitions.
+- A stage at which nobody held the account goes to the next stage's holder. Spare cents go to the
+  stages that lost most by rounding, and to the earlier one in a tie.
+- A quarter's sales count by closing day, and then by order id as text. Each sale's commission is
+  rounded to the nearest cent, with halves going up.
+- Effects compare a proposal with the credit that its dispute began with, using the claimants' other
+  sales as they are at the time of asking. Other open disputes aren't counted.
+- A dispute keeps the policy and the account history that it began with.
+- An order has one open dispute at a time. Its claimants are whoever claims, has a share, or would
+  get one under the policy. Others can join only during negotiation. Only claimants can get shares.
+- Opening a dispute doesn't accept the policy's proposal, and making a counter accepts that counter.
+  To drop a claim, counter with the present split. A dispute takes at most 50 counters.
+- Silence is never agreement: a dispute that isn't agreed by its deadline is escalated.
+- A ruling takes effect when its appeal days end, or once every claimant has accepted it or has
+  used their appeal. An appeal never goes to someone below an earlier judge, unless they're an arbiter.
+- The judge is found from today's org chart. `PUT /people/:id` replaces the manager too, so send it
+  again when marking someone `former`, or their reports lose the managers above.
+- After a ruling takes effect, its claimants can't open another dispute on that order. Someone else
+  can, and after an agreement or a rejection by finance anyone can.
+- An outcome that leaves the shares as they were needs no approval from finance.
+- Someone who has left keeps their shares, their statements and their say in their disputes, and can
+  claim an order that they had a part in. They see nothing else, and are passed over as a manager.
+- The admin is trusted with the org chart and the history, and so can't hold credit, claim or rule.
+- A reason has 1 to 2,000 characters, and a request's body at most 64 KiB.

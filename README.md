@@ -1,3 +1,110 @@
 # Sales Credit Disputes
 
-An HTTP service that resolves competing claims to a sale. SPEC.md has the brief.
+An HTTP service that resolves competing claims to a sale, for one company. It works out who held the
+account at each stage of the sale, proposes a split under company policy, and shows what each
+proposal does to every claimant's commission. Claimants accept or counter. A deadlock goes to their
+lowest shared manager, whose ruling can be appealed, and a change to a closed quarter also needs
+finance. NOTES.md has the rules and the open questions.
+
+## Running it
+
+    stet build
+    ADMIN_NAME=admin ADMIN_PASSWORD='admin password' tmp/main
+
+It listens on 127.0.0.1:8080 and saves its data in data/. `HOST`, `PORT` and `DATA` change those.
+
+## A first dispute
+
+In another shell, with curl and jq:
+
+```sh
+api() { curl -s -X "$2" "127.0.0.1:8080$3" -H "Authorization: Bearer $1" ${4:+--json "$4"}; }
+enter() {
+  curl -s "127.0.0.1:8080/$1" -d "name=$2&password=$2+password" | jq -r '.token + " " + .id'
+}
+read admin _ <<< "$(enter login admin)"
+read ann ann_id <<< "$(enter join ann)"
+read bo bo_id <<< "$(enter join bo)"
+read fay fay_id <<< "$(enter join fay)"
+
+# The admin enrolls them, and finance sets the rates: 5% of a quarter's first 50,000, and then 10%.
+api $admin PUT /people/$ann_id '{"role": "sales"}'
+api $admin PUT /people/$bo_id '{"role": "sales"}'
+api $admin PUT /people/$fay_id '{"role": "finance"}'
+api $fay PUT /quarters/2026-Q1/plan '{"tiers": [{"from": 0, "rate": 0.05}, {"from": 50000, "rate": 0.1}]}'
+
+# Ann had Acme until Bo's customer bought it, so Bo is credited with both of its orders.
+api $admin PUT /accounts/acme/history/2026-01-01 '{"holding": {"owner": "'$ann_id'"}}'
+api $admin PUT /accounts/globex/history/2026-01-01 '{"holding": {"owner": "'$bo_id'"}}'
+api $admin PUT /accounts/acme/history/2026-10-15 '{"holding": {"acquired_by": "globex"}}'
+api $admin POST /orders '{"id": "SO-1", "account": "acme", "value": 60000,
+  "dates": {"lead": "2026-08-01", "proposal": "2026-10-01", "close": "2026-11-01"}}'
+api $admin POST /orders '{"id": "SO-2", "account": "acme", "value": 30000,
+  "dates": {"lead": "2026-11-01", "proposal": "2026-11-15", "close": "2026-12-01"}}'
+
+# Ann claims SO-1, and the policy gives her half. She would gain 1,500 in commission. Bo would lose
+# 2,000 on that order, and 1,000 more on SO-2.
+id=$(api $ann POST /orders/SO-1/claims '{"reason": "I found them and wrote the proposal."}' | jq -r .id)
+api $bo GET /disputes/$id | jq .effects
+
+api $ann POST /disputes/$id/accept '{"proposal": 1}'
+api $bo POST /disputes/$id/accept '{"proposal": 1}'
+api $ann GET /people/$ann_id/statements/2026-Q4
+```
+
+## Routes
+
+Bodies are JSON, people are named by their ids, and an error is `{"error": code, "message": text}`.
+A list is `{"items", "next"}`, and takes `?from=` with that `next`, and `?limit=`. A write can be
+retried safely with the same `idempotency-key` header. "Staff" is the admin and everyone who is
+enrolled and hasn't left.
+
+| Route | Who | Body, or what it shows |
+|-|-|-|
+| `POST /join`, `/login` | anyone | `name`, `password`. The reply has an `id` and a bearer `token` |
+| `POST /logout`, `/password` | anyone signed in | For a password, `old_password`, `new_password` |
+| `PUT /people/:id` | admin | `role` (`sales`, `finance`, `arbiter` or `former`), and `manager` if they have one |
+| `PUT /territories/:territory/history/:date` | admin | `holding`, which is `{"owner": id}` |
+| `PUT /accounts/:account/history/:date` | admin | The same, or `{"territory": name}` or `{"acquired_by": account}` |
+| `PUT /policy` | admin | `weights` (`lead`, `proposal`, `close`), `negotiation_days`, `appeal_days`. At first 25, 25, 50, 14 and 7 |
+| `POST /orders` | admin | `id`, `account`, `value`, `dates` (`lead`, `proposal`, `close`) |
+| `PUT /quarters/:quarter/plan` | finance | `tiers`, which hold from that quarter until the next plan |
+| `POST /quarters/:quarter/close` | finance | Closes it and all earlier ones, for good |
+| `GET /people`, `/policy`, `/quarters/:quarter`, `/orders/:id` | staff | |
+| `GET /accounts/:account/history`, `/orders`, `/holder/:date`, and `/territories/:territory/history` | staff | |
+| `GET /people/:id/statements/:quarter` | that person, their managers, finance, admin | Each sale's share and commission |
+| `POST /orders/:id/claims` | anyone enrolled | `reason`. It opens a dispute, or joins the open one |
+| `GET /disputes`, `/disputes/:id` | its claimants and judges, finance, admin | The list takes `?status=` and `?order=`. A dispute has its stages, proposals and history, and the current proposal's `effects` |
+| `GET /disputes/:id/proposals/:number` | the same | Any proposal, with its `effects` |
+| `POST /disputes/:id/preview` | the same | `shares`, as in `{"ID": 600, "ID2": 400}`. It shows their `effects`, and saves nothing |
+| `POST /disputes/:id/accept` | claimant | `proposal`, which is its number |
+| `POST /disputes/:id/counter` | claimant | `shares`, `reason` |
+| `POST /disputes/:id/escalate` | claimant | `reason` |
+| `POST /disputes/:id/rule` | one of its `judges` | `shares`, `reason` |
+| `POST /disputes/:id/appeal` | claimant | `proposal`, `reason` |
+| `POST /disputes/:id/review` | finance | `approve`, `reason` |
+| `GET /healthz` | anyone | |
+
+A dispute is `negotiating` until every claimant accepts or it's `escalated`. It's then `ruled`, and an
+appeal makes it `escalated` again. Once it's agreed, or a ruling is final, it's `settled` and the
+credit moves. In a closed quarter it's first `awaiting_finance`, and may end as `rejected`.
+
+## What's proved, and what's tested
+
+**Proved,** for every route and background job, and taking the store's library on trust:
+- An order's shares add up to exactly its value.
+- Nobody's share is reduced unless they accepted that split, or it's a ruling and they've either used
+  their appeal or let its time run out. An appeal that a claimant still has, and makes in time, is
+  never turned away by the dispute's own checks. This rests on the order's credit not having moved
+  since its dispute began, which is checked each time that a dispute is updated.
+- Within a dispute, no claimant rules, nobody rules twice and nobody appeals twice.
+- Nobody accepts, counters, rules or appeals in someone else's name.
+- Credit in a closed quarter moves only by the act of someone in finance who isn't a claimant.
+- A sale's commission is never negative, or more than the share.
+
+**Checked on every change,** but not proved: only the admin edits people, history, policy and
+bookings, only finance sets plans and closes quarters, and a closed quarter keeps its plan.
+
+**Only tested:** who held an account, the policy's split, the amount of a commission, that a
+proposal's effects match what settling it does, that the judge is the lowest shared manager, who may
+see what, that deadlines are acted on, and recovery from crashes and a failing disk.
