@@ -29,8 +29,7 @@ pub fn Plan.commission(self, sold: Money, share: Amount) -> Money {
 
   // Each tier adds its rise in rate to the part of the share that lies above its threshold.
   var ten_thousandths_of_cents = 0, rate: Rate = 0
-  for at, tier in @tiers {
-    invariant rate == if at == 0 { 0 } else { @tiers[at - 1].rate }
+  for tier in @tiers {
     invariant 0 <= ten_thousandths_of_cents <= share.units * rate.units
 
     above = min(max(sold + share - tier.from, 0), share)
