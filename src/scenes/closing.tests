@@ -1,8 +1,8 @@
 import tasks
+import time
 import server/scenarios { day, wait }
 import ./company {
-  Company, book, book_contested, enroll, found_company, log_in, order_json, refusal, shares_json,
-  usual_plan, with_server,
+  Company, book, enroll, found_company, log_in, refusal, shares_json, usual_plan, with_server,
 }
 
 with scenarios
@@ -25,6 +25,18 @@ test "finance closes a quarter once it has ended, which fixes its orders and its
     expect refusal(book(admin, "SO-1", "acme", "5", "2026-07-01")) == "409 quarter_closed"
     expect refusal(fay.api.put("/quarters/2026-Q4/plan", usual_plan)) == "409 quarter_closed"
     expect book(admin, "SO-1", "acme", "5", "2027-01-01").status() == 201
+  })
+}
+
+test "a quarter can't be closed until its last day is over, in UTC" {
+  with_server(() => {
+    _ = found_company()
+    april = time.parse("2027-04-01T00:00:00Z") else panic("that's a time")
+    wait(april - 1m - Clock.now())
+    fay = log_in("fay")
+    expect refusal(fay.close("2027-Q1")) == "409 not_ended"
+    wait(1m)
+    expect fay.close("2027-Q1").status() == 204
   })
 }
 

@@ -1,5 +1,5 @@
 import tasks
-import server/scenarios
+import server/scenarios { day, wait }
 import ./company { Company, found_company, refusal, shares_json, with_server }
 
 with scenarios
@@ -76,5 +76,34 @@ test "an acceptance that races a counter never settles the counter" {
       } else {
         shares_json([(bo, "1000.00")])
       }
+  })
+}
+
+test "every step of a negotiation can be taken until its last second" {
+  with_server(() => {
+    company = found_company()
+    Company { ann, bo, cy, .. } = company
+    path = company.open_dispute()
+    wait(14 * day - 1s)
+    expect cy.claim_order().text_at("status") == "negotiating"
+    expect ann.accept(path, 1).text_at("status") == "negotiating"
+    expect bo.counter(path, [(bo, "1000")]).text_at("status") == "negotiating"
+    expect ann.escalate(path).text_at("status") == "escalated"
+  })
+}
+
+test "an agreement bars no new claim, which starts from the agreed split" {
+  with_server(() => {
+    company = found_company()
+    Company { ann, bo, .. } = company
+    first = company.open_dispute()
+    _ = bo.counter(first, [(ann, "200"), (bo, "800")])
+    expect ann.accept(first, 2).text_at("status") == "settled"
+
+    reply = each(ann, bo).claim_order()
+    expect reply.status() == 201
+    second = ann.api.get("/disputes/{reply.text_at("id")}")
+    expect second.json_at("original_shares") == shares_json([(ann, "200.00"), (bo, "800.00")])
+    expect second.json_at("effects.{ann.id}.total") == "15.00"
   })
 }

@@ -1,5 +1,7 @@
 import server/scenarios { day, wait }
-import ./company { Company, found_company, hire, judges, refusal, shares_json, with_server }
+import ./company {
+  Company, book_contested, found_company, hire, judges, refusal, shares_json, with_server,
+}
 
 with scenarios
 
@@ -60,5 +62,43 @@ test "a ruling that everyone accepts takes effect at once" {
     _ = mia.rule(path, [(ann, "1000")])
     expect bo.accept(path, 3).text_at("status") == "ruled"
     expect ann.accept(path, 3).text_at("status") == "settled"
+  })
+}
+
+test "an appeal is heard until the last second of its days" {
+  with_server(() => {
+    company = found_company()
+    Company { vic, mia, ann, bo, .. } = company
+    path = company.deadlock()
+
+    // The days count from the ruling, however long that took.
+    wait(3 * day)
+    _ = mia.rule(path, [(ann, "1000")])
+    wait(7 * day - 1s)
+    expect ann.accept(path, 3).text_at("status") == "ruled"
+    expect judges(bo.appeal(path, 3)) == [vic.id]
+    wait(1m)
+    expect company.credit() == shares_json([(bo, "1000.00")])
+  })
+}
+
+test "a final ruling still binds after someone else's dispute over the order" {
+  with_server(() => {
+    company = found_company()
+    Company { admin, mia, ann, bo, cy, .. } = company
+    ruled = company.deadlock()
+    _ = mia.rule(ruled, [(ann, "700"), (bo, "300")])
+    for claimant in [ann, bo] { _ = claimant.accept(ruled, 3) }
+
+    agreed = "/disputes/{cy.claim_order().text_at("id")}"
+    for claimant in [ann, bo] { _ = claimant.accept(agreed, 1) }
+    expect cy.accept(agreed, 1).text_at("status") == "settled"
+
+    for bound in [ann, bo] { expect refusal(bound.claim_order()) == "409 already_ruled" }
+    expect cy.claim_order().status() == 201
+
+    // It's only about that order.
+    book_contested(admin, "SO-2")
+    expect ann.claim_order("SO-2").status() == 201
   })
 }
