@@ -1,7 +1,7 @@
 // The rules that every change to the stored data has to pass. Each compares the data before and
 // after. The routes refuse a bad request themselves, so these only fail if a route has a bug.
 import server/saved_state { Tx }
-import ./dispute { Proposal }
+import ./dispute { Event, Proposal }
 import ./state { State, admin_role }
 
 // Only the admin edits the org chart, the history and the policy, and books orders. The admin never
@@ -81,14 +81,45 @@ pub fn in_own_name(before: State, after: State, tx: Tx) -> Bool {
     dispute = changed else return true
     proposal = dispute.current
     was = earlier else return proposal.by is none and proposal.accepted_by.is_empty()
-    is_same_proposal = Proposal { ..proposal, accepted_by: was.current.accepted_by } == was.current
-    (is_same_proposal or proposal.by == user)
+    is_same = is_same_proposal(was.current, proposal)
+    (is_same or proposal.by == user)
       and (dispute.appellants == was.appellants or dispute.appellants == was.appellants + [user])
       and (dispute.ruled_by == was.ruled_by or dispute.ruled_by == was.ruled_by + [user])
       and proposal.accepted_by.all(
-        person => person == user or (is_same_proposal and was.current.accepted_by.has(person))
+        person => person == user or (is_same and was.current.accepted_by.has(person))
       )
   })
+}
+
+// Each time in a dispute is that of the change which wrote it, and its history is only added to.
+// So the days to negotiate and to appeal, which Dispute's claims count, are real days.
+pub fn times_are_true(before: State, after: State, tx: Tx) -> Bool {
+  after.disputes.all_changes(before.disputes, (_, earlier, changed) => {
+    dispute = changed else return true
+    was = earlier
+      else return dispute.opened_at == tx.now
+        and dispute.current.at == tx.now
+        and dispute.decided_at is none
+        and adds_events_at(tx.now, [], dispute.history)
+
+    is_decided_now = was.status is :negotiating | :escalated | :ruled
+      and dispute.status is :awaiting_finance | :settled
+    dispute.opened_at == was.opened_at
+      and (is_same_proposal(was.current, dispute.current) or dispute.current.at == tx.now)
+      and dispute.decided_at == (if is_decided_now { some(tx.now) } else { was.decided_at })
+      and adds_events_at(tx.now, was.history, dispute.history)
+  })
+}
+
+fn adds_events_at(now: Moment, was: [Event], history: [Event]) -> Bool {
+  was.size <= history.size
+    and history[..was.size] == was
+    and every at in was.size..history.size { history[at].at == now }
+}
+
+// Whether they differ only in who has accepted.
+fn is_same_proposal(was: Proposal, proposal: Proposal) -> Bool {
+  Proposal { ..proposal, accepted_by: was.accepted_by } == was
 }
 
 pub fn judges_rule(before: State, after: State, tx: Tx) -> Bool {

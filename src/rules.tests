@@ -177,11 +177,15 @@ test "only a dispute's judge rules on it" {
   expect not is_allowed(deadlocked(), "mia", state => rule_as(edit state, "fay"))
 }
 
+fn ruled() -> State {
+  var state = deadlocked()
+  rule_as(edit state, "mia")
+  state
+}
+
 test "nobody spends someone else's appeal" {
-  var ruled = deadlocked()
-  rule_as(edit ruled, "mia")
   user = each("ann", "bo")
-  expect (user == "ann") == is_allowed(ruled, user, state => {
+  expect (user == "ann") == is_allowed(ruled(), user, state => {
     act(edit state, dispute => dispute.appeal("ann", 3, "It's mine.", Moment.epoch()))
   })
 }
@@ -212,4 +216,30 @@ test "finance closes a quarter for good, along with its plan" {
   })
 
   expect not is_allowed(state, "fay", after => after.plans.put(first_quarter, flat_plan))
+}
+
+test "every step in a dispute has the time of its change" {
+  now = Moment.epoch() + each(0ms, 1ms, -1ms)
+  is_true = now == Moment.epoch()
+  stages = booked().policy.reconstruct(booked().ownership, sample_order())
+  opened = Dispute.open("1", sample_order().credit, booked().policy, stages, "bo", "Mine.", now)
+  expect is_true == is_allowed(booked(), "bo", state => state.disputes.insert("d", opened))
+  expect is_true == is_allowed(disputed(), "bo", state => {
+    act(edit state, dispute => dispute.accept("bo", 1, now))
+  })
+
+  expect is_true == is_allowed(deadlocked(), "mia", state => {
+    act(edit state, dispute => dispute.rule("mia", all_to_bo, "It's Bo's.", now))
+  })
+
+  expect is_true == is_allowed(ruled(), "ann", state => {
+    act(edit state, dispute => dispute.appeal("ann", 3, "It's mine.", now))
+  })
+}
+
+test "a deadline can't be passed early by making up the time" {
+  before = each(disputed(), ruled())
+  expect not is_allowed(before, "", state => {
+    act(edit state, dispute => dispute.advance(false, Moment.epoch() + 24h * 14))
+  })
 }

@@ -141,6 +141,9 @@ pub State is saved_state.Stored {
     is_own =
       tx.keeps_rule("nobody acts in someone else's name", rules.in_own_name(before, after, tx))
     proved require is_own
+    is_on_time =
+      tx.keeps_rule("a dispute's times are true", rules.times_are_true(before, after, tx))
+    proved require is_on_time
     is_judged =
       tx.keeps_rule("only a dispute's judge rules on it", rules.judges_rule(before, after, tx))
     proved require is_judged
