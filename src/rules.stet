@@ -2,6 +2,7 @@
 // after. The routes refuse a bad request themselves, so these only fail if a route has a bug.
 import server/saved_state { Tx }
 import ./dispute { Event, Proposal }
+import ./policy { split_by_stage }
 import ./state { State, admin_role }
 
 // Only the admin edits the org chart, the history and the policy, and books orders. The admin never
@@ -37,13 +38,23 @@ pub fn finance_sets_pay(before: State, after: State, tx: Tx) -> Bool {
     and (is_finance(before, tx) or after.closed_through == before.closed_through)
 }
 
-// A dispute starts from its order's credit, is never removed, and keeps the terms that it began
-// with.
+// A dispute starts from its order's credit, and proposes what the policy in force makes of the
+// account's history. It's never removed, and keeps the terms that it began with.
 pub fn terms_are_kept(before: State, after: State) -> Bool {
   after.disputes.all_changes(before.disputes, (_, earlier, changed) => {
     dispute = changed else return false
-    was = earlier else return before.orders.get(dispute.order)?.credit == dispute.original
-    was.order == dispute.order and was.original == dispute.original and was.policy == dispute.policy
+    was = earlier else {
+      order = before.orders.get(dispute.order) else return false
+      return dispute.original == order.credit
+        and dispute.policy == before.policy
+        and dispute.stages == before.policy.reconstruct(before.ownership, order)
+        and dispute.current.split == split_by_stage(order.credit.total, dispute.stages)
+    }
+
+    was.order == dispute.order
+      and was.original == dispute.original
+      and was.policy == dispute.policy
+      and was.stages == dispute.stages
   })
 }
 

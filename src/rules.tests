@@ -8,6 +8,7 @@ import ./dispute { Dispute }
 import ./money { Amount }
 import ./order { Order, StageDates }
 import ./people { Person }
+import ./policy { Weights, default_policy }
 import ./quarter { Quarter }
 import ./split { Split }
 
@@ -116,6 +117,16 @@ test "a dispute starts from its order's credit, and keeps its terms" {
   expect not is_allowed(booked(), "bo", state => state.disputes.insert("d", without_ann))
   expect not is_allowed(disputed(), "bo", state => state.disputes.put("d", without_ann))
   expect not is_allowed(disputed(), "bo", state => state.disputes.remove("d"))
+}
+
+test "a dispute starts from the policy in force" {
+  var state = booked()
+  state.policy.weights = Weights { lead: 10, proposal: 20, close: 70 }
+  (terms, weighing) = (each(state.policy, default_policy), each(state.policy, default_policy))
+  stages = weighing.reconstruct(state.ownership, sample_order())
+  dispute = Dispute.open("1", sample_order().credit, terms, stages, "bo", "Mine.", Moment.epoch())
+  expect is_allowed(state, "bo", after => after.disputes.insert("d", dispute))
+    == (terms == state.policy and weighing == state.policy)
 }
 
 // Has these people accept the policy's proposal, which gives everything to Bo.

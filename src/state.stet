@@ -127,12 +127,13 @@ pub State is saved_state.Stored {
       "finance sets pay, and a closing is for good",
       rules.finance_sets_pay(before, after, tx),
     )
-    tx.guard_rule("a dispute keeps its terms", rules.terms_are_kept(before, after))
 
     // These are also proved, for every route and job.
     adds_up =
       tx.keeps_rule("an order's shares add up to its value", rules.fully_credited(before, after))
     proved require adds_up
+    keeps_terms = tx.keeps_rule("a dispute keeps its terms", rules.terms_are_kept(before, after))
+    proved require keeps_terms
     is_settled = tx.keeps_rule(
       "credit moves only by a settlement",
       rules.credit_follows_disputes(before, after),
