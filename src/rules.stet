@@ -84,6 +84,31 @@ pub fn credit_follows_disputes(before: State, after: State) -> Bool {
   })
 }
 
+// A dispute that has ended never changes, and one that's settled has moved the credit. So nobody
+// can be left with an outcome that was never paid.
+pub fn outcomes_stand(before: State, after: State) -> Bool {
+  after.disputes.all_changes(before.disputes, (_, earlier, changed) => {
+    if earlier is some(was) and was.status is :settled | :rejected { return false }
+    dispute = changed else return true
+    dispute.status is not :settled
+      or after.orders.get(dispute.order)?.credit == dispute.current.split
+  })
+}
+
+// Nobody opens a dispute over an order on which they've had a final ruling, however long ago. This
+// doesn't call `binds`, or a slip there would change the rule along with the route.
+pub fn rulings_are_final(before: State, after: State, tx: Tx) -> Bool {
+  after.disputes.all_changes(before.disputes, (_, earlier, changed) => {
+    (none, some(opened)) = (earlier, changed) else return true
+    not before.disputes.all_with_key(it => it.order, opened.order).keys().any(id => {
+      before.disputes.get(id) is some(past)
+        and past.status is :settled
+        and past.current.source is :ruling
+        and past.claimants.has(tx.user_id)
+    })
+  })
+}
+
 // A new proposal, acceptance, ruling or appeal is the signed-in user's own. An acceptance carries
 // over only to the very proposal that it was given for.
 pub fn in_own_name(before: State, after: State, tx: Tx) -> Bool {

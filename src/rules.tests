@@ -254,3 +254,32 @@ test "a deadline can't be passed early by making up the time" {
     act(edit state, dispute => dispute.advance(false, Moment.epoch() + 24h * 14))
   })
 }
+
+test "a settlement moves the credit, and can't be undone" {
+  var open = disputed()
+  accept_as(edit open, ["ann"])
+  expect not is_allowed(open, "bo", after => {
+    accept_as(edit after, ["bo"])
+    after.orders.put("1", sample_order())
+  })
+
+  // Other rules would refuse this too, so it asks just the one.
+  var settled = copy open
+  accept_as(edit settled, ["bo"])
+  var reopened = copy settled
+  reopened.disputes.put("d", dispute_by_bo(booked(), sample_order().credit))
+  expect not outcomes_stand(settled, reopened)
+}
+
+test "only someone who wasn't heard can open a dispute after a final ruling" {
+  var state = ruled()
+  act(
+    edit state,
+    dispute => for person in ["ann", "bo"] { dispute.accept(person, 3, Moment.epoch()) },
+  )
+  user = each("ann", "fay")
+  stages = state.policy.reconstruct(state.ownership, sample_order())
+  again =
+    Dispute.open("1", Split.whole("bo", 100), state.policy, stages, user, "Mine.", Moment.epoch())
+  expect is_allowed(state, user, after => after.disputes.insert("e", again)) == (user == "fay")
+}

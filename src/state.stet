@@ -82,6 +82,20 @@ pub fn State.judges(self, dispute: Dispute) -> List<Text> {
   if dispute.status is :escalated { @chart.judges(dispute.claimants, dispute.ruled_by) } else { [] }
 }
 
+pub fn State.has_final_ruling(self, person: Str, order: Str) -> Bool {
+  // Any of the order's disputes counts, but not one that was agreed, or that finance rejected.
+  claim result == any id: Text {
+    @disputes.row(id) is some(past)
+      and past.order == order
+      and past.status is :settled
+      and past.current.source is :ruling
+      and past.claimants.has(person)
+  }
+
+  ids = @disputes.all_with_key(it => it.order, order).keys()
+  ids.any(id => @disputes.get(id) is some(past) and past.binds(person))
+}
+
 fn State.disputed_order(self, dispute: Dispute) -> Order {
   @orders.get(dispute.order) else panic("orders are never removed")
 }
@@ -139,6 +153,11 @@ pub State is saved_state.Stored {
       rules.credit_follows_disputes(before, after),
     )
     proved require is_settled
+    stands = tx.keeps_rule("an outcome is paid, and stands", rules.outcomes_stand(before, after))
+    proved require stands
+    is_final =
+      tx.keeps_rule("a final ruling bars a new dispute", rules.rulings_are_final(before, after, tx))
+    proved require is_final
     is_own =
       tx.keeps_rule("nobody acts in someone else's name", rules.in_own_name(before, after, tx))
     proved require is_own

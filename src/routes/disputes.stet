@@ -48,7 +48,7 @@ fn claim_order(
       return save(edit state, tx, dispute_id, dispute)
     }
 
-    if state.disputes.all_with_key(it => it.order, id).any(row => row.value().binds(tx.user_id)) {
+    if state.has_final_ruling(tx.user_id, id) {
       fail error.conflict("you've had a final ruling on this order", code: "already_ruled")
     }
 
