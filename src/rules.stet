@@ -1,8 +1,10 @@
 // The rules that every change to the stored data has to pass. Each compares the data before and
 // after. The routes refuse a bad request themselves, so these only fail if a route has a bug.
+import time
 import server/saved_state { Tx }
 import ./dispute { Event, Proposal }
 import ./policy { split_by_stage }
+import ./quarter { Quarter }
 import ./state { State, admin_role }
 
 // Only the admin edits the org chart, the history and the policy, and books orders. The admin never
@@ -26,16 +28,16 @@ pub fn admin_keeps_books(before: State, after: State, tx: Tx) -> Bool {
   keeps_chart and keeps_accounts and keeps_territories and keeps_orders and keeps_policy
 }
 
-// Only finance sets plans and closes quarters. A closed quarter stays closed, and keeps its plan.
+// Only finance sets plans and closes quarters. The quarter that today is in can't be closed, and
+// nor can a later one. A closed quarter stays closed, and keeps its plan.
 pub fn finance_sets_pay(before: State, after: State, tx: Tx) -> Bool {
   sets_plans = after.plans.all_changes(before.plans, (quarter, _, plan) => {
     is_finance(before, tx) and plan is not none and not before.is_closed(quarter)
   })
 
   reopens = before.closed_through is some(last) and not after.is_closed(last)
-  sets_plans
-    and not reopens
-    and (is_finance(before, tx) or after.closed_through == before.closed_through)
+  may_close = is_finance(before, tx) and not after.is_closed(Quarter.containing(time.date(tx.now)))
+  sets_plans and not reopens and (may_close or after.closed_through == before.closed_through)
 }
 
 // A dispute starts from its order's credit, and proposes what the policy in force makes of the

@@ -13,9 +13,14 @@ import ./quarter { Quarter }
 import ./split { Split }
 
 // Returns whether the rules let `user_id` make this edit to `before`.
-fn is_allowed(before: State, user_id: Str, make_edit: fn(edit State)) -> Bool {
+fn is_allowed(
+  before: State,
+  user_id: Str,
+  now: Moment = Moment.epoch(),
+  make_edit: fn(edit State),
+) -> Bool {
   role = if user_id == "admin" { admin_role } else { 0 }
-  var after = copy before, tx = saved_state.fake_tx(user_id, Moment.epoch(), role: role)
+  var after = copy before, tx = saved_state.fake_tx(user_id, now, role: role)
   make_edit(edit after)
   saved_state.run_rules(before, after, edit tx)
   tx.broken_rule is none
@@ -214,14 +219,16 @@ test "credit in a closed quarter moves only with finance's approval" {
   })
 }
 
-test "finance closes a quarter for good, along with its plan" {
+test "finance closes a quarter once it's over, and for good, along with its plan" {
+  april = time.parse("2027-04-01T00:00:00Z") else panic("that's a time")
   var state = staffed()
-  expect is_allowed(state, "fay", after => after.closed_through = first_quarter)
-  expect not is_allowed(state, "admin", after => after.closed_through = first_quarter)
+  expect is_allowed(state, "fay", april, after => after.closed_through = first_quarter)
+  expect not is_allowed(state, "fay", april - 1ms, after => after.closed_through = first_quarter)
+  expect not is_allowed(state, "admin", april, after => after.closed_through = first_quarter)
 
   state.closed_through = first_quarter
-  expect not is_allowed(state, "fay", after => after.closed_through = none)
-  expect not is_allowed(state, "fay", after => after.closed_through = Quarter {
+  expect not is_allowed(state, "fay", april, after => after.closed_through = none)
+  expect not is_allowed(state, "fay", april, after => after.closed_through = Quarter {
     year: 2026,
     number: 4,
   })

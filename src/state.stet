@@ -136,13 +136,15 @@ pub State is saved_state.Stored {
       closed_through: _,
     } = after
 
-    tx.guard_rule("only the admin keeps the books", rules.admin_keeps_books(before, after, tx))
-    tx.guard_rule(
+    // Each is also proved, for every route and job.
+    is_admins =
+      tx.keeps_rule("only the admin keeps the books", rules.admin_keeps_books(before, after, tx))
+    proved require is_admins
+    is_finances = tx.keeps_rule(
       "finance sets pay, and a closing is for good",
       rules.finance_sets_pay(before, after, tx),
     )
-
-    // These are also proved, for every route and job.
+    proved require is_finances
     adds_up =
       tx.keeps_rule("an order's shares add up to its value", rules.fully_credited(before, after))
     proved require adds_up

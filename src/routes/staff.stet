@@ -35,7 +35,9 @@ fn enroll(caller: SignedIn<Text>, request: Request, id: Str, wanted: Enrollment)
   database.write(request, caller, (state, tx) => {
     access.writer(state, tx).permit(:keep_books)
     member = error.found(tx.members.get(id))
-    if member.role >= admin_role {
+
+    // The caller is an admin, but a proof doesn't know that their member's row says so.
+    if id == tx.user_id or member.role >= admin_role {
       fail error.conflict("an admin can't hold credit or rule on it", code: "is_admin")
     }
 
