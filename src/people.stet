@@ -46,15 +46,73 @@ pub fn OrgChart.person(self, id: Str) -> Person {
   @people.get(id) else panic("a stored id belongs to someone who is enrolled")
 }
 
+// Whoever is that many levels above this person. Their own manager is one level up.
+pub spec fn OrgChart.up_from(self, id: Text, levels: Int) -> Text? {
+  if levels <= 0 { return id }
+  (try @people.contents().get(try @up_from(id, levels - 1))).manager
+}
+
+pub spec fn OrgChart.is_above(self, boss: Text, id: Text) -> Bool {
+  any levels: Int { levels >= 1 and @up_from(id, levels) == boss }
+}
+
+proof fn nobody_is_above_the_top(chart: OrgChart, id: Text, top: Int, levels: Int) {
+  claim if top <= levels and chart.up_from(id, top) is none { chart.up_from(id, levels) is none }
+}
+
+proof fn levels_add_up(chart: OrgChart, id: Text, lower: Int, more: Int) {
+  claim if lower >= 0 and more >= 0 and chart.up_from(id, lower) is some(middle) {
+    chart.up_from(middle, more) == chart.up_from(id, lower + more)
+  }
+}
+
 // Returns everyone above this person, starting with their own manager.
 pub fn OrgChart.managers_of(self, id: Str) -> List<Text> {
+  claim every boss: Text { result.has(boss) == @is_above(boss, id) }
+  claim every high in 0..result.size {
+    every low in 0..high { @is_above(result[high], result[low]) }
+  }
+
   var managers = List<Text>(), next = @person(id).manager
   while next is some(manager) {
+    invariant next == @up_from(id, managers.size + 1)
+    invariant every at in 0..managers.size { @up_from(id, at + 1) == managers[at] }
+
     managers.push(manager)
     next = @person(manager).manager
   }
 
+  prove every levels: Int {
+    if levels > managers.size { @up_from(id, levels) is none }
+  } by {
+    nobody_is_above_the_top(self, id, managers.size + 1, levels)
+  }
+
+  prove every levels: Int {
+    if 1 <= levels <= managers.size { @up_from(id, levels) == managers[levels - 1] }
+  }
+
+  prove every high in 0..managers.size {
+    every low in 0..high { @up_from(managers[low], high - low) == managers[high] }
+  } by {
+    levels_add_up(self, id, low + 1, high - low)
+  }
+
   managers
+}
+
+// Whether this person is a shared manager of the claimants who needn't be passed over.
+pub spec fn OrgChart.could_judge(
+  self,
+  id: Text,
+  claimants: [Text],
+  earlier_judges: [Text],
+) -> Bool {
+  not claimants.is_empty()
+    and every claimant in claimants { @is_above(id, claimant) }
+    and not claimants.has(id)
+    and @people.row(id)?.role != :former
+    and every judge in earlier_judges { judge != id and not @is_above(judge, id) }
 }
 
 // Returns who may rule on a dispute. That's the claimants' lowest shared manager, passing over any
@@ -63,6 +121,25 @@ pub fn OrgChart.managers_of(self, id: Str) -> List<Text> {
 // judge.
 pub fn OrgChart.judges(self, claimants: [Text], earlier_judges: [Text]) -> List<Text> {
   claim every judge in result { not claimants.has(judge) and not earlier_judges.has(judge) }
+
+  // If any manager could judge, there's one judge, who could, and all the others are above them.
+  claim every other: Text {
+    if @could_judge(other, claimants, earlier_judges) {
+      result is [judge]
+        and @could_judge(judge, claimants, earlier_judges)
+        and (other == judge or @is_above(other, judge))
+    }
+  }
+
+  // Otherwise it's just the neutral arbiters.
+  claim if not any id: Text { @could_judge(id, claimants, earlier_judges) } {
+    every id: Text {
+      result.has(id)
+        == (@people.row(id)?.role == :arbiter
+          and not claimants.has(id)
+          and not earlier_judges.has(id))
+    }
+  }
 
   involved = claimants + earlier_judges
   chains = claimants.map(claimant => @managers_of(claimant))

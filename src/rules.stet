@@ -111,16 +111,21 @@ pub fn rulings_are_final(before: State, after: State, tx: Tx) -> Bool {
   })
 }
 
-// A new proposal, acceptance, ruling or appeal is the signed-in user's own. An acceptance carries
-// over only to the very proposal that it was given for.
+// A new claim, proposal, acceptance, ruling or appeal is the signed-in user's own. An acceptance
+// carries over only to the very proposal that it was given for.
 pub fn in_own_name(before: State, after: State, tx: Tx) -> Bool {
   user = tx.user_id
   after.disputes.all_changes(before.disputes, (_, earlier, changed) => {
     dispute = changed else return true
     proposal = dispute.current
-    was = earlier else return proposal.by is none and proposal.accepted_by.is_empty()
+    was = earlier
+      else return dispute.claimants.has(user)
+        and proposal.by is none
+        and proposal.accepted_by.is_empty()
+
     is_same = is_same_proposal(was.current, proposal)
     (is_same or proposal.by == user)
+      and (dispute.claimants == was.claimants or dispute.claimants == was.claimants + [user])
       and (dispute.appellants == was.appellants or dispute.appellants == was.appellants + [user])
       and (dispute.ruled_by == was.ruled_by or dispute.ruled_by == was.ruled_by + [user])
       and proposal.accepted_by.all(
@@ -160,12 +165,17 @@ fn is_same_proposal(was: Proposal, proposal: Proposal) -> Bool {
   Proposal { ..proposal, accepted_by: was.accepted_by } == was
 }
 
+// A ruling comes from a judge whom the org chart gives for all of the claimants, and is recorded so
+// that an appeal passes over them. `OrgChart.judges` has the claims that say who that is.
 pub fn judges_rule(before: State, after: State, tx: Tx) -> Bool {
   after.disputes.all_changes(before.disputes, (_, earlier, changed) => {
     (some(was), some(dispute)) = (earlier, changed) else return true
     is_new_ruling =
       dispute.current.source is :ruling and dispute.current_number() != was.current_number()
-    not is_new_ruling or before.judges(was).has(tx.user_id)
+    if not is_new_ruling { return true }
+    was.status is :escalated
+      and before.chart.judges(was.claimants, was.ruled_by).has(tx.user_id)
+      and dispute.ruled_by.has(tx.user_id)
   })
 }
 

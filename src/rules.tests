@@ -169,6 +169,17 @@ test "nobody accepts in someone else's name" {
   expect not is_allowed(disputed(), "bo", state => accept_as(edit state, ["ann", "bo"]))
 }
 
+test "nobody claims in someone else's name" {
+  user = each("mia", "fay")
+  stages = booked().policy.reconstruct(booked().ownership, sample_order())
+  opened =
+    Dispute.open("1", sample_order().credit, default_policy, stages, "mia", "Mine.", Moment.epoch())
+  expect (user == "mia") == is_allowed(booked(), user, state => state.disputes.insert("d", opened))
+  expect (user == "mia") == is_allowed(disputed(), user, state => {
+    act(edit state, dispute => dispute.join("mia", "Mine.", Moment.epoch()))
+  })
+}
+
 const all_to_bo = Map.of_pairs<Text, Amount>([("bo", 100)])
 
 // Ann and Bo are deadlocked, and have no manager. Mia is an arbiter.
