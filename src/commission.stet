@@ -81,7 +81,35 @@ pub data Sale { order: Text, closed: Date, share: Amount }
 
 // Sales count toward a quarter's total by day, and then by order number.
 pub fn Sale.is_before(self, other: Sale) -> Bool {
+  claim result == counts_before(self, other)
+
   @closed < other.closed or (@closed == other.closed and @order < other.order)
+}
+
+pub spec fn counts_before(sale: Sale, other: Sale) -> Bool {
+  if sale.closed == other.closed { sale.order < other.order } else { sale.closed < other.closed }
+}
+
+pub spec fn is_in_order(sales: [Sale]) -> Bool {
+  sales.strictly_sorted((a, b) => counts_before(a, b))
+}
+
+// What a sale earns in a quarter that has these sales.
+pub spec fn Plan.cents_on(self, sale: Sale, sales: [Sale]) -> Int {
+  @cents_earned(cents_sold(sales.filter(other => counts_before(other, sale))), sale.share.units)
+}
+
+pub spec fn Plan.cents_on_all(self, sales: [Sale]) -> Int {
+  sales.sum(sale => @cents_on(sale, sales))
+}
+
+pub proof fn earlier_sales_come_first(sales: [Sale], at: Int) {
+  require is_in_order(sales) and 0 <= at < sales.size
+  claim identical(sales.filter(other => counts_before(other, sales[at])), sales[..at])
+
+  filter_join(sales[..at], sales[at..], other => counts_before(other, sales[at]))
+  filter_all(sales[..at], other => counts_before(other, sales[at]))
+  filter_none(sales[at..], other => counts_before(other, sales[at]))
 }
 
 pub spec fn cents_sold(sales: [Sale]) -> Int { sales.sum(sale => sale.share.units) }
@@ -89,9 +117,11 @@ pub spec fn cents_sold(sales: [Sale]) -> Int { sales.sum(sale => sale.share.unit
 // Returns the commission on each of a person's sales for a quarter, which have to be in order.
 pub fn Plan.commissions(self, sales: [Sale]) -> List<Money> {
   claim result.size == sales.size
-  claim every at, sale in sales {
-    result[at].units == @cents_earned(cents_sold(sales[..at]), sale.share.units)
+  claim if is_in_order(sales) {
+    every at, sale in sales { result[at].units == @cents_on(sale, sales) }
   }
+
+  claim if is_in_order(sales) { result.sum().units == @cents_on_all(sales) }
 
   var commissions = List<Money>(), sold: Money = 0
   for done, sale in sales {
@@ -102,6 +132,12 @@ pub fn Plan.commissions(self, sales: [Sale]) -> List<Money> {
 
     commissions.push(@commission(sold, sale.share))
     sold += sale.share
+  }
+
+  prove every at, sale in sales {
+    if is_in_order(sales) { commissions[at].units == @cents_on(sale, sales) }
+  } by {
+    earlier_sales_come_first(sales, at)
   }
 
   commissions
