@@ -62,6 +62,10 @@ pub type Dispute {
   // allow(slow-guard): a dispute has only a few claimants, all of them enrolled by the admin.
   claim every person, _ in @original.shares { @claimants.has(person) }
 
+  // So is everyone who would get one.
+  // allow(slow-guard): as above.
+  claim every person, _ in @current.split.shares { @claimants.has(person) }
+
   // A dispute is decided only if every claimant has had their say.
   // allow(slow-guard): as above.
   claim if @status is :awaiting_finance | :settled {
@@ -109,6 +113,29 @@ pub fn Dispute.open(
   reason: Reason,
   now: Moment,
 ) -> Dispute {
+  claim if succeeds {
+    result.order == order
+      and identical(result.original, original)
+      and result.policy == policy
+      and result.stages == stages
+      and result.status is :negotiating
+      and result.claimants.has(by)
+  }
+
+  claim if succeeds {
+    result.current.by is none
+      and result.current.accepted_by.is_empty()
+      and identical(result.current.split, split_by_stage(original.total, stages))
+  }
+
+  claim if succeeds {
+    result.opened_at == now
+      and result.current.at == now
+      and result.decided_at is none
+      and result.history is [event]
+      and event.at == now
+  }
+
   split = split_by_stage(original.total, stages)
   var claimants = original.shares.keys()
   for person, _ in split.shares { claimants.push_unique(person) }

@@ -15,7 +15,11 @@ table Day      | month: time.Month | day: time.Day {
 }
 
 type Cents = Int where 0 <= it <= 100_000
-data Booking { day: Day, cents: Cents, is_anns: Bool }
+type Seller = ann | bo | cy
+
+// Each cut is taken from what the holder has left.
+data Division { holder: Seller, cuts: List<(Seller, Cents)> }
+data Booking { day: Day, cents: Cents, division: Division }
 
 const now = Moment.epoch()
 
@@ -27,10 +31,24 @@ const plan = Plan {
   ],
 }
 
+fn divide(value: Amount, division: Division) -> Split {
+  if division.cuts.is_empty() or value == 0 { return Split.whole(division.holder.name, value) }
+
+  var shares = Map<Text, Amount>(), left = value
+  for (seller, cents) in division.cuts {
+    cut: Amount = Money.units(min(cents, left.units))
+    shares.get_or_insert(seller.name, 0) += cut
+    left -= cut
+  }
+
+  shares.get_or_insert(division.holder.name, 0) += left
+  Split.of(value, shares) else panic("the cuts and what's left add up")
+}
+
 fn order_for(booking: Booking) -> Order {
   close = Date { year: 2027, month: booking.day.month, day: booking.day.day }
   value: Amount = Money.units(booking.cents)
-  credit = Split.whole(if booking.is_anns { "ann" } else { "bo" }, value)
+  credit = divide(value, booking.division)
   Order {
     account: "acme",
     value,
@@ -39,9 +57,21 @@ fn order_for(booking: Booking) -> Order {
   }
 }
 
-// A person's commission on each order, as their statement has it.
+// Finds a person's sales with no index.
+fn plain_sales(state: State, person: Str, quarter: Quarter) -> List<Sale> {
+  sales = state.orders.all().to_list().filter_map(((id, order)) => {
+    if order.quarter() != quarter { return none }
+    Sale { order: id, closed: order.dates.close, share: try order.credit.shares.get(person) }
+  })
+
+  sales.sorted_by(sale => (sale.closed, sale.order[..]))
+}
+
+// A person's commission on each order, as their statement has it. This also checks the index, which
+// the proof in settling.stet takes on trust.
 fn earnings(state: State, person: Str, quarter: Quarter) -> Map<Text, Money> {
   sales = state.sales(person, quarter)
+  expect sales == plain_sales(state, person, quarter)
   commissions = plan.commissions(sales)
   Map.of_pairs(List.filled_by(sales.size, at => (sales[at].order, commissions[at])))
 }
@@ -49,7 +79,7 @@ fn earnings(state: State, person: Str, quarter: Quarter) -> Map<Text, Money> {
 test "the effects that a proposal shows are what settling it does" (
   others: List<Booking>,
   disputed: Booking,
-  for_ann: Cents,
+  proposed: Division,
 ) {
   var state = State {}
   order = order_for(disputed)
@@ -59,24 +89,23 @@ test "the effects that a proposal shows are what settling it does" (
   for at, booking in others { state.orders.insert("{at}", order_for(booking)) }
 
   stages = state.policy.reconstruct(state.ownership, order)
-  claimant = if disputed.is_anns { "bo" } else { "ann" }
+  claimant = if disputed.division.holder is :bo { "cy" } else { "bo" }
   var dispute =
     Dispute.open("2-disputed", order.credit, state.policy, stages, claimant, "Mine.", now)
-  anns: Amount = Money.units(min(for_ann, disputed.cents))
-  dispute.counter(
-    "ann",
-    Map.of_pairs<Text, Amount>([("ann", anns), ("bo", order.value - anns)]),
-    "Fair.",
-    now,
-  )
+  shares = divide(order.value, proposed).shares
+  for person, _ in shares {
+    if not dispute.claimants.has(person) { dispute.join(person, "Mine.", now) }
+  }
+
+  dispute.counter(claimant, shares, "Fair.", now)
   shown = state.effects(dispute, dispute.current.split)
 
   var settled = copy state
-  dispute.accept("bo", 2, now)
-  _ = settled.save_dispute("d", dispute, now)
+  for person in copy dispute.claimants { dispute.accept(person, 2, now) }
+  expect settled.save_dispute("d", dispute, now).status is :settled
   expect settled.effects(dispute, dispute.current.split) == shown
 
-  for person in ["ann", "bo"] {
+  for person in dispute.claimants {
     effect = shown.get(person) else panic("each claimant has an effect")
     (was, is_now) =
       (earnings(state, person, order.quarter()), earnings(settled, person, order.quarter()))

@@ -16,6 +16,7 @@ import ./routes/orders
 import ./routes/pay
 import ./routes/sessions
 import ./routes/staff
+import ./settling
 import ./state { admin_role, database }
 
 fn add_routes(edit router: http.Router<Text>) {

@@ -63,17 +63,24 @@ pub fn State.sales(self, person: Str, quarter: Quarter) -> List<Sale> {
 // Returns what this split does for each claimant, compared with the credit that the dispute began
 // with. It uses their other sales as they are now, so it can change as orders are booked.
 pub fn State.effects(self, dispute: Dispute, split: Split) -> Map<Text, Effect> {
+  claim every person: Text { result.has(person) == dispute.claimants.has(person) }
+  claim every person, effect in result { effect == @effect_on(person, dispute, split) }
+
+  var effects = Map<Text, Effect>()
+  for person in dispute.claimants { effects[person] = @effect_on(person, dispute, split) }
+  effects
+}
+
+pub fn State.effect_on(self, person: Str, dispute: Dispute, split: Split) -> Effect {
   order = @disputed_order(dispute)
   plan = @plan_for(order.quarter()) else panic("an order's quarter has a plan")
-  Map.of(dispute.claimants, person => {
-    disputed = Sale {
-      order: dispute.order,
-      closed: order.dates.close,
-      share: dispute.original.share(person),
-    }
+  disputed = Sale {
+    order: dispute.order,
+    closed: order.dates.close,
+    share: dispute.original.share(person),
+  }
 
-    (person, effect_of(plan, @sales(person, order.quarter()), disputed, split.share(person)))
-  })
+  effect_of(plan, @sales(person, order.quarter()), disputed, split.share(person))
 }
 
 // Returns who may rule on the dispute now. It goes by today's org chart, so a dispute doesn't stay
