@@ -150,7 +150,23 @@ pub fn Dispute.open(
   dispute
 }
 
+// Each step's claims say just when it's accepted, since refusing them all would break no other
+// rule.
+spec fn Dispute.is_negotiable(self, now: Moment) -> Bool {
+  @status is :negotiating and now < @opened_at + 24h * @policy.negotiation_days
+}
+
+spec fn Dispute.is_appealable(self, now: Moment) -> Bool {
+  @status is :ruled and now < @current.at + 24h * @policy.appeal_days
+}
+
+spec fn Dispute.is_divided_by(self, shares: Map<Text, Amount>) -> Bool {
+  shares.values().sum() == @original.total and every person, _ in shares { @claimants.has(person) }
+}
+
 pub fn Dispute.join(edit self, by: Str, reason: Reason, now: Moment) {
+  claim succeeds == ((old self).is_negotiable(now) and not (old @claimants).has(by))
+
   @check_status(:negotiating, now)
   if @claimants.has(by) {
     fail error.conflict("you're already a claimant", code: "is_claimant")
@@ -162,6 +178,15 @@ pub fn Dispute.join(edit self, by: Str, reason: Reason, now: Moment) {
 
 // Replaces the proposal on the table. Its author accepts it, and everyone else has to decide anew.
 pub fn Dispute.counter(edit self, by: Str, shares: Map<Text, Amount>, reason: Reason, now: Moment) {
+  claim succeeds
+    == ((old self).is_negotiable(now)
+      and @claimants.has(by)
+      and @is_divided_by(shares)
+      and old @superseded.size < 50)
+  claim if succeeds {
+    every person: Text { @current.split.share(person) == (shares.get(person) else 0) }
+  }
+
   @check_claimant(by)
   @check_status(:negotiating, now)
   if @superseded.size >= max_counters {
@@ -177,6 +202,11 @@ pub fn Dispute.counter(edit self, by: Str, shares: Map<Text, Amount>, reason: Re
 // The claimant names the proposal, so that they can't accept one that replaced it as they were
 // reading. Accepting a ruling gives up the right to appeal it.
 pub fn Dispute.accept(edit self, by: Str, number: Int, now: Moment) {
+  claim succeeds
+    == (((old self).is_negotiable(now) or (old self).is_appealable(now))
+      and @claimants.has(by)
+      and number == @current_number())
+
   @check_claimant(by)
   @check_status(if @status is :ruled { :ruled } else { :negotiating }, now)
   @check_is_current(number)
@@ -187,6 +217,9 @@ pub fn Dispute.accept(edit self, by: Str, number: Int, now: Moment) {
 
 // Declares a deadlock, without waiting for the deadline.
 pub fn Dispute.escalate(edit self, by: Str, reason: Reason, now: Moment) {
+  claim succeeds
+    == ((old self).is_negotiable(now) and @claimants.has(by) and @current.source is not :policy)
+
   @check_claimant(by)
   @check_status(:negotiating, now)
   if @current.source is :policy {
@@ -200,7 +233,12 @@ pub fn Dispute.escalate(edit self, by: Str, reason: Reason, now: Moment) {
 // The caller has to check that `by` is one of the dispute's judges, which takes the org chart.
 pub fn Dispute.rule(edit self, by: Str, shares: Map<Text, Amount>, reason: Reason, now: Moment) {
   require not @claimants.has(by) and not @ruled_by.has(by)
+  claim succeeds == (old @status is :escalated and @is_divided_by(shares))
   claim if succeeds { @current.at == now and @ruled_by == old @ruled_by + [by] }
+  claim if succeeds { @status is :ruled and @current.accepted_by.is_empty() }
+  claim if succeeds {
+    every person: Text { @current.split.share(person) == (shares.get(person) else 0) }
+  }
 
   @check_status(:escalated, now)
   ruling = Proposal { source: :ruling, by, split: @split_of(shares), at: now }
@@ -243,6 +281,11 @@ fn Dispute.may_appeal(self, person: Str) -> Bool {
 // Finance's answer to a change in a closed quarter. The caller has to check that `by` is in
 // finance.
 pub fn Dispute.review(edit self, by: Str, is_approved: Bool, reason: Reason, now: Moment) {
+  claim succeeds == (old @status is :awaiting_finance and not @claimants.has(by))
+  claim if succeeds {
+    if is_approved { @status is :settled } else { @status is :rejected }
+  }
+
   if @claimants.has(by) {
     fail error.forbidden("a claimant can't review their own dispute", code: "is_claimant")
   }
@@ -255,6 +298,18 @@ pub fn Dispute.review(edit self, by: Str, is_approved: Bool, reason: Reason, now
 // Takes whichever step follows by itself. Call it after each of the others, and at the deadline.
 pub fn Dispute.advance(edit self, is_quarter_closed: Bool, now: Moment) {
   claim @decided_at == old @decided_at or @decided_at == now
+
+  // No deadline is left behind, and nobody's time to negotiate is cut short.
+  claim if @status is :negotiating { @is_negotiable(now) }
+  claim if @status is :ruled { @is_appealable(now) }
+  claim if (old self).is_negotiable(now) or old @status is :ruled {
+    @status is not :escalated | :rejected
+  }
+
+  // Finance is asked only about a real change to a closed quarter.
+  claim if @status is :awaiting_finance and old @status is not :awaiting_finance {
+    is_quarter_closed and @current.split != @original
+  }
 
   is_decided = match @status {
     :negotiating => @claimants.all(person => @current.accepted_by.has(person))
