@@ -9,6 +9,7 @@ import server/config
 import server/http
 import server/members
 import server/saved_state
+import ./privacy
 import ./routes/company_policy
 import ./routes/disputes
 import ./routes/history

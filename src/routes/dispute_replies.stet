@@ -1,6 +1,10 @@
-// How a dispute is shown to those who may see it.
+// How a dispute is shown to those who may see it. privacy.stet proves that the replies which take a
+// caller show it to nobody else, so put any new logic here and not in their handlers.
+import error
 import format
 import json { Json }
+import server/http { SignedIn }
+import /src/access
 import /src/dispute { Dispute, Event, Proposal, Source, Status }
 import /src/effect { Effect }
 import /src/money { Amount }
@@ -55,9 +59,14 @@ pub data ProposalDetails is Json {
   effects: Map<Text, Effect>,
 }
 
-// Returns none if the dispute has no proposal with that number.
-pub fn proposal_details(state: State, dispute: Dispute, number: Size) -> ProposalDetails? {
-  proposal = try dispute.proposals().get(number - 1)
+pub fn proposal_details(
+  state: State,
+  caller: SignedIn<Text>,
+  id: Str,
+  number: Size,
+) -> ProposalDetails {
+  dispute = access.viewer(state, caller).dispute(state, id)
+  proposal = error.found(dispute.proposals().get(number - 1))
   ProposalDetails {
     proposal: format.Flat(proposal_reply(number, proposal)),
     effects: state.effects(dispute, proposal.split),
@@ -75,7 +84,8 @@ pub data Details is Json {
   history: List<Event>,
 }
 
-pub fn details(state: State, id: Str, dispute: Dispute) -> Details {
+pub fn details(state: State, caller: SignedIn<Text>, id: Str) -> Details {
+  dispute = access.viewer(state, caller).dispute(state, id)
   proposals = dispute.proposals()
   Details {
     summary: format.Flat(summary(state, id, dispute)),
@@ -86,4 +96,16 @@ pub fn details(state: State, id: Str, dispute: Dispute) -> Details {
     effects: state.effects(dispute, dispute.current.split),
     history: dispute.history,
   }
+}
+
+pub data Preview is Json { effects: Map<Text, Effect> }
+
+pub fn preview_of(
+  state: State,
+  caller: SignedIn<Text>,
+  id: Str,
+  shares: Map<Text, Amount>,
+) -> Preview {
+  dispute = access.viewer(state, caller).dispute(state, id)
+  Preview { effects: state.effects(dispute, dispute.split_of(shares)) }
 }

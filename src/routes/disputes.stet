@@ -7,11 +7,12 @@ import server/saved_state { Tx }
 import server/verbs { Verbs }
 import /src/access
 import /src/dispute { Dispute, Reason, Status }
-import /src/effect { Effect }
 import /src/money { Amount }
 import /src/reference { Reference }
 import /src/state { State, database }
-import ./dispute_replies { Details, ProposalDetails, Summary, details, proposal_details, summary }
+import ./dispute_replies {
+  Details, Preview, ProposalDetails, Summary, details, preview_of, proposal_details, summary,
+}
 import ./paging { Listing, PageSize }
 
 pub fn add_routes(edit router: http.Router<Text>) {
@@ -80,10 +81,7 @@ fn list(caller: SignedIn<Text>, request: Request, search: Search) -> Listing<Sum
 }
 
 fn show(caller: SignedIn<Text>, request: Request, id: Str) -> Details {
-  database.read(
-    request,
-    state => details(state, id, access.viewer(state, caller).dispute(state, id)),
-  )
+  database.read(request, state => details(state, caller, id))
 }
 
 fn show_proposal(
@@ -92,21 +90,14 @@ fn show_proposal(
   id: Str,
   number: Size,
 ) -> ProposalDetails {
-  database.read(request, state => {
-    dispute = access.viewer(state, caller).dispute(state, id)
-    error.found(proposal_details(state, dispute, number))
-  })
+  database.read(request, state => proposal_details(state, caller, id, number))
 }
 
 data Draft is Json { shares: Map<Text, Amount> }
-data Preview is Json { effects: Map<Text, Effect> }
 
 // Shows the effects of a split without proposing it.
 fn preview(caller: SignedIn<Text>, request: Request, id: Str, draft: Draft) -> Preview {
-  database.read(request, state => {
-    dispute = access.viewer(state, caller).dispute(state, id)
-    Preview { effects: state.effects(dispute, dispute.split_of(draft.shares)) }
-  })
+  database.read(request, state => preview_of(state, caller, id, draft.shares))
 }
 
 data Acceptance is Json { proposal: Int }

@@ -8,7 +8,7 @@ import /src/access
 import /src/commission { Plan, Tiers }
 import /src/money { Amount, Money }
 import /src/quarter { Quarter }
-import /src/state { database }
+import /src/state { State, database }
 
 pub fn add_routes(edit router: http.Router<Text>) {
   router.read("GET /quarters/:quarter", show_quarter)
@@ -50,28 +50,27 @@ fn close(caller: SignedIn<Text>, request: Request, quarter: Quarter) -> Response
   })
 }
 
-data StatementLine is Json { order: Text, closed: Date, share: Amount, commission: Money }
-data Statement is Json { credited: Money, commission: Money, sales: List<StatementLine> }
+pub data StatementLine is Json { order: Text, closed: Date, share: Amount, commission: Money }
+pub data Statement is Json { credited: Money, commission: Money, sales: List<StatementLine> }
 
 fn statement(caller: SignedIn<Text>, request: Request, id: Str, quarter: Quarter) -> Statement {
-  database.read(request, state => {
-    access.viewer(state, caller).permit_statement(state, id)
-    sales = state.sales(id, quarter)
-    commissions = error.found(state.plan_for(quarter)).commissions(sales)
-    lines = List.filled_by(sales.size, at => {
-      sale = sales[at]
-      StatementLine {
-        order: sale.order,
-        closed: sale.closed,
-        share: sale.share,
-        commission: commissions[at],
-      }
-    })
+  database.read(request, state => statement_of(state, caller, id, quarter))
+}
 
-    Statement {
-      credited: sales.sum(sale => sale.share),
-      commission: commissions.sum(),
-      sales: lines,
+// privacy.stet proves that this shows nothing to anyone who may not read the statement.
+pub fn statement_of(state: State, caller: SignedIn<Text>, id: Str, quarter: Quarter) -> Statement {
+  access.viewer(state, caller).permit_statement(state, id)
+  sales = state.sales(id, quarter)
+  commissions = error.found(state.plan_for(quarter)).commissions(sales)
+  lines = List.filled_by(sales.size, at => {
+    sale = sales[at]
+    StatementLine {
+      order: sale.order,
+      closed: sale.closed,
+      share: sale.share,
+      commission: commissions[at],
     }
   })
+
+  Statement { credited: sales.sum(sale => sale.share), commission: commissions.sum(), sales: lines }
 }

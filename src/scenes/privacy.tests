@@ -1,5 +1,8 @@
 import server/scenarios
-import ./company { Company, Employee, enroll, found_company, shares_json, with_server }
+import server/two_worlds
+import ./company {
+  Company, Employee, assign, book, hire, log_in, enroll, found_company, shares_json, with_server,
+}
 
 with scenarios
 
@@ -35,4 +38,32 @@ test "a judge or someone in finance loses sight of a dispute on leaving, but a c
     expect bo.appeal(path, 3).status() == 200
     expect company.is_shown_to(vic, path) and not company.is_shown_to(mia, path)
   })
+}
+
+// two_worlds tries each id and word of a scene in each input, so this company is as small as it can
+// be. Mia manages Ann and Bo, and order "a" is Bo's.
+fn small_team() -> (Employee, Employee, Employee, Employee) {
+  admin = log_in("admin")
+  mia = hire(admin, "mia", "sales")
+  (ann, bo) = (hire(admin, "ann", "sales", mia), hire(admin, "bo", "finance", mia))
+  _ = bo.api.put("/quarters/2027-Q1/plan", `{"tiers":[{"from":0,"rate":1}]}`)
+  _ = assign(admin, "/accounts/a", "2027-01-01", "owner", bo.id)
+  expect book(admin, "a", "a", "1", "2027-01-01").status() == 201
+  (admin, mia, ann, bo)
+}
+
+// A claim is meant to tell, since it joins the dispute.
+test "even their manager can't tell that an order is disputed, except by claiming it" {
+  set_time_limit(5m)
+  two_worlds.run(
+    with_server,
+    worlds => {
+      (_, mia, ann, _) = small_team()
+      opened = worlds.secretly(owner: ann.api, outsiders: [mia.api], () => ann.claim_order("a"))
+      path = "/disputes/{opened.text_at("id")}"
+      _ = mia.accept(path, 1)
+      _ = mia.appeal(path, 1)
+    },
+    except: ["POST /orders/:id/claims"],
+  )
 }
