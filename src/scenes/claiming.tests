@@ -63,3 +63,13 @@ test "someone who has left can claim only the orders that they had a part in" {
     expect ann.claim_order().status() == 201
   })
 }
+
+test "someone who has left can claim an order that they have a share of, whatever its history" {
+  with_server(() => {
+    Company { admin, ann, bo, .. } = found_company()
+    book_contested(admin)
+    _ = assign(admin, "/accounts/acme", "2027-02-01", "owner", ann.id)
+    _ = enroll(admin, bo, "former")
+    expect bo.claim_order().status() == 201
+  })
+}

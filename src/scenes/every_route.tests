@@ -15,7 +15,7 @@ fn set_up_team(name: Str) -> Customer {
     "/password",
     "\{\"old_password\":\"{name}-gus password\",\"new_password\":\"a better password\"}",
   )
-  stranger = sign_up("{name}-eve")
+  (stranger, leaver) = (sign_up("{name}-eve"), hire(admin, "{name}-lee", "former"))
 
   // The teams share the calendar, so each closes a quarter of its own.
   (quarter, day) = if name == access_test.names[0] {
@@ -59,6 +59,10 @@ fn set_up_team(name: Str) -> Customer {
     people: [admin.api, fay.api, art.api, mia.api, ann.api, bo.api],
     refused: [
       (stranger.api, "/* except /join /login /logout /password /healthz"),
+      (
+        leaver.api,
+        "/* except /join /login /logout /password /healthz /disputes /people/:id/statements/:quarter",
+      ),
       (ann.api, "PUT /*"),
       (ann.api, "POST /orders"),
       (ann.api, "POST /quarters/*"),

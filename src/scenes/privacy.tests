@@ -40,6 +40,18 @@ test "a judge or someone in finance loses sight of a dispute on leaving, but a c
   })
 }
 
+test "an arbiter sees a dispute only when it's theirs to rule on" {
+  with_server(() => {
+    company = found_company()
+    art = hire(company.admin, "art", "arbiter")
+    path = company.deadlock()
+    expect not company.is_shown_to(art, path)
+    _ = enroll(company.admin, company.ann, "sales")
+    expect company.is_shown_to(art, path)
+    expect art.api.get("/people/{company.ann.id}/statements/2027-Q1").status() == 403
+  })
+}
+
 // two_worlds tries each id and word of a scene in each input, so this company is as small as it can
 // be. Mia manages Ann and Bo, and order "a" is Bo's.
 fn small_team() -> (Employee, Employee, Employee, Employee) {
