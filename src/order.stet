@@ -21,7 +21,12 @@ pub data Order {
 }
 
 // The quarter that the order counts toward.
-pub fn Order.quarter(self) -> Quarter { Quarter.containing(@dates.close) }
+pub fn Order.quarter(self) -> Quarter {
+  claim result.year == @dates.close.year
+    and 3 * result.number - 2 <= @dates.close.month <= 3 * result.number
+
+  Quarter.containing(@dates.close)
+}
 
 pub data OrderIndexes { account: store.Index<Text>, credited: store.Index<(Text, Date)> }
 

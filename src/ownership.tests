@@ -1,6 +1,12 @@
 type DayOfMonth = Int where 1 <= it <= 5
 type Account = acme | globex | initech
-type Step = assign(Account, DayOfMonth, Bool) | acquire(Account, DayOfMonth, Account)
+type Territory = east | west
+
+type Step =
+  | assign(Account, DayOfMonth, Bool)
+  | acquire(Account, DayOfMonth, Account)
+  | move(Account, DayOfMonth, Territory)
+  | redraw(Territory, DayOfMonth, Bool)
 
 fn january(day: Int) -> Date { Date.of(2027, 1, day) else panic("that's a date") }
 
@@ -8,13 +14,13 @@ fn january(day: Int) -> Date { Date.of(2027, 1, day) else panic("that's a date")
 // held the account, or if the acquisitions go round in a loop.
 fn model_holder(entries: [(Text, Int, Holding)], account: Str, day: Int) -> Text? {
   var name: Text = account
-  for _ in Account.all {
+  for _ in 0..=Account.all.size {
     in_force =
       entries.filter(entry => entry.0 == name and entry.1 <= day).sorted_by(entry => entry.1)
     match (try in_force.last()).2 {
       :owner(person) => return person
       :acquired_by(buyer) => name = buyer
-      :territory(_) => panic("the steps have no territories")
+      :territory(territory) => name = territory
     }
   }
 
@@ -28,14 +34,21 @@ test "an entry is accepted just when it leads to a person on every day" (steps: 
       :assign(account, day, is_ann) =>
         (account.name, day, :owner(if is_ann { "ann" } else { "bo" }))
       :acquire(account, day, buyer) => (account.name, day, :acquired_by(buyer.name))
+      :move(account, day, territory) => (account.name, day, :territory(territory.name))
+      :redraw(territory, day, is_cy) =>
+        (territory.name, day, :owner(if is_cy { "cy" } else { "di" }))
     }
 
-    (account, since, holding) = entry
+    (name, since, holding) = entry
     var is_accepted = true
-    ownership.assign_account(account, january(since), holding) catch _ { is_accepted = false }
+    if step is :redraw(_, _, _) and holding is :owner(owner) {
+      ownership.assign_territory(name, january(since), owner)
+    } else {
+      ownership.assign_account(name, january(since), holding) catch _ { is_accepted = false }
+    }
+
     with_entry = entries + [entry]
-    expect is_accepted
-      == every day in since..7 { model_holder(with_entry, account, day) is not none }
+    expect is_accepted == every day in since..7 { model_holder(with_entry, name, day) is not none }
     if is_accepted { entries = with_entry }
 
     for other in Account.all {

@@ -2,7 +2,8 @@ import tasks
 import time
 import server/scenarios { day, wait }
 import ./company {
-  Company, book, enroll, found_company, log_in, refusal, shares_json, usual_plan, with_server,
+  Company, book, enroll, found_company, log_in, order_json, refusal, shares_json, usual_plan,
+  with_server,
 }
 
 with scenarios
@@ -76,6 +77,18 @@ test "a ruling waits for finance too, whose rejection leaves the credit and allo
     expect fay.review(path, false).text_at("status") == "rejected"
     expect company.credit() == shares_json([(ann, "1000.00")])
     expect bo.claim_order().status() == 201
+  })
+}
+
+test "an order belongs to the quarter that it closed in, whenever the sale began" {
+  with_server(() => {
+    Company { admin, ann, bo, fay, .. } = found_company()
+    _ = fay.close("2026-Q4")
+    order = order_json("SO-1", "acme", "1000", "2026-12-01", "2026-12-31", "2027-02-10")
+    expect admin.api.post("/orders", order).status() == 201
+    path = "/disputes/{ann.claim_order().text_at("id")}"
+    _ = ann.accept(path, 1)
+    expect bo.accept(path, 1).text_at("status") == "settled"
   })
 }
 
