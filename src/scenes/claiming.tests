@@ -1,3 +1,5 @@
+import json
+import tasks
 import server/scenarios
 import ./company {
   Company, assign, book, book_contested, enroll, found_company, refusal, with_server,
@@ -71,5 +73,42 @@ test "someone who has left can claim an order that they have a share of, whateve
     _ = assign(admin, "/accounts/acme", "2027-02-01", "owner", ann.id)
     _ = enroll(admin, bo, "former")
     expect bo.claim_order().status() == 201
+  })
+}
+
+test "a reason has 1 to 2,000 characters" {
+  with_server(() => {
+    Company { admin, ann, .. } = found_company()
+    book_contested(admin)
+    for (length, status) in [(0, 400), (2_001, 400), (2_000, 201)] {
+      body = json.object().put("reason", "é".repeat(length)).finish()
+      expect ann.api.post("/orders/SO-1/claims", body).status() == status
+    }
+  })
+}
+
+test "two claims at once make one dispute, which has them both" {
+  with_server(() => {
+    Company { admin, mia, cy, .. } = found_company()
+    book_contested(admin)
+    replies = simulate(only: [], () => tasks.map([mia, cy], claimant => claimant.claim_order()))
+    expect replies.map(reply => reply.status()).sorted() == [200, 201]
+    listed = admin.api.get("/disputes")
+    expect listed.int_at("items.size") == 1 and listed.int_at("items.0.claimants.size") == 4
+  })
+}
+
+test "disputes are listed newest first, by status and a page at a time" {
+  with_server(() => {
+    company = found_company()
+    _ = company.open_dispute("SO-1")
+    _ = company.deadlock("SO-2")
+    _ = company.open_dispute("SO-3")
+
+    search = "/disputes?status=negotiating&limit=1"
+    first = company.bo.api.get(search)
+    second = company.bo.api.get("{search}&from={first.text_at("next")}")
+    expect first.text_at("items.0.order") == "SO-3" and second.text_at("items.0.order") == "SO-1"
+    expect second.json_at("next") == "null"
   })
 }

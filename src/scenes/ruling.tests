@@ -102,3 +102,32 @@ test "a final ruling still binds after someone else's dispute over the order" {
     expect ann.claim_order("SO-2").status() == 201
   })
 }
+
+test "a dispute shows who took each step, and on which proposal" {
+  with_server(() => {
+    company = found_company()
+    Company { mia, ann, bo, .. } = company
+    path = company.deadlock()
+    _ = mia.rule(path, [(ann, "1000")])
+    _ = ann.accept(path, 3)
+    _ = bo.appeal(path, 3)
+
+    dispute = bo.api.get(path)
+    expect dispute.text_at("proposals.2.by") == mia.id
+    expect dispute.json_at("proposals.2.accepted_by") == "[\"{ann.id}\"]"
+    expect dispute.json_at("appellants") == "[\"{bo.id}\"]"
+    expect dispute.int_at("history.size") == 6
+    for at, (step, person, proposal) in [
+      ("claimed", ann, 1),
+      ("countered", ann, 2),
+      ("escalated", ann, 2),
+      ("ruled", mia, 3),
+      ("accepted", ann, 3),
+      ("appealed", bo, 3),
+    ] {
+      expect dispute.text_at("history.{at}.step") == step
+      expect dispute.text_at("history.{at}.by") == person.id
+      expect dispute.int_at("history.{at}.proposal") == proposal
+    }
+  })
+}
