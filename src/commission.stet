@@ -65,6 +65,8 @@ pub fn Plan.commission(self, sold: Money, share: Amount) -> Money {
   for at, tier in @tiers {
     invariant rate == if at == 0 { 0 } else { @tiers[at - 1].rate }
     invariant ten_thousandths_of_cents == cent_by_cent(@tiers[..at], sold.units, share.units)
+
+    // This is why the sum can't overflow, or come to more than the share.
     invariant 0 <= ten_thousandths_of_cents <= share.units * rate.units
 
     proof tier_adds_its_rise(@tiers, at, sold.units, share.units)
@@ -108,8 +110,6 @@ pub proof fn earlier_sales_come_first(sales: [Sale], at: Int) {
   claim identical(sales.filter(other => counts_before(other, sales[at])), sales[..at])
 
   filter_join(sales[..at], sales[at..], other => counts_before(other, sales[at]))
-  filter_all(sales[..at], other => counts_before(other, sales[at]))
-  filter_none(sales[at..], other => counts_before(other, sales[at]))
 }
 
 pub spec fn cents_sold(sales: [Sale]) -> Int { sales.sum(sale => sale.share.units) }

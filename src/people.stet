@@ -56,16 +56,6 @@ pub spec fn OrgChart.is_above(self, boss: Text, id: Text) -> Bool {
   any levels: Int { levels >= 1 and @up_from(id, levels) == boss }
 }
 
-proof fn nobody_is_above_the_top(chart: OrgChart, id: Text, top: Int, levels: Int) {
-  claim if top <= levels and chart.up_from(id, top) is none { chart.up_from(id, levels) is none }
-}
-
-proof fn levels_add_up(chart: OrgChart, id: Text, lower: Int, more: Int) {
-  claim if lower >= 0 and more >= 0 and chart.up_from(id, lower) is some(middle) {
-    chart.up_from(middle, more) == chart.up_from(id, lower + more)
-  }
-}
-
 // Returns everyone above this person, starting with their own manager.
 pub fn OrgChart.managers_of(self, id: Str) -> List<Text> {
   claim every boss: Text { result.has(boss) == @is_above(boss, id) }
@@ -84,18 +74,10 @@ pub fn OrgChart.managers_of(self, id: Str) -> List<Text> {
 
   prove every levels: Int {
     if levels > managers.size { @up_from(id, levels) is none }
-  } by {
-    nobody_is_above_the_top(self, id, managers.size + 1, levels)
-  }
-
-  prove every levels: Int {
-    if 1 <= levels <= managers.size { @up_from(id, levels) == managers[levels - 1] }
   }
 
   prove every high in 0..managers.size {
     every low in 0..high { @up_from(managers[low], high - low) == managers[high] }
-  } by {
-    levels_add_up(self, id, low + 1, high - low)
   }
 
   managers

@@ -31,9 +31,6 @@ proof fn splits_at_pivot(sales: [Sale], pivot: Sale) {
   }
 
   padding_keeps_order(sales, pivot)
-  prove every sale in sales {
-    counts_before(sale, pivot) or sale == pivot or counts_before(pivot, sale)
-  }
 
   if sales.has(pivot) {
     same_members_sorted(sales, padded(sales, pivot), (a, b) => counts_before(a, b))
@@ -56,10 +53,6 @@ proof fn padded_pays_the_same(plan: Plan, sales: [Sale], pivot: Sale) {
 
   splits_at_pivot(sales, pivot)
   if not sales.has(pivot) {
-    prove every sale: Sale {
-      cents_sold(sales_before(padded(sales, pivot), sale)) == cents_sold(sales_before(sales, sale))
-    }
-
     sum_same(
       padded(sales, pivot),
       sale => plan.cents_on(sale, padded(sales, pivot)),
@@ -76,7 +69,6 @@ proof fn same_sales_before(was: [Sale], now: [Sale], pivot: Sale) {
   claim identical(sales_before(was, pivot), sales_before(now, pivot))
 
   padding_keeps_order(was, pivot)
-  padding_keeps_order(now, pivot)
   same_members_sorted(
     sales_before(was, pivot),
     sales_before(now, pivot),
