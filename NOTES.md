@@ -14,12 +14,15 @@ SPEC.md is a short brief. These are the answers that the program takes until the
 - **Does a higher rate apply to the whole quarter?** No, only to the part of the total above its
   threshold. That is why a split changes the commission on later sales and not on earlier ones.
 - **When is a quarter closed?** When finance closes it, and not when its last day passes.
+  Finance can do that only once the last day is over in UTC.
 - **Can an order be corrected or canceled?** No. That would reduce shares with neither agreement nor
   a ruling, and the brief has no rule for it.
 - **How do people hear that they have something to answer?** They poll `GET /disputes`. The service
   sends no mail, so deadlines run whether or not they've looked, and a lost password can't be reset.
 - **Is commission confidential?** Only statements and disputes are restricted. All staff can read
-  orders and plans, so as to know what to claim, and could work out a colleague's commission.
+  orders and plans, so as to know what to claim, and could work out a colleague's commission. Anyone
+  enrolled who hasn't left can also claim a disputed order. That tells them of the dispute, and
+  during negotiation it makes them a claimant, who can read it.
 
 ## Rules that must always hold
 1. The credited shares of an order add up to exactly its value.
@@ -28,7 +31,9 @@ SPEC.md is a short brief. These are the answers that the program takes until the
 4. No claimant rules on their own dispute. It goes to the lowest shared manager who isn't one.
 5. No credit in a closed quarter moves unless someone in finance, who isn't a claimant, approves.
 6. The change in commission that a proposal shows is the change that settling it would make.
-7. Nobody accepts, appeals or rules in someone else's name.
+7. Nobody claims, accepts, appeals or rules in someone else's name.
+8. Each time in a dispute is the true time of that step, so nobody loses any of their days to answer.
+9. A dispute or a statement is shown only to those whom README.md lists for it.
 
 ## Other rules
 - An order is first credited wholly to whoever held its account on the closing day. Later edits to

@@ -91,20 +91,45 @@ credit moves. In a closed quarter it's first `awaiting_finance`, and may end as 
 
 ## What's proved, and what's tested
 
-**Proved,** for every route and background job, and taking the store's library on trust:
+The proofs take the store's library, sign-in and the machine's clock on trust.
+
+**Proved for every route and background job** (src/rules.stet, and the claims on `Dispute`, `Split`
+and `OrgChart.judges`):
 - An order's shares add up to exactly its value.
 - Nobody's share is reduced unless they accepted that split, or it's a ruling and they've either used
-  their appeal or let its time run out. An appeal that a claimant still has, and makes in time, is
-  never turned away by the dispute's own checks. This rests on the order's credit not having moved
-  since its dispute began, which is checked each time that a dispute is updated.
+  their appeal or let its time run out. This rests on the order's credit not having moved since its
+  dispute began, which is checked each time that a dispute is updated.
+- Each time in a dispute is that of the change which wrote it, and its history is only added to.
+- A dispute starts from its order's credit and the policy in force, and keeps those terms. Working
+  out who held the account, and the policy's split from that, is only tested.
+- A dispute that's settled has moved the credit, and one that has ended never changes.
+- Nobody opens a dispute over an order on which they've had a final ruling.
 - Within a dispute, no claimant rules, nobody rules twice and nobody appeals twice.
-- Nobody accepts, counters, rules or appeals in someone else's name.
+- A ruling comes from the claimants' lowest shared manager, passing over claimants, those who have
+  left, and earlier judges and anyone below them. If there's none, it comes from a neutral arbiter.
+- Nobody joins a dispute, accepts, counters, rules or appeals in someone else's name.
 - Credit in a closed quarter moves only by the act of someone in finance who isn't a claimant.
-- A sale's commission is never negative, or more than the share.
+- Only finance sets plans and closes quarters. A quarter closes only after its last day, and then it
+  stays closed and its plan can't be edited.
+- Only the admin edits people, history and policy, and books orders.
 
-**Checked on every change,** but not proved: only the admin edits people, history, policy and
-bookings, only finance sets plans and closes quarters, and a closed quarter keeps its plan.
+**Proved of the functions that the routes call.** That each route passes them the right values, sends
+their answer and refuses nothing more is only tested.
+- A commission pays each cent of a share at the rate of its own tier, rounded once, and is never
+  negative or more than the share. Finding the quarter's plan is only tested.
+- If nothing else changes first, settling a proposal changes each claimant's commission by just what
+  its effects showed: on that order, on each other sale and in total. Nobody else's share moves
+  (src/settling.stet). This takes it that the index finds just a person's sales for the quarter, in
+  order, which is only tested.
+- A valid step is never turned away by the dispute's own checks, whether it's to join, accept,
+  counter, escalate, rule, appeal or review. An agreement or a rejection by finance doesn't count as
+  a final ruling.
+- A dispute may be read by just its claimants, finance, the admin, and its present and past judges
+  who haven't left. Anyone else who asks for it, a proposal or a preview is refused as if it didn't
+  exist (src/privacy.stet). That the list and the routes that write hide it too is only tested.
+- A statement is refused to all but its owner, their managers who haven't left, finance and the
+  admin, and the refusal doesn't depend on any order. Neither proof of privacy covers timing.
 
-**Only tested:** who held an account, the policy's split, the amount of a commission, that a
-proposal's effects match what settling it does, that the judge is the lowest shared manager, who may
-see what, that deadlines are acted on, and recovery from crashes and a failing disk.
+**Also only tested:** who is first credited with an order, that the org chart and acquisitions have no
+loops, that only staff read the books, that the background job runs at each deadline, requests that
+race, and recovery from crashes and a failing disk.
