@@ -64,3 +64,17 @@ test "a dispute moves on when its manager leaves, and waits for an arbiter if no
     expect judges(art.api.get(path)) == [art.id]
   })
 }
+
+test "a dispute still rises through someone who was marked as having left, with no manager named" {
+  with_server(() => {
+    company = found_company()
+    Company { admin, vic, mia, ann, bo, .. } = company
+    path = company.deadlock()
+    expect admin.api.put("/people/{ann.id}", `{"role":"former"}`).status() == 200
+    expect judges(bo.api.get(path)) == [mia.id]
+
+    reply = admin.api.put("/people/{mia.id}", `{"role":"former"}`)
+    expect reply.text_at("manager") == vic.id and judges(bo.api.get(path)) == [vic.id]
+    expect vic.api.get("/people/{bo.id}/statements/2027-Q1").status() == 200
+  })
+}
