@@ -12,13 +12,35 @@ fn is_above(hires: [Hire], boss: Int, person: Int) -> Bool {
   manager_of(hires, person) is some(manager) and (manager == boss or is_above(hires, boss, manager))
 }
 
-test "the judge is the lowest shared manager who may rule, or else any arbiter" (hires: [Hire; 7]) {
+fn chart_of(hires: [Hire]) -> OrgChart {
   var chart = OrgChart()
   for at, hire in hires {
     manager = manager_of(hires, at).map(number => "{number}")
     chart.enroll("{at}", Person { name: "", role: hire.role, manager })
   }
 
+  chart
+}
+
+test "whoever leaves, everyone has the same people above them" (
+  hires: [Hire; 7],
+  leavers: List<Seat>,
+) {
+  var chart = chart_of(hires)
+  for leaver in leavers {
+    chart.enroll("{leaver}", Person { name: "", role: :former, manager: none })
+    expect chart.person("{leaver}").role is :former
+  }
+
+  for person in 0..hires.size {
+    for boss in 0..hires.size {
+      expect chart.managers_of("{person}").has("{boss}") == is_above(hires, boss, person)
+    }
+  }
+}
+
+test "the judge is the lowest shared manager who may rule, or else any arbiter" (hires: [Hire; 7]) {
+  chart = chart_of(hires)
   everyone = List.filled_by(hires.size, at => at)
   claimants = everyone.filter(at => hires[at].part is :claimant or at == 6)
   earlier = everyone.filter(at => hires[at].part is :earlier_judge and at != 6)
