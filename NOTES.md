@@ -56,8 +56,8 @@ SPEC.md is a short brief. These are the answers that the program takes until the
 - Silence is never agreement: a dispute that isn't agreed by its deadline is escalated.
 - A ruling takes effect when its appeal days end, or once every claimant has accepted it or has
   used their appeal. An appeal never goes to someone below an earlier judge, unless they're an arbiter.
-- The judge is found from today's org chart. `PUT /people/:id` replaces the manager too, so send it
-  again when marking someone `former`, or their reports lose the managers above.
+- The judge is found from today's org chart. `PUT /people/:id` replaces the manager too, except that
+  someone who is marked `former` keeps theirs unless another is named.
 - After a ruling takes effect, its claimants can't open another dispute on that order. Someone else
   can, and after an agreement or a rejection by finance anyone can.
 - An outcome that leaves the shares as they were needs no approval from finance.

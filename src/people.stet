@@ -23,13 +23,16 @@ pub OrgChart is store.Tables
 
 pub fn OrgChart.new() -> OrgChart { OrgChart {} }
 
-// Adds someone, or changes their role and manager.
+// Adds someone, or changes their role and manager. Someone who has left keeps their manager unless
+// another is named, since their disputes and their reports' still rise that way.
 pub fn OrgChart.enroll(edit self, id: Str, take person: Person) {
   if person.manager is some(manager) {
     @check_enrolled(manager)
     if manager == id or @managers_of(manager).has(id) {
       fail error.conflict("nobody can be above their own manager", code: "manager_loop")
     }
+  } else if person.role is :former {
+    person.manager = @people.get(id)?.manager
   }
 
   @people.put(id, person)

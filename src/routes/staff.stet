@@ -41,8 +41,7 @@ fn enroll(caller: SignedIn<Text>, request: Request, id: Str, wanted: Enrollment)
       fail error.conflict("an admin can't hold credit or rule on it", code: "is_admin")
     }
 
-    person = Person { name: member.name, role: wanted.role, manager: wanted.manager }
-    state.chart.enroll(id, person)
-    http.json_of(200, reply_for(id, person))
+    state.chart.enroll(id, Person { name: member.name, role: wanted.role, manager: wanted.manager })
+    http.json_of(200, reply_for(id, state.chart.person(id)))
   })
 }

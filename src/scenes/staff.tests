@@ -33,6 +33,17 @@ test "the org chart has no loops, no strangers and no admin" {
   })
 }
 
+test "only someone who has left keeps a manager who isn't named, and they can be given another" {
+  with_server(() => {
+    admin = log_in("admin")
+    (vic, mia) = (hire(admin, "vic", "sales"), hire(admin, "mia", "sales"))
+    ann = hire(admin, "ann", "sales", mia)
+    expect enroll(admin, ann, "former", vic).text_at("manager") == vic.id
+    expect enroll(admin, ann, "former").text_at("manager") == vic.id
+    expect not enroll(admin, ann, "sales").contains(vic.id)
+  })
+}
+
 test "a new password ends the sessions that the old one began" {
   with_server(() => {
     ann = hire(log_in("admin"), "ann", "sales")
