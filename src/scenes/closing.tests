@@ -116,3 +116,18 @@ test "a closing that races the last acceptance never lets credit move after it" 
     expect company.credit() == seen[0]
   })
 }
+
+test "an order of no value has no shares to dispute, so finance is never asked about it" {
+  with_server(() => {
+    Company { admin, ann, bo, fay, .. } = found_company()
+    expect book(admin, "SO-1", "acme", "0", "2026-12-31").status() == 201
+    _ = fay.close("2026-Q4")
+    claimed = bo.claim_order()
+    if claimed.status() == 201 {
+      for claimant in [ann, bo] { _ = claimant.accept("/disputes/{claimed.text_at("id")}", 1) }
+    }
+
+    expect fay.api.get("/disputes?status=awaiting_finance").int_at("items.size") == 0
+    expect refusal(claimed) == "409 uncontested"
+  })
+}
