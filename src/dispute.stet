@@ -308,7 +308,8 @@ pub fn Dispute.advance(edit self, is_quarter_closed: Bool, now: Moment) {
 
   // Finance is asked only about a real change to a closed quarter.
   claim if @status is :awaiting_finance and old @status is not :awaiting_finance {
-    is_quarter_closed and @current.split != @original
+    is_quarter_closed
+      and any person: Text { @current.split.share(person) != @original.share(person) }
   }
 
   is_decided = match @status {
