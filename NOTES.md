@@ -37,7 +37,8 @@ SPEC.md is a short brief. These are the answers that the program takes until the
 
 ## Other rules
 - An order is first credited wholly to whoever held its account on the closing day. Later edits to
-  history move no credit.
+  history move no credit. An order of no value has no shares, so it's on nobody's statement and
+  can't be disputed.
 - An order can't be booked in a closed quarter, in one with no plan, or more than a day ahead of UTC.
   Its value is at most 10,000,000,000.00, in the company's one currency.
 - A history entry holds until the next one, and a second entry for the same day replaces the first.

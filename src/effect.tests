@@ -32,7 +32,7 @@ const plan = Plan {
 }
 
 fn divide(value: Amount, division: Division) -> Split {
-  if division.cuts.is_empty() or value == 0 { return Split.whole(division.holder.name, value) }
+  if division.cuts.is_empty() { return Split.whole(division.holder.name, value) }
 
   var shares = Map<Text, Amount>(), left = value
   for (seller, cents) in division.cuts {
@@ -90,8 +90,19 @@ test "the effects that a proposal shows are what settling it does" (
 
   stages = state.policy.reconstruct(state.ownership, order)
   claimant = if disputed.division.holder is :bo { "cy" } else { "bo" }
-  var dispute =
-    Dispute.open("2-disputed", order.credit, state.policy, stages, claimant, "Mine.", now)
+  var dispute = Dispute.open(
+    "2-disputed",
+    order.credit,
+    state.policy,
+    stages,
+    claimant,
+    "Mine.",
+    now,
+  ) catch e {
+    expect order.value == 0 and e.code == "uncontested"
+    return
+  }
+
   shares = divide(order.value, proposed).shares
   for person, _ in shares {
     if not dispute.claimants.has(person) { dispute.join(person, "Mine.", now) }

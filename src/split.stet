@@ -27,7 +27,7 @@ pub fn Split.whole(person: Str, total: Amount) -> Split {
   claim result.total == total and result.share(person) == total
 
   var shares = Map<Text, Amount>()
-  shares[person] = total
+  if total > 0 { shares[person] = total }
   Split { total, shares }
 }
 

@@ -122,12 +122,8 @@ test "an order of no value has no shares to dispute, so finance is never asked a
     Company { admin, ann, bo, fay, .. } = found_company()
     expect book(admin, "SO-1", "acme", "0", "2026-12-31").status() == 201
     _ = fay.close("2026-Q4")
-    claimed = bo.claim_order()
-    if claimed.status() == 201 {
-      for claimant in [ann, bo] { _ = claimant.accept("/disputes/{claimed.text_at("id")}", 1) }
-    }
-
+    expect refusal(bo.claim_order()) == "409 uncontested"
     expect fay.api.get("/disputes?status=awaiting_finance").int_at("items.size") == 0
-    expect refusal(claimed) == "409 uncontested"
+    expect ann.statement("2026-Q4").int_at("sales.size") == 0
   })
 }
