@@ -1,7 +1,8 @@
 import server/scenarios
 import server/two_worlds
 import ./company {
-  Company, Employee, assign, book, hire, log_in, enroll, found_company, shares_json, with_server,
+  Company, Employee, assign, book, hire, log_in, enroll, found_company, refusal, shares_json,
+  sign_up, with_server,
 }
 
 with scenarios
@@ -78,4 +79,14 @@ test "even their manager can't tell that an order is disputed, except by claimin
     },
     except: ["POST /orders/:id/claims"],
   )
+}
+
+test "someone who has left can't tell from a statement's refusal who is enrolled" {
+  with_server(() => {
+    Company { admin, ann, cy, .. } = found_company()
+    _ = enroll(admin, cy, "former")
+    for id in [ann.id, sign_up("eve").id, "nobody"] {
+      expect refusal(cy.api.get("/people/{id}/statements/2027-Q1")) == "403 not_allowed"
+    }
+  })
 }
