@@ -98,3 +98,20 @@ pub fn statement_is_hidden(
   after = refusal(() => pay.statement_of(state, caller, owner, quarter))
   proof_only(may_read or (before is not none and identical(before, after)))
 }
+
+// Someone who may not read the org chart is refused everyone else's statement in the same words.
+pub fn chart_is_hidden(
+  state: State,
+  caller: SignedIn<Text>,
+  one: Str,
+  another: Str,
+  quarter: Quarter,
+) -> ProofOnly<Bool> fails nothing {
+  claim result
+
+  spec may_tell =
+    caller.role >= admin_role or is_staff(state, caller) or caller.id == one or caller.id == another
+  for_one = refusal(() => pay.statement_of(state, caller, one, quarter))
+  for_another = refusal(() => pay.statement_of(state, caller, another, quarter))
+  proof_only(may_tell or identical(for_one, for_another))
+}
