@@ -43,9 +43,9 @@ pub fn Viewer.permit(self, action: Action) {
 
 // A statement is for its owner, even after they've left, and for their managers.
 pub fn Viewer.permit_statement(self, state: State, owner: Str) {
+  if @id != owner { @permit(:read_books) }  // This is first, since a 404 tells who is enrolled.
   _ = error.found(state.chart.people.get(owner))
-  is_manager = may(@standing, :read_books) and state.chart.managers_of(owner).has(@id)
-  if @id != owner and not is_manager { @permit(:read_all_pay) }
+  if @id != owner and not state.chart.managers_of(owner).has(@id) { @permit(:read_all_pay) }
 }
 
 // Anyone who is enrolled may claim an order. But a dispute shows other people's pay, so someone who
