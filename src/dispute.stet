@@ -123,7 +123,8 @@ pub fn Dispute.open(
   }
 
   claim if succeeds {
-    result.current.by is none
+    result.current.source is :policy
+      and result.current.by is none
       and result.current.accepted_by.is_empty()
       and identical(result.current.split, split_by_stage(original.total, stages))
   }

@@ -2,7 +2,7 @@
 // after. The routes refuse a bad request themselves, so these only fail if a route has a bug.
 import time
 import server/saved_state { Tx }
-import ./dispute { Event, Proposal }
+import ./dispute { Dispute, Event, Proposal }
 import ./policy { split_by_stage }
 import ./quarter { Quarter }
 import ./state { State, admin_role }
@@ -169,14 +169,20 @@ fn is_same_proposal(was: Proposal, proposal: Proposal) -> Bool {
 // that an appeal passes over them. `OrgChart.judges` has the claims that say who that is.
 pub fn judges_rule(before: State, after: State, tx: Tx) -> Bool {
   after.disputes.all_changes(before.disputes, (_, earlier, changed) => {
-    (some(was), some(dispute)) = (earlier, changed) else return true
-    is_new_ruling =
-      dispute.current.source is :ruling and dispute.current_number() != was.current_number()
-    if not is_new_ruling { return true }
+    dispute = changed else return true
+    was = earlier else return dispute.current.source is not :ruling
+    if not has_new_ruling(was, dispute) { return true }
     was.status is :escalated
       and before.chart.judges(was.claimants, was.ruled_by).has(tx.user_id)
       and dispute.ruled_by.has(tx.user_id)
   })
+}
+
+// A ruling that's edited in place counts as a new one.
+fn has_new_ruling(was: Dispute, dispute: Dispute) -> Bool {
+  dispute.current.source is :ruling
+    and (dispute.current_number() != was.current_number()
+      or not is_same_proposal(was.current, dispute.current))
 }
 
 // No credit is added or moved in a closed quarter, except by someone in finance who is approving a

@@ -210,6 +210,18 @@ fn ruled() -> State {
   state
 }
 
+test "nobody swaps a ruling for one of their own" {
+  var forged = deadlocked()
+  rule_as(edit forged, "fay")
+  swapped = forged.disputes.get("d") else panic("the test opened it")
+
+  // Other rules would refuse this too, so it asks just the one.
+  before = ruled()
+  var after = copy before
+  after.disputes.put("d", swapped)
+  expect not judges_rule(before, after, saved_state.fake_tx("fay", Moment.epoch()))
+}
+
 test "nobody spends someone else's appeal" {
   user = each("ann", "bo")
   expect (user == "ann") == is_allowed(ruled(), user, state => {
