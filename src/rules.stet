@@ -178,6 +178,17 @@ pub fn judges_rule(before: State, after: State, tx: Tx) -> Bool {
   })
 }
 
+// An appeal escalates the dispute, and only a new ruling moves it on from there. So a ruling that
+// was appealed never takes effect.
+pub fn appeals_are_heard(before: State, after: State) -> Bool {
+  after.disputes.all_changes(before.disputes, (_, earlier, changed) => {
+    (some(was), some(dispute)) = (earlier, changed) else return true
+    if dispute.status is :escalated { return true }
+    dispute.appellants == was.appellants
+      and (was.status is not :escalated or has_new_ruling(was, dispute))
+  })
+}
+
 // A ruling that's edited in place counts as a new one.
 fn has_new_ruling(was: Dispute, dispute: Dispute) -> Bool {
   dispute.current.source is :ruling

@@ -229,6 +229,17 @@ test "nobody spends someone else's appeal" {
   })
 }
 
+test "an appeal stands until there's a new ruling" {
+  var appealed = ruled()
+  act(edit appealed, dispute => dispute.appeal("ann", 3, "It's mine.", Moment.epoch()))
+  expect appeals_are_heard(ruled(), appealed)
+
+  // Other rules would refuse this too, so it asks just the one.
+  var dropped = copy appealed
+  dropped.disputes.put("d", ruled().disputes.get("d") else panic("the test opened it"))
+  expect not appeals_are_heard(appealed, dropped)
+}
+
 test "credit in a closed quarter moves only with finance's approval" {
   var state = disputed()
   state.closed_through = first_quarter

@@ -176,6 +176,8 @@ pub State is saved_state.Stored {
     is_judged =
       tx.keeps_rule("only a dispute's judge rules on it", rules.judges_rule(before, after, tx))
     proved require is_judged
+    is_heard = tx.keeps_rule("an appeal is heard", rules.appeals_are_heard(before, after))
+    proved require is_heard
     is_approved = tx.keeps_rule(
       "a closed quarter needs finance's approval",
       rules.finance_approves(before, after, tx),
