@@ -76,6 +76,10 @@ test "even their manager can't tell that an order is disputed, except by claimin
       path = "/disputes/{opened.text_at("id")}"
       _ = mia.accept(path, 1)
       _ = mia.appeal(path, 1)
+      _ = mia.api.put(
+        "/policy",
+        `{"weights":{"lead":0,"proposal":0,"close":100},"negotiation_days":1,"appeal_days":1}`,
+      )
     },
     except: ["POST /orders/:id/claims"],
   )
