@@ -5,12 +5,28 @@ SPEC.md is a short brief. These are the answers that the program takes until the
 
 - **Is "appeal once" for each person or for each dispute?** For each person. An appeal can cut the
   share of someone who won the first ruling, and they would otherwise have had no appeal.
+- **Can someone who has used their appeal lose more afterward?** Yes, with no further appeal. Say that
+  Ann has 500, is awarded 600 and appeals: the next ruling may give her 0. Or Bo wins his appeal, and
+  then loses everything on Ann's. The alternative is that no later ruling may leave an appellant
+  with less than the one that they appealed.
+- **Is a final ruling final for the order?** No, just for its claimants. Any other colleague can open
+  a new dispute, in which the loser can counter and appeal afresh, and a manager who was overruled can
+  rule again. The alternative is that those who were heard can't gain from each other in it.
+- **Who may claim an order?** Anyone enrolled who hasn't left, even with no part in the sale. That
+  opens a dispute, or joins one during negotiation, and later tells them just its status. As a
+  claimant they see the others' changes in commission, can block an agreement and can raise who
+  judges. They can't withdraw or be removed. The alternative is to have a manager admit such claims.
 - **Who rules when no shared manager is left,** as when the top manager is a claimant or has already
   ruled? Anyone whom the admin has made an arbiter. The dispute waits until there is one.
+- **How independent are arbiters and finance?** They just can't be claimants. Either may report to a
+  claimant, and a judge who is in finance can approve their own ruling. Barring those would leave more
+  disputes waiting for someone to be named.
 - **What is the company's policy?** A percentage for each of three stages (lead, proposal and close)
   goes to whoever held the account on that stage's day. The admin sets the percentages.
 - **What is a deadlock?** No agreement by the policy's deadline, or a claimant's saying so once
-  somebody has countered.
+  somebody has countered. That may be their own counter, so one claimant can escalate at once, and the
+  others then can't counter, record their case or join. One claimant can also use all 50 counters.
+  The alternative is to wait until each claimant has answered, or the deadline.
 - **Does a higher rate apply to the whole quarter?** No, only to the part of the total above its
   threshold. That is why a split changes the commission on later sales and not on earlier ones.
 - **When is a quarter closed?** When finance closes it, and not when its last day passes.
@@ -20,14 +36,16 @@ SPEC.md is a short brief. These are the answers that the program takes until the
 - **How do people hear that they have something to answer?** They poll `GET /disputes`. The service
   sends no mail, so deadlines run whether or not they've looked, and a lost password can't be reset.
 - **Is commission confidential?** Only statements and disputes are restricted. All staff can read
-  orders and plans, so as to know what to claim, and could work out a colleague's commission. Anyone
-  enrolled who hasn't left can also claim a disputed order. That tells them of the dispute, and
-  during negotiation it makes them a claimant, who can read it.
+  orders and plans, so as to know what to claim, and could work out a colleague's commission. A claimant
+  who has left still sees a dispute's effects, which name the others' later sales in that quarter.
+- **How much may one person store?** There's no quota. An employee can claim every order and add about
+  400 KB of counters to each, and anyone who can reach the service can sign up.
 
 ## Rules that must always hold
 1. The credited shares of an order add up to exactly its value.
-2. Nobody's share is reduced without their agreement, or a ruling that they could appeal.
-3. Nobody appeals twice in a dispute, and nobody hears an appeal against their own ruling.
+2. Nobody's share is reduced without their agreement, or a ruling in a dispute where they had one
+   appeal. A ruling that was appealed never takes effect.
+3. Within a dispute, nobody appeals twice, and nobody hears an appeal against their own ruling.
 4. No claimant rules on their own dispute. It goes to the lowest shared manager who isn't one.
 5. No credit in a closed quarter moves unless someone in finance, who isn't a claimant, approves.
 6. The change in commission that a proposal shows is the change that settling it would make.

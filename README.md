@@ -56,8 +56,8 @@ api $ann GET /people/$ann_id/statements/2026-Q4
 
 Bodies are JSON, people are named by their ids, and an error is `{"error": code, "message": text}`.
 A list is `{"items", "next"}`, and takes `?from=` with that `next`, and `?limit=`. A write can be
-retried safely with the same `idempotency-key` header. "Staff" is the admin and everyone who is
-enrolled and hasn't left.
+retried safely for a day with the same `idempotency-key` header. "Staff" is the admin and everyone
+who is enrolled and hasn't left.
 
 | Route | Who | Body, or what it shows |
 |-|-|-|
@@ -97,16 +97,19 @@ The proofs take the store's library, sign-in and the machine's clock on trust.
 and `OrgChart.judges`):
 - An order's shares add up to exactly its value.
 - Nobody's share is reduced unless they accepted that split, or it's a ruling and they've either used
-  their appeal or let its time run out. This rests on the order's credit not having moved since its
-  dispute began, which is checked each time that a dispute is updated.
+  their appeal on an earlier ruling or let its time run out. This rests on the order's credit not
+  having moved since its dispute began, which is checked each time that a dispute is updated.
+- A ruling that was appealed never takes effect. The dispute waits for a new one.
 - Each time in a dispute is that of the change which wrote it, and its history is only added to.
 - A dispute starts from its order's credit and the policy in force, and keeps those terms. Working
   out who held the account, and the policy's split from that, is only tested.
 - A dispute that's settled has moved the credit, and one that has ended never changes.
-- Nobody opens a dispute over an order on which they've had a final ruling.
+- Nobody opens a dispute over an order on which they've had a final ruling. They can still take
+  part in one that someone else opens.
 - Within a dispute, no claimant rules, nobody rules twice and nobody appeals twice.
 - A ruling comes from the claimants' lowest shared manager, passing over claimants, those who have
-  left, and earlier judges and anyone below them. If there's none, it comes from a neutral arbiter.
+  left, and earlier judges and anyone below them. If there's none, it comes from an arbiter who
+  isn't a claimant or an earlier judge, though they may report to one.
 - Nobody joins a dispute, accepts, counters, rules or appeals in someone else's name.
 - Credit in a closed quarter moves only by the act of someone in finance who isn't a claimant.
 - Only finance sets plans and closes quarters. A quarter closes only after its last day, and then it
@@ -128,8 +131,10 @@ their answer and refuses nothing more is only tested.
   who haven't left. Anyone else who asks for it, a proposal or a preview is refused as if it didn't
   exist (src/privacy.stet). That the list and the routes that write hide it too is only tested.
 - A statement is refused to all but its owner, their managers who haven't left, finance and the
-  admin, and the refusal doesn't depend on any order. Neither proof of privacy covers timing.
+  admin, and the refusal doesn't depend on any order. It doesn't tell someone who has left who is
+  enrolled, either. No proof of privacy covers timing.
 
 **Also only tested:** who is first credited with an order, that the org chart and acquisitions have no
-loops, that only staff read the books, that the background job runs at each deadline, requests that
-race, and recovery from crashes and a failing disk.
+loops, that someone's leaving changes nobody's managers, that only staff read the books, that the
+background job runs at each deadline, requests that race, and recovery from crashes and a failing
+disk.
