@@ -1,7 +1,7 @@
 // Proves that the effects which a proposal shows are what settling it does. Nothing calls this.
 import ./commission { Sale, is_in_order }
 import ./dispute { Dispute }
-import ./effect { effect_of, is_reshared }
+import ./effect { effect_of, has_share, is_reshared }
 import ./quarter { Quarter }
 import ./state { State }
 
@@ -65,6 +65,8 @@ pub fn settling_does_what_was_shown(
 
   spec are_found = are_sales_of(before, person, order.quarter(), sales_before)
     and are_sales_of(state, person, order.quarter(), sales_after)
+  prove if are_found { has_share(sales_before, disputed) }
+  prove if are_found { has_share(sales_after, settled) }
   prove if are_found { is_reshared(sales_before, sales_after, disputed, settled) }
   prove if are_found {
     shown.is_difference(plan, sales_before, sales_after, disputed, settled)
