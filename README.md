@@ -89,6 +89,10 @@ A dispute is `negotiating` until every claimant accepts or it's `escalated`. It'
 appeal makes it `escalated` again. Once it's agreed, or a ruling is final, it's `settled` and the
 credit moves. In a closed quarter it's first `awaiting_finance`, and may end as `rejected`.
 
+**An appeal can leave you with less.** Each claimant has one appeal in a dispute, and it's a fresh
+hearing. Say that Ann has 500, is awarded 600 and appeals: the next ruling may give her 0, and she
+can't appeal that. Or Bo wins his appeal, and then loses everything on Ann's.
+
 ## What's proved, and what's tested
 
 The proofs take the store's library, sign-in and the machine's clock on trust.
