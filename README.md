@@ -68,6 +68,7 @@ who is enrolled and hasn't left.
 | `PUT /accounts/:account/history/:date` | admin | The same, or `{"territory": name}` or `{"acquired_by": account}` |
 | `PUT /policy` | admin | `weights` (`lead`, `proposal`, `close`), `negotiation_days`, `appeal_days`. At first 25, 25, 50, 14 and 7 |
 | `POST /orders` | admin | `id`, `account`, `value`, `dates` (`lead`, `proposal`, `close`) |
+| `POST /orders/:id/admit` | admin | `person`, who may then claim it. An order lists them in `admitted` |
 | `PUT /quarters/:quarter/plan` | finance | `tiers`, which hold from that quarter until the next plan |
 | `POST /quarters/:quarter/close` | finance | Closes it and all earlier ones, for good |
 | `GET /people`, `/policy`, `/quarters/:quarter`, `/orders/:id` | staff | |

@@ -11,13 +11,15 @@ import ./split { Split }
 pub data StageDates is Json { lead: Date, proposal: Date, close: Date }
   where lead <= proposal <= close, "must be in the order lead, proposal, close"
 
-// `settled_by` is the dispute that last set the credit, if there has been one.
+// `settled_by` is the dispute that last set the credit, if there has been one. `admitted` is those
+// whom the admin has let claim the order, oldest first.
 pub data Order {
   account: Reference,
   value: Amount,
   dates: StageDates,
   credit: Split,
   settled_by: Text? = none,
+  admitted: List<Text> = [],
 }
 
 // The quarter that the order counts toward.

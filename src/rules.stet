@@ -28,6 +28,19 @@ pub fn admin_keeps_books(before: State, after: State, tx: Tx) -> Bool {
   keeps_chart and keeps_accounts and keeps_territories and keeps_orders and keeps_policy
 }
 
+// Only the admin admits someone to an order, and nothing drops or reorders those who were admitted.
+pub fn admin_admits(before: State, after: State, tx: Tx) -> Bool {
+  after.orders.all_changes(before.orders, (_, earlier, changed) => {
+    order = changed else return true
+    was = earlier else return order.admitted.is_empty()
+    order.admitted == was.admitted
+      or (tx.role >= admin_role
+        and order.admitted.last() is some(person)
+        and order.admitted == was.admitted + [person]
+        and not was.admitted.has(person))
+  })
+}
+
 // Only finance sets plans and closes quarters. The quarter that today is in can't be closed, and
 // nor can a later one. A closed quarter stays closed, and keeps its plan.
 pub fn finance_sets_pay(before: State, after: State, tx: Tx) -> Bool {

@@ -68,6 +68,21 @@ test "only the admin books an order, and its facts never change" {
   expect not is_allowed(booked(), "admin", state => state.orders.remove("1"))
 }
 
+fn set_admitted(edit state: State, take admitted: List<Text>) {
+  expect state.orders.update("1", order => { order.admitted = admitted })
+}
+
+test "only the admin admits someone, once and for good" {
+  var state = booked()
+  set_admitted(edit state, ["mia"])
+  user = each("admin", "fay")
+  expect (user == "admin")
+    == is_allowed(state, user, after => set_admitted(edit after, ["mia", "fay"]))
+
+  wrong = each<List<Text>>([], ["fay"], ["fay", "mia"], ["mia", "mia"])
+  expect not is_allowed(state, user, after => set_admitted(edit after, wrong))
+}
+
 // Fay is in finance, and the others are in sales.
 fn staffed() -> State {
   var state = State {}

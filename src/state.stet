@@ -147,6 +147,8 @@ pub State is saved_state.Stored {
     is_admins =
       tx.keeps_rule("only the admin keeps the books", rules.admin_keeps_books(before, after, tx))
     proved require is_admins
+    is_admitted = tx.keeps_rule("only the admin admits", rules.admin_admits(before, after, tx))
+    proved require is_admitted
     is_finances = tx.keeps_rule(
       "finance sets pay, and a closing is for good",
       rules.finance_sets_pay(before, after, tx),

@@ -1,4 +1,4 @@
-// The routes for booking orders and looking them up.
+// The routes for booking orders, admitting people to claim them, and looking them up.
 import error
 import json { Json }
 import time
@@ -14,6 +14,7 @@ import ./paging { Listing, Paging }
 
 pub fn add_routes(edit router: http.Router<Text>) {
   router.write("POST /orders", book)
+  router.write("POST /orders/:id/admit", admit)
   router.read("GET /orders/:id", show)
   router.read("GET /accounts/:account/orders", list)
 }
@@ -24,6 +25,7 @@ data OrderReply is Json {
   value: Amount,
   dates: StageDates,
   shares: Map<Text, Amount>,
+  admitted: List<Text>,
 }
 
 fn reply_for(id: Str, order: Order) -> OrderReply {
@@ -33,6 +35,7 @@ fn reply_for(id: Str, order: Order) -> OrderReply {
     value: order.value,
     dates: order.dates,
     shares: order.credit.shares,
+    admitted: order.admitted,
   }
 }
 
@@ -64,6 +67,21 @@ fn book(caller: SignedIn<Text>, request: Request, new: NewOrder) -> Response {
 
     state.orders.insert(id, order)
     http.json_of(201, reply_for(id, order))
+  })
+}
+
+data Admission is Json { person: Text }
+
+// Lets someone claim the order without a part in the sale. It moves no credit, so the quarter may
+// be closed.
+fn admit(caller: SignedIn<Text>, request: Request, id: Reference, sent: Admission) -> Response {
+  database.write(request, caller, (state, tx) => {
+    access.writer(state, tx).permit(:keep_books)
+    var order = error.found(state.orders.get(id))
+    state.chart.check_enrolled(sent.person)
+    order.admitted.push_unique(sent.person)
+    state.orders.put(id, order)
+    http.json_of(200, reply_for(id, order))
   })
 }
 

@@ -99,6 +99,10 @@ pub fn Employee.claim_order(self, id: Str = "SO-1") -> Reply {
   @api.post("/orders/{id}/claims", a_reason)
 }
 
+pub fn Employee.admit(self, person: Employee, order: Str = "SO-1") -> Reply {
+  @api.post("/orders/{order}/admit", json.object().put("person", person.id).finish())
+}
+
 // Has Ann claim the contested order, and returns the dispute's path.
 pub fn Company.open_dispute(self, order: Str = "SO-1") -> Text {
   book_contested(@admin, order)

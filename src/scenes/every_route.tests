@@ -34,6 +34,7 @@ fn set_up_team(name: Str) -> Customer {
   _ = assign(admin, "/accounts/{name}-sub", "2026-01-01", "owner", bo.id)
   _ = assign(admin, "/accounts/{name}-sub", "2026-06-01", "acquired_by", name)
   for order in 0..6 { _ = book(admin, "{name}-{order}", name, "1000", day) }
+  for order in 0..6 { _ = admin.admit(bo, "{name}-{order}") }
   _ = fay.close(quarter)
 
   // Each step leaves a dispute behind, so that the search starts with one in every status.
@@ -65,6 +66,7 @@ fn set_up_team(name: Str) -> Customer {
       ),
       (ann.api, "PUT /*"),
       (ann.api, "POST /orders"),
+      (ann.api, "POST /orders/:id/admit"),
       (ann.api, "POST /quarters/*"),
       (ann.api, "POST /disputes/:id/review"),
       (ann.api, "POST /disputes/:id/rule"),
