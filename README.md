@@ -74,7 +74,7 @@ who is enrolled and hasn't left.
 | `GET /people`, `/policy`, `/quarters/:quarter`, `/orders/:id` | staff | |
 | `GET /accounts/:account/history`, `/orders`, `/holder/:date`, and `/territories/:territory/history` | staff | |
 | `GET /people/:id/statements/:quarter` | that person, their managers, finance, admin | Each sale's share and commission |
-| `POST /orders/:id/claims` | anyone enrolled | `reason`. It opens a dispute, or joins the open one |
+| `POST /orders/:id/claims` | anyone who has a share, held the account at one of its stages or was admitted | `reason`. It opens a dispute, or joins the open one |
 | `GET /disputes`, `/disputes/:id` | its claimants and judges, finance, admin | The list takes `?status=` and `?order=`. A dispute has its stages, proposals and history, and the current proposal's `effects` |
 | `GET /disputes/:id/proposals/:number` | the same | Any proposal, with its `effects` |
 | `POST /disputes/:id/preview` | the same | `shares`, as in `{"ID": 600, "ID2": 400}`. It shows their `effects`, and saves nothing |

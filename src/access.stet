@@ -48,14 +48,21 @@ pub fn Viewer.permit_statement(self, state: State, owner: Str) {
   if @id != owner and not state.chart.managers_of(owner).has(@id) { @permit(:read_all_pay) }
 }
 
-// Anyone who is enrolled may claim an order. But a dispute shows other people's pay, so someone who
-// has left may claim only one that they had a part in.
+// A claimant sees the others' pay and can block their agreement, so a claim takes a part in the
+// sale or the admin's leave. This reads no dispute, so that its refusal can't tell whether there is
+// one.
 pub fn Viewer.order_to_claim(self, state: State, id: Str) -> Order {
   if @standing is :admin { fail not_allowed() }
   order = error.found(state.orders.get(id))
-  had_a_part = order.credit.shares.has(@id)
+  may_claim = order.credit.shares.has(@id)
+    or order.admitted.has(@id)
     or state.policy.reconstruct(state.ownership, order).any(stage => stage.credited_to == @id)
-  error.found(if had_a_part or may(@standing, :read_books) { order } else { none })
+  if not may_claim and may(@standing, :read_books) {
+    fail error.forbidden("you had no part in this sale, and aren't admitted to it", code: "no_part")
+  }
+
+  // Someone who has left isn't told which orders there are.
+  error.found(if may_claim { order } else { none })
 }
 
 // Claimants keep this right after they leave, so that they can still defend their share.

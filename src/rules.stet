@@ -110,6 +110,22 @@ pub fn outcomes_stand(before: State, after: State) -> Bool {
   })
 }
 
+// Nobody becomes a claimant without a share of the order, its account at one of its stages or the
+// admin's leave. Those who are claimants already aren't asked again.
+pub fn claimants_have_a_part(before: State, after: State) -> Bool {
+  after.disputes.all_changes(before.disputes, (_, earlier, changed) => {
+    dispute = changed else return true
+    dispute.claimants.all(person => {
+      if earlier is some(was) and was.claimants.has(person) { return true }
+      order = before.orders.get(dispute.order) else return false
+      days = [order.dates.lead, order.dates.proposal, order.dates.close]
+      order.credit.share(person) > 0
+        or order.admitted.has(person)
+        or days.any(day => before.ownership.holder(order.account, day)?.person == person)
+    })
+  })
+}
+
 // Nobody opens a dispute over an order on which they've had a final ruling, however long ago. This
 // doesn't call `binds`, or a slip there would change the rule along with the route.
 pub fn rulings_are_final(before: State, after: State, tx: Tx) -> Bool {

@@ -184,15 +184,32 @@ test "nobody accepts in someone else's name" {
   expect not is_allowed(disputed(), "bo", state => accept_as(edit state, ["ann", "bo"]))
 }
 
-test "nobody claims in someone else's name" {
-  user = each("mia", "fay")
-  stages = booked().policy.reconstruct(booked().ownership, sample_order())
+// Has Mia join the dispute, or open it if there's none.
+fn claim_as_mia(edit state: State) {
+  if state.disputes.has("d") {
+    return act(edit state, dispute => dispute.join("mia", "Mine.", Moment.epoch()))
+  }
+
+  stages = state.policy.reconstruct(state.ownership, sample_order())
   opened =
     Dispute.open("1", sample_order().credit, default_policy, stages, "mia", "Mine.", Moment.epoch())
-  expect (user == "mia") == is_allowed(booked(), user, state => state.disputes.insert("d", opened))
-  expect (user == "mia") == is_allowed(disputed(), user, state => {
-    act(edit state, dispute => dispute.join("mia", "Mine.", Moment.epoch()))
-  })
+  state.disputes.insert("d", opened)
+}
+
+test "nobody claims in someone else's name" {
+  var state = each(booked(), disputed())
+  set_admitted(edit state, ["mia", "fay"])
+  user = each("mia", "fay")
+  expect (user == "mia") == is_allowed(state, user, after => claim_as_mia(edit after))
+}
+
+test "nobody becomes a claimant without a part in the sale or the admin's leave" {
+  var state = each(booked(), disputed())
+  (admitted, holder) = (each("mia", "fay"), each("mia", "bo"))
+  set_admitted(edit state, [admitted])
+  state.ownership.assign_account("acme", new_year, :owner(holder))
+  expect is_allowed(state, "mia", after => claim_as_mia(edit after))
+    == (admitted == "mia" or holder == "mia")
 }
 
 const all_to_bo = Map.of_pairs<Text, Amount>([("bo", 100)])
@@ -333,6 +350,7 @@ test "only someone who wasn't heard can open a dispute after a final ruling" {
     edit state,
     dispute => for person in ["ann", "bo"] { dispute.accept(person, 3, Moment.epoch()) },
   )
+  set_admitted(edit state, ["ann", "fay"])
   user = each("ann", "fay")
   stages = state.policy.reconstruct(state.ownership, sample_order())
   again =

@@ -166,6 +166,9 @@ pub State is saved_state.Stored {
     proved require is_settled
     stands = tx.keeps_rule("an outcome is paid, and stands", rules.outcomes_stand(before, after))
     proved require stands
+    has_part =
+      tx.keeps_rule("a claim needs a part in the sale", rules.claimants_have_a_part(before, after))
+    proved require has_part
     is_final =
       tx.keeps_rule("a final ruling bars a new dispute", rules.rulings_are_final(before, after, tx))
     proved require is_final

@@ -79,6 +79,7 @@ fn main() {
     for at in 0..later_sales / 20 { book(admin, "{task}-{at}", 1_000, "2024-02-01") }
   })
 
+  _ = admin.send("POST", "/orders/big/admit", json.object().put("person", bo.id).finish())
   reason = "𝄞".repeat(2_000)
   claim_reply = bo.send("POST", "/orders/big/claims", json.object().put("reason", reason).finish())
   id = json.parse(claim_reply).at("id").text()

@@ -1,8 +1,8 @@
 import json
 import tasks
-import server/scenarios
+import server/scenarios { kill, start }
 import ./company {
-  Company, assign, book, book_contested, enroll, found_company, refusal, with_server,
+  Company, assign, book, book_contested, enroll, found_company, hire, refusal, with_server,
 }
 
 with scenarios
@@ -35,6 +35,7 @@ test "a second claim joins the dispute, which other salespeople can't see" {
     company = found_company()
     Company { admin, bo, cy, fay, .. } = company
     path = company.open_dispute()
+    _ = admin.admit(cy)
     for reader in [bo, fay, admin] { expect reader.api.get(path).status() == 200 }
     expect cy.api.get(path).status() == 404
     expect cy.api.get("/disputes").int_at("items.size") == 0
@@ -56,13 +57,90 @@ test "an order that nobody else has a claim to can't be disputed" {
   })
 }
 
-test "someone who has left can claim only the orders that they had a part in" {
+test "someone with no part in the sale can't claim it, see its dispute or block an agreement" {
+  with_server(() => {
+    company = found_company()
+    Company { admin, mia, ann, bo, fay, .. } = company
+    dee = hire(admin, "dee", "sales", mia)
+    path = company.open_dispute()
+    book_contested(admin, "SO-2")
+    for outsider in [dee, mia, fay] {
+      expect refusal(outsider.claim_order()) == "403 no_part"
+      expect outsider.claim_order("SO-2").body == outsider.claim_order().body
+    }
+
+    expect dee.api.get(path).status() == 404
+    _ = ann.accept(path, 1)
+    expect bo.accept(path, 1).text_at("status") == "settled"
+  })
+}
+
+test "an admission lets someone claim just that order, and doesn't claim it for them" {
+  with_server(() => {
+    company = found_company()
+    Company { admin, mia, ann, bo, .. } = company
+    dee = hire(admin, "dee", "sales", mia)
+    path = company.open_dispute()
+    _ = company.open_dispute("SO-2")
+    expect admin.admit(dee).status() == 200
+    expect ann.api.get(path).json_at("claimants") == json.encode([bo.id, ann.id])
+    expect dee.api.get(path).status() == 404
+
+    kill()
+    start([])
+    reply = dee.claim_order()
+    expect reply.status() == 200
+    expect reply.json_at("claimants") == json.encode([bo.id, ann.id, dee.id])
+    expect refusal(dee.claim_order("SO-2")) == "403 no_part"
+  })
+}
+
+test "a part in the sale goes by today's history, on the days of its stages" {
+  with_server(() => {
+    company = found_company()
+    Company { admin, mia, ann, .. } = company
+    dee = hire(admin, "dee", "sales", mia)
+    path = company.open_dispute()
+
+    // This is from the day after the lead to the day before the proposal.
+    _ = assign(admin, "/accounts/acme", "2026-12-02", "owner", dee.id)
+    _ = assign(admin, "/accounts/acme", "2027-01-10", "owner", ann.id)
+    expect refusal(dee.claim_order()) == "403 no_part"
+
+    _ = assign(
+      admin,
+      "/accounts/acme",
+      each("2026-11-01", "2027-01-10", "2027-02-10"),
+      "owner",
+      dee.id,
+    )
+    expect dee.claim_order().status() == 200
+    expect dee.api.get(path).status() == 200
+  })
+}
+
+test "holding the account at a stage that earns nothing is still a part in the sale" {
+  with_server(() => {
+    Company { admin, ann, .. } = found_company()
+    _ = admin.api.put(
+      "/policy",
+      `{"weights":{"lead":0,"proposal":0,"close":100},"negotiation_days":1,"appeal_days":1}`,
+    )
+    book_contested(admin)
+    expect ann.claim_order().status() == 201
+  })
+}
+
+test "someone who has left can claim only the orders that they had a part in, or are admitted to" {
   with_server(() => {
     Company { admin, ann, cy, .. } = found_company()
     book_contested(admin)
     for leaver in [ann, cy] { _ = enroll(admin, leaver, "former") }
     expect cy.claim_order().status() == 404
     expect ann.claim_order().status() == 201
+    expect cy.claim_order().body == cy.claim_order("SO-2").body
+    _ = admin.admit(cy)
+    expect cy.claim_order().status() == 200
   })
 }
 
@@ -91,6 +169,7 @@ test "two claims at once make one dispute, which has them both" {
   with_server(() => {
     Company { admin, mia, cy, .. } = found_company()
     book_contested(admin)
+    for person in [mia, cy] { _ = admin.admit(person) }
     replies = simulate(only: [], () => tasks.map([mia, cy], claimant => claimant.claim_order()))
     expect replies.map(reply => reply.status()).sorted() == [200, 201]
     listed = admin.api.get("/disputes")

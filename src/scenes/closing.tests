@@ -11,6 +11,7 @@ with scenarios
 // Books an order that closed in 2026, all of which is Ann's, and has Bo ask for 400 of it.
 fn dispute_last_year(company: Company) -> Text {
   expect book(company.admin, "SO-1", "acme", "1000", "2026-12-31").status() == 201
+  _ = company.admin.admit(company.bo)
   path = "/disputes/{company.bo.claim_order().text_at("id")}"
   expect company.bo.counter(path, [(company.ann, "600"), (company.bo, "400")]).status() == 200
   path
@@ -122,6 +123,7 @@ test "an order of no value has no shares to dispute, so finance is never asked a
     Company { admin, ann, bo, fay, .. } = found_company()
     expect book(admin, "SO-1", "acme", "0", "2026-12-31").status() == 201
     _ = fay.close("2026-Q4")
+    _ = admin.admit(bo)
     expect refusal(bo.claim_order()) == "409 uncontested"
     expect fay.api.get("/disputes?status=awaiting_finance").int_at("items.size") == 0
     expect ann.statement("2026-Q4").int_at("sales.size") == 0

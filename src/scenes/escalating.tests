@@ -6,7 +6,7 @@ with scenarios
 test "a deadlock rises to the lowest shared manager, who can then see the dispute" {
   with_server(() => {
     company = found_company()
-    Company { vic, mia, ann, bo, cy, .. } = company
+    Company { admin, vic, mia, ann, bo, cy, .. } = company
     path = company.open_dispute()
     expect mia.api.get(path).status() == 404
     expect refusal(ann.escalate(path)) == "409 no_deadlock"
@@ -15,6 +15,7 @@ test "a deadlock rises to the lowest shared manager, who can then see the disput
     expect judges(ann.escalate(path)) == [mia.id]
     expect mia.api.get("/disputes?status=escalated").int_at("items.size") == 1
     expect vic.api.get(path).status() == 404
+    _ = admin.admit(cy)
     expect refusal(cy.claim_order()) == "409 wrong_status"
     expect refusal(bo.counter(path, [(bo, "1000")])) == "409 wrong_status"
   })
@@ -42,8 +43,9 @@ test "silence isn't agreement: at the deadline the dispute rises, even after a r
 test "a manager who is a claimant is passed over" {
   with_server(() => {
     company = found_company()
-    Company { vic, mia, ann, .. } = company
+    Company { admin, vic, mia, ann, .. } = company
     path = company.open_dispute()
+    _ = admin.admit(mia)
     _ = mia.claim_order()
     _ = mia.counter(path, [(mia, "1000")])
     expect judges(ann.escalate(path)) == [vic.id]

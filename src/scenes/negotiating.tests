@@ -7,12 +7,13 @@ with scenarios
 test "credit moves once every claimant has accepted, and not before" {
   with_server(() => {
     company = found_company()
-    Company { ann, bo, cy, fay, .. } = company
+    Company { admin, ann, bo, cy, fay, .. } = company
     path = company.open_dispute()
     for _ in 0..2 {
       expect ann.accept(path, 1).text_at("status") == "negotiating"
     }
 
+    _ = admin.admit(cy)
     _ = cy.claim_order()
     expect bo.accept(path, 1).text_at("status") == "negotiating"
     expect refusal(fay.accept(path, 1)) == "403 not_allowed"
@@ -82,8 +83,9 @@ test "an acceptance that races a counter never settles the counter" {
 test "every step of a negotiation can be taken until its last second" {
   with_server(() => {
     company = found_company()
-    Company { ann, bo, cy, .. } = company
+    Company { admin, ann, bo, cy, .. } = company
     path = company.open_dispute()
+    _ = admin.admit(cy)
     wait(14 * day - 1s)
     expect cy.claim_order().text_at("status") == "negotiating"
     expect ann.accept(path, 1).text_at("status") == "negotiating"

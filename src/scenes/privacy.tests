@@ -54,7 +54,7 @@ test "an arbiter sees a dispute only when it's theirs to rule on" {
 }
 
 // two_worlds tries each id and word of a scene in each input, so this company is as small as it can
-// be. Mia manages Ann and Bo, and order "a" is Bo's.
+// be. Mia manages Ann and Bo, and order "a" is Bo's, though Ann may claim it.
 fn small_team() -> (Employee, Employee, Employee, Employee) {
   admin = log_in("admin")
   mia = hire(admin, "mia", "sales")
@@ -62,27 +62,23 @@ fn small_team() -> (Employee, Employee, Employee, Employee) {
   _ = bo.api.put("/quarters/2027-Q1/plan", `{"tiers":[{"from":0,"rate":1}]}`)
   _ = assign(admin, "/accounts/a", "2027-01-01", "owner", bo.id)
   expect book(admin, "a", "a", "1", "2027-01-01").status() == 201
+  _ = admin.admit(ann, "a")
   (admin, mia, ann, bo)
 }
 
-// A claim is meant to tell, since it joins the dispute.
-test "even their manager can't tell that an order is disputed, except by claiming it" {
+test "not even their manager can tell that an order is disputed, though they try to claim it" {
   set_time_limit(5m)
-  two_worlds.run(
-    with_server,
-    worlds => {
-      (_, mia, ann, _) = small_team()
-      opened = worlds.secretly(owner: ann.api, outsiders: [mia.api], () => ann.claim_order("a"))
-      path = "/disputes/{opened.text_at("id")}"
-      _ = mia.accept(path, 1)
-      _ = mia.appeal(path, 1)
-      _ = mia.api.put(
-        "/policy",
-        `{"weights":{"lead":0,"proposal":0,"close":100},"negotiation_days":1,"appeal_days":1}`,
-      )
-    },
-    except: ["POST /orders/:id/claims"],
-  )
+  two_worlds.run(with_server, worlds => {
+    (_, mia, ann, _) = small_team()
+    opened = worlds.secretly(owner: ann.api, outsiders: [mia.api], () => ann.claim_order("a"))
+    path = "/disputes/{opened.text_at("id")}"
+    _ = mia.accept(path, 1)
+    _ = mia.appeal(path, 1)
+    _ = mia.api.put(
+      "/policy",
+      `{"weights":{"lead":0,"proposal":0,"close":100},"negotiation_days":1,"appeal_days":1}`,
+    )
+  })
 }
 
 test "someone who has left can't tell from a statement's refusal who is enrolled" {

@@ -24,7 +24,9 @@ test "a ruling moves no credit until the time to appeal has passed, and is then 
     expect company.credit() == shares_json([(ann, "700.00"), (bo, "300.00")])
     expect refusal(bo.appeal(path, 3)) == "409 wrong_status"
 
-    // Bo can't start again, but the ruling doesn't bind someone who wasn't heard.
+    // Bo can't start again, even if he's admitted. The ruling doesn't bind someone who wasn't
+    // heard.
+    for person in [bo, cy] { _ = admin.admit(person) }
     expect refusal(bo.claim_order()) == "409 already_ruled"
     expect cy.claim_order().status() == 201
   })
@@ -90,6 +92,7 @@ test "a final ruling still binds after someone else's dispute over the order" {
     _ = mia.rule(ruled, [(ann, "700"), (bo, "300")])
     for claimant in [ann, bo] { _ = claimant.accept(ruled, 3) }
 
+    _ = admin.admit(cy)
     agreed = "/disputes/{cy.claim_order().text_at("id")}"
     for claimant in [ann, bo] { _ = claimant.accept(agreed, 1) }
     expect cy.accept(agreed, 1).text_at("status") == "settled"
