@@ -5,6 +5,7 @@ import server/saved_state { Tx }
 import ./dispute { Dispute }
 import ./order { Order }
 import ./people { Role }
+import ./policy { had_a_stage }
 import ./state { State, admin_role }
 
 pub type Action = read_books | keep_books | manage_pay | read_all_pay | read_all_disputes
@@ -52,6 +53,13 @@ pub fn Viewer.permit_statement(self, state: State, owner: Str) {
 // sale or the admin's leave. This reads no dispute, so that its refusal can't tell whether there is
 // one.
 pub fn Viewer.order_to_claim(self, state: State, id: Str) -> Order {
+  claim succeeds
+    == (@standing is not :admin
+      and state.orders.row(id) is some(order)
+      and (order.credit.share(@id) > 0
+        or had_a_stage(state.ownership, order, @id)
+        or order.admitted.has(@id)))
+
   if @standing is :admin { fail not_allowed() }
   order = error.found(state.orders.get(id))
   may_claim = order.credit.shares.has(@id)

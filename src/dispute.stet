@@ -123,6 +123,14 @@ pub fn Dispute.open(
   }
 
   claim if succeeds {
+    every person in result.claimants {
+      person == by
+        or original.shares.has(person)
+        or stages.any(stage => stage.credited_to == person)
+    }
+  }
+
+  claim if succeeds {
     result.current.source is :policy
       and result.current.by is none
       and result.current.accepted_by.is_empty()

@@ -32,8 +32,22 @@ pub data StageCredit is Json {
   amount: Amount,
 }
 
+// Whether this person held the order's account at one of its stages. It's for claims and rules,
+// which check `reconstruct` and its callers against it.
+pub fn had_a_stage(ownership: Ownership, order: Order, person: Str) -> Bool {
+  ownership.holder(order.account, order.dates.lead)?.person == person
+    or ownership.holder(order.account, order.dates.proposal)?.person == person
+    or ownership.holder(order.account, order.dates.close)?.person == person
+}
+
 // Works out who held the account at each stage of the sale, and what that earns them.
 pub fn Policy.reconstruct(self, ownership: Ownership, order: Order) -> List<StageCredit> {
+  // Those who are credited are just those who held the account at a stage.
+  claim every stage in result { had_a_stage(ownership, order, stage.credited_to) }
+  claim every person: Text {
+    if had_a_stage(ownership, order, person) { result.any(stage => stage.credited_to == person) }
+  }
+
   days = [order.dates.lead, order.dates.proposal, order.dates.close]
   holders = days.map(day => ownership.holder(order.account, day))
   amounts = Money(order.value).split_by_weights([@weights.lead, @weights.proposal, @weights.close])
@@ -54,6 +68,7 @@ pub fn Policy.reconstruct(self, ownership: Ownership, order: Order) -> List<Stag
 
 pub fn split_by_stage(value: Amount, stages: [StageCredit]) -> Split {
   claim result.total == value
+  claim every person, _ in result.shares { stages.any(stage => stage.credited_to == person) }
 
   var shares = Map<Text, Amount>()
   for stage in stages { shares.get_or_insert(stage.credited_to, 0) += stage.amount }

@@ -3,7 +3,7 @@
 import time
 import server/saved_state { Tx }
 import ./dispute { Dispute, Event, Proposal }
-import ./policy { split_by_stage }
+import ./policy { had_a_stage, split_by_stage }
 import ./quarter { Quarter }
 import ./state { State, admin_role }
 
@@ -115,13 +115,13 @@ pub fn outcomes_stand(before: State, after: State) -> Bool {
 pub fn claimants_have_a_part(before: State, after: State) -> Bool {
   after.disputes.all_changes(before.disputes, (_, earlier, changed) => {
     dispute = changed else return true
+    if earlier?.claimants == dispute.claimants { return true }
+    order = before.orders.get(dispute.order) else return false
     dispute.claimants.all(person => {
-      if earlier is some(was) and was.claimants.has(person) { return true }
-      order = before.orders.get(dispute.order) else return false
-      days = [order.dates.lead, order.dates.proposal, order.dates.close]
-      order.credit.share(person) > 0
+      (earlier is some(was) and was.claimants.has(person))
+        or order.credit.share(person) > 0
+        or had_a_stage(before.ownership, order, person)
         or order.admitted.has(person)
-        or days.any(day => before.ownership.holder(order.account, day)?.person == person)
     })
   })
 }

@@ -3,12 +3,12 @@ import error
 import server/saved_state { Tx }
 import server/store
 import ./commission { Plan, Sale }
-import ./dispute { Dispute, DisputeIndexes }
+import ./dispute { Dispute, DisputeIndexes, Reason }
 import ./effect { Effect, effect_of }
 import ./order { Order, OrderIndexes }
 import ./ownership { Ownership }
 import ./people { OrgChart }
-import ./policy { Policy, default_policy }
+import ./policy { Policy, default_policy, had_a_stage }
 import ./quarter { Quarter }
 import ./rules
 import ./split { Split }
@@ -101,6 +101,25 @@ pub fn State.has_final_ruling(self, person: Str, order: Str) -> Bool {
 
   ids = @disputes.all_with_key(it => it.order, order).keys()
   ids.any(id => @disputes.get(id) is some(past) and past.binds(person))
+}
+
+// Returns a dispute over the order, on today's policy and history. It doesn't save it.
+pub fn State.new_dispute(
+  self,
+  id: Str,
+  order: Order,
+  by: Str,
+  reason: Reason,
+  now: Moment,
+) -> Dispute {
+  claim if succeeds {
+    every person in result.claimants {
+      person == by or order.credit.share(person) > 0 or had_a_stage(@ownership, order, person)
+    }
+  }
+
+  stages = @policy.reconstruct(@ownership, order)
+  Dispute.open(id, order.credit, @policy, stages, by, reason, now)
 }
 
 fn State.disputed_order(self, dispute: Dispute) -> Order {

@@ -44,6 +44,7 @@ fn claim_order(
   database.write(request, caller, (state, tx) => {
     order = access.writer(state, tx).order_to_claim(state, id)
     if state.disputes.find(it => it.open_for_order, id) is some((dispute_id, found)) {
+      if found.order != id { panic("a dispute is indexed by its order") }
       var dispute = found
       dispute.join(tx.user_id, sent.reason, tx.now)
       return save(edit state, tx, dispute_id, dispute)
@@ -53,8 +54,7 @@ fn claim_order(
       fail error.conflict("you've had a final ruling on this order", code: "already_ruled")
     }
 
-    stages = state.policy.reconstruct(state.ownership, order)
-    dispute = Dispute.open(id, order.credit, state.policy, stages, tx.user_id, sent.reason, tx.now)
+    dispute = state.new_dispute(id, order, tx.user_id, sent.reason, tx.now)
     dispute_id = tx.new_id()
     state.disputes.insert(dispute_id, dispute)
     http.json_of(201, summary(state, dispute_id, dispute))
