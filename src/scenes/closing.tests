@@ -77,7 +77,14 @@ test "a ruling waits for finance too, whose rejection leaves the credit and allo
     expect fay.api.get("/disputes?status=awaiting_finance").int_at("items.size") == 1
     expect fay.review(path, false).text_at("status") == "rejected"
     expect company.credit() == shares_json([(ann, "1000.00")])
-    expect bo.claim_order().status() == 201
+    reply = bo.claim_order()
+    expect reply.status() == 201
+
+    // The rejected ruling doesn't limit the next one.
+    again = "/disputes/{reply.text_at("id")}"
+    _ = ann.counter(again, [(ann, "1000")])
+    _ = bo.escalate(again)
+    expect mia.rule(again, [(bo, "1000")]).status() == 200
   })
 }
 

@@ -107,5 +107,11 @@ test "an agreement bars no new claim, which starts from the agreed split" {
     second = ann.api.get("/disputes/{reply.text_at("id")}")
     expect second.json_at("original_shares") == shares_json([(ann, "200.00"), (bo, "800.00")])
     expect second.json_at("effects.{ann.id}.total") == "15.00"
+
+    // Nor does it limit a ruling.
+    path = "/disputes/{reply.text_at("id")}"
+    _ = bo.counter(path, [(bo, "1000")])
+    _ = ann.escalate(path)
+    expect company.mia.rule(path, [(ann, "1000")]).status() == 200
   })
 }
