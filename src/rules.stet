@@ -126,17 +126,33 @@ pub fn claimants_have_a_part(before: State, after: State) -> Bool {
   })
 }
 
-// Nobody opens a dispute over an order on which they've had a final ruling, however long ago. This
-// doesn't call `binds`, or a slip there would change the rule along with the route.
+// Nobody opens a dispute over an order on which they've had a final ruling, however long ago.
 pub fn rulings_are_final(before: State, after: State, tx: Tx) -> Bool {
   after.disputes.all_changes(before.disputes, (_, earlier, changed) => {
     (none, some(opened)) = (earlier, changed) else return true
-    not before.disputes.all_with_key(it => it.order, opened.order).keys().any(id => {
-      before.disputes.get(id) is some(past)
-        and past.status is :settled
-        and past.current.source is :ruling
-        and past.claimants.has(tx.user_id)
+    not is_bound(before, tx.user_id, opened.order)
+  })
+}
+
+// Nor does a new ruling give them more than its dispute began with. By Dispute's claims, any other
+// outcome takes the agreement of every claimant.
+pub fn rulings_are_not_undone(before: State, after: State) -> Bool {
+  after.disputes.all_changes(before.disputes, (_, earlier, changed) => {
+    (some(was), some(dispute)) = (earlier, changed) else return true
+    not has_new_ruling(was, dispute) or dispute.claimants.all(person => {
+      dispute.current.split.share(person) <= dispute.original.share(person)
+        or not is_bound(before, person, dispute.order)
     })
+  })
+}
+
+// This doesn't call `binds`, or a slip there would change the rules along with the routes.
+fn is_bound(state: State, person: Str, order: Str) -> Bool {
+  state.disputes.all_with_key(it => it.order, order).keys().any(id => {
+    state.disputes.get(id) is some(past)
+      and past.status is :settled
+      and past.current.source is :ruling
+      and past.claimants.has(person)
   })
 }
 

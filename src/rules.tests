@@ -344,16 +344,41 @@ test "a settlement moves the credit, and can't be undone" {
   expect not outcomes_stand(settled, reopened)
 }
 
-test "only someone who wasn't heard can open a dispute after a final ruling" {
+// A ruling has given Bo all of the order. Ann and Fay are admitted to it.
+fn finally_ruled() -> State {
   var state = ruled()
   act(
     edit state,
     dispute => for person in ["ann", "bo"] { dispute.accept(person, 3, Moment.epoch()) },
   )
   set_admitted(edit state, ["ann", "fay"])
-  user = each("ann", "fay")
+  state
+}
+
+fn later_dispute(state: State, by: Str) -> Dispute {
   stages = state.policy.reconstruct(state.ownership, sample_order())
-  again =
-    Dispute.open("1", Split.whole("bo", 100), state.policy, stages, user, "Mine.", Moment.epoch())
+  Dispute.open("1", Split.whole("bo", 100), state.policy, stages, by, "Mine.", Moment.epoch())
+}
+
+test "only someone who wasn't heard can open a dispute after a final ruling" {
+  state = finally_ruled()
+  user = each("ann", "fay")
+  again = later_dispute(state, user)
   expect is_allowed(state, user, after => after.disputes.insert("e", again)) == (user == "fay")
+}
+
+test "only someone who wasn't heard can gain by a ruling after a final one" {
+  var state = finally_ruled(), again = later_dispute(state, "fay")
+  again.join("ann", "Mine.", Moment.epoch())
+  for person in ["ann", "bo"] {
+    again.counter(person, all_to_bo, "It's Bo's.", Moment.epoch())
+  }
+
+  again.escalate("fay", "It's mine.", Moment.epoch())
+  state.disputes.insert("e", again)
+
+  gainer = each("ann", "fay")
+  shares = Map.of_pairs<Text, Amount>([("bo", 99.99), (gainer, 0.01)])
+  again.rule("mia", shares, "A cent.", Moment.epoch())
+  expect is_allowed(state, "mia", after => after.disputes.put("e", again)) == (gainer == "fay")
 }

@@ -191,6 +191,9 @@ pub State is saved_state.Stored {
     is_final =
       tx.keeps_rule("a final ruling bars a new dispute", rules.rulings_are_final(before, after, tx))
     proved require is_final
+    is_kept =
+      tx.keeps_rule("no ruling undoes a final one", rules.rulings_are_not_undone(before, after))
+    proved require is_kept
     is_own =
       tx.keeps_rule("nobody acts in someone else's name", rules.in_own_name(before, after, tx))
     proved require is_own
