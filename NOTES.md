@@ -15,6 +15,7 @@ None.
 8. Each time in a dispute is the true time of that step, so nobody loses any of their days to answer.
 9. A dispute or a statement is shown only to those whom README.md lists for it.
 10. Nobody becomes a claimant without a part in the sale or the admin's leave.
+11. After a final ruling, none of its claimants gains on that order unless every claimant agrees.
 
 ## Other rules
 - An order is first credited wholly to whoever held its account on the closing day. Later edits to
@@ -61,8 +62,10 @@ None.
 - Arbiters and finance just can't be claimants. Either may report to a claimant, and a judge who is in
   finance can approve their own ruling.
 - After a ruling takes effect, its claimants can't open another dispute on that order, though someone
-  else can. In that one they can counter and appeal afresh, and a manager who was overruled can rule
-  again. An agreement, or a ruling that finance rejected, binds nobody.
+  else can. No ruling in it may give them more than it began with: one that's otherwise valid gets
+  409 `already_ruled`. It may take from them for a new claimant, and come from a manager who was
+  overruled. They can appeal afresh, and counter with or agree on any split. An agreement, or a
+  ruling that finance rejected, binds nobody.
 - An outcome that leaves the shares as they were needs no approval from finance.
 - Someone who has left keeps their shares, their statements and their say in their disputes, and can
   claim as anyone else can. They see nothing else, and are passed over as a manager.

@@ -90,6 +90,9 @@ A dispute is `negotiating` until every claimant accepts or it's `escalated`. It'
 appeal makes it `escalated` again. Once it's agreed, or a ruling is final, it's `settled` and the
 credit moves. In a closed quarter it's first `awaiting_finance`, and may end as `rejected`.
 
+A final ruling binds its claimants on that order. They can't open another dispute, and no ruling in
+someone else's may raise their shares (409 `already_ruled`). They can still agree on any split.
+
 **An appeal can leave you with less.** Each claimant has one appeal in a dispute, and it's a fresh
 hearing. Say that Ann has 500, is awarded 600 and appeals: the next ruling may give her 0, and she
 can't appeal that. Or Bo wins his appeal, and then loses everything on Ann's.

@@ -239,7 +239,8 @@ pub fn Dispute.escalate(edit self, by: Str, reason: Reason, now: Moment) {
   @record(:escalated, now, by, reason)
 }
 
-// The caller has to check that `by` is one of the dispute's judges, which takes the org chart.
+// The caller has to check that `by` is one of the dispute's judges, which takes the org chart, and
+// that the ruling undoes no final one, which takes the order's earlier disputes.
 pub fn Dispute.rule(edit self, by: Str, shares: Map<Text, Amount>, reason: Reason, now: Moment) {
   require not @claimants.has(by) and not @ruled_by.has(by)
   claim succeeds == (old @status is :escalated and @is_divided_by(shares))

@@ -103,6 +103,25 @@ pub fn State.has_final_ruling(self, person: Str, order: Str) -> Bool {
   ids.any(id => @disputes.get(id) is some(past) and past.binds(person))
 }
 
+// Refuses the ruling that was just made in this dispute, if it gives more than the dispute began
+// with to someone who has had a final one.
+pub fn State.check_ruling(self, dispute: Dispute) {
+  claim succeeds == every person in dispute.claimants {
+    dispute.current.split.share(person) <= dispute.original.share(person)
+      or not @has_final_ruling(person, dispute.order)
+  }
+
+  for person in dispute.claimants {
+    gains = dispute.current.split.share(person) > dispute.original.share(person)
+    if gains and @has_final_ruling(person, dispute.order) {
+      fail error.conflict(
+        "someone who has had a final ruling on this order can't be given more",
+        code: "already_ruled",
+      )
+    }
+  }
+}
+
 // Returns a dispute over the order, on today's policy and history. It doesn't save it.
 pub fn State.new_dispute(
   self,

@@ -134,6 +134,7 @@ fn rule(caller: SignedIn<Text>, request: Request, id: Str, sent: NewProposal) ->
 
     // allow(slow-guard): a dispute has only a few claimants and judges.
     dispute.rule(tx.user_id, sent.shares, sent.reason, tx.now)
+    state.check_ruling(dispute)
     save(edit state, tx, id, dispute)
   })
 }
