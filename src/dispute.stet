@@ -173,6 +173,12 @@ spec fn Dispute.is_divided_by(self, shares: Map<Text, Amount>) -> Bool {
   shares.values().sum() == @original.total and every person, _ in shares { @claimants.has(person) }
 }
 
+spec fn Dispute.counters_by(self, person: Str) -> Int {
+  (@superseded + [@current]).count(
+    proposal => proposal.source is :counter and proposal.by == person
+  )
+}
+
 pub fn Dispute.join(edit self, by: Str, reason: Reason, now: Moment) {
   claim succeeds == ((old self).is_negotiable(now) and not (old @claimants).has(by))
 
@@ -191,7 +197,14 @@ pub fn Dispute.counter(edit self, by: Str, shares: Map<Text, Amount>, reason: Re
     == ((old self).is_negotiable(now)
       and @claimants.has(by)
       and @is_divided_by(shares)
-      and old @superseded.size < 50)
+      and (old self).counters_by(by) < 25)
+
+  // A counter uses up one of its author's, and none of anyone else's.
+  claim every person: Text {
+    @counters_by(person)
+      == (old self).counters_by(person) + if succeeds and person == by { 1 } else { 0 }
+  }
+
   claim if succeeds {
     every person: Text { @current.split.share(person) == (shares.get(person) else 0) }
   }

@@ -210,6 +210,34 @@ fn is_same_proposal(was: Proposal, proposal: Proposal) -> Bool {
   Proposal { ..proposal, accepted_by: was.accepted_by } == was
 }
 
+// Before its deadline, nobody ends a negotiation until each other claimant has answered. An answer
+// is an acceptance of some proposal, and whoever counters accepts their own.
+pub fn everyone_is_heard(before: State, after: State, tx: Tx) -> Bool {
+  after.disputes.all_changes(before.disputes, (_, earlier, changed) => {
+    dispute = changed else return true
+    if dispute.status is :negotiating { return true }
+    was = earlier else return false
+    was.status is not :negotiating
+      or tx.now >= was.opened_at + 24h * was.policy.negotiation_days
+      or dispute.claimants.all(person => {
+        person == tx.user_id
+          or was.current.accepted_by.has(person)
+          or was.superseded.any(proposal => proposal.accepted_by.has(person))
+      })
+  })
+}
+
+// A proposal that's replaced is kept as it was, and the earlier ones never change. Answers and
+// counters are counted from them, so nobody's are made up or used by someone else.
+pub fn proposals_are_kept(before: State, after: State) -> Bool {
+  after.disputes.all_changes(before.disputes, (_, earlier, changed) => {
+    dispute = changed else return true
+    was = earlier else return dispute.superseded.is_empty()
+    dispute.superseded == was.superseded + [was.current]
+      or (dispute.superseded == was.superseded and is_same_proposal(was.current, dispute.current))
+  })
+}
+
 // A ruling comes from a judge whom the org chart gives for all of the claimants, and is recorded so
 // that an appeal passes over them. `OrgChart.judges` has the claims that say who that is.
 pub fn judges_rule(before: State, after: State, tx: Tx) -> Bool {

@@ -226,6 +226,30 @@ fn deadlocked() -> State {
   state
 }
 
+test "nobody ends a negotiation that someone else hasn't answered, before its deadline" {
+  var state = disputed()
+  act(edit state, dispute => dispute.counter("bo", all_to_bo, "It's mine.", Moment.epoch()))
+  user = each("ann", "bo")
+  expect (user == "ann") == is_allowed(state, user, after => {
+    act(edit after, dispute => dispute.escalate("ann", "It's mine.", Moment.epoch()))
+  })
+
+  deadline = Moment.epoch() + 24h * 14
+  expect is_allowed(state, "", deadline, after => {
+    act(edit after, dispute => dispute.advance(false, deadline))
+  })
+}
+
+test "nobody slips in a counter of someone else's behind their own" {
+  var after = disputed()
+  act(edit after, dispute => dispute.counter("ann", all_to_bo, "It's Bo's.", Moment.epoch()))
+  expect proposals_are_kept(disputed(), after)
+  act(edit after, dispute => dispute.counter("bo", all_to_bo, "It's mine.", Moment.epoch()))
+  expect not is_allowed(disputed(), "bo", state => {
+    state.disputes.put("d", after.disputes.get("d") else panic("the test opened it"))
+  })
+}
+
 fn rule_as(edit state: State, judge: Str) {
   act(edit state, dispute => dispute.rule(judge, all_to_bo, "It's Bo's.", Moment.epoch()))
 }

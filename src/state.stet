@@ -219,6 +219,12 @@ pub State is saved_state.Stored {
     is_on_time =
       tx.keeps_rule("a dispute's times are true", rules.times_are_true(before, after, tx))
     proved require is_on_time
+    has_answers =
+      tx.keeps_rule("every claimant gets to answer", rules.everyone_is_heard(before, after, tx))
+    proved require has_answers
+    keeps_proposals =
+      tx.keeps_rule("a dispute keeps its proposals", rules.proposals_are_kept(before, after))
+    proved require keeps_proposals
     is_judged =
       tx.keeps_rule("only a dispute's judge rules on it", rules.judges_rule(before, after, tx))
     proved require is_judged
