@@ -16,6 +16,8 @@ None.
 9. A dispute or a statement is shown only to those whom README.md lists for it.
 10. Nobody becomes a claimant without a part in the sale or the admin's leave.
 11. After a final ruling, none of its claimants gains on that order unless every claimant agrees.
+12. No claimant can end negotiation before each of the others has answered, or use up another's
+    counters.
 
 ## Other rules
 - An order is first credited wholly to whoever held its account on the closing day. Later edits to
@@ -48,8 +50,10 @@ None.
   get one under the policy. Others can join only during negotiation. Only claimants can get shares.
 - A claimant can't withdraw or be removed, even if they have no part in the sale today.
 - Opening a dispute doesn't accept the policy's proposal, and making a counter accepts that counter.
-  To drop a claim, counter with the present split. A dispute takes at most 50 counters.
-- A claimant can declare a deadlock once somebody has countered.
+  To drop a claim, counter with the present split. Each claimant has 25 counters in a dispute, and
+  then gets 409 `too_many_counters`.
+- A claimant may escalate only when somebody has countered, and each other claimant has countered or
+  accepted some proposal, even one since replaced. Otherwise it's 409 `no_deadlock`.
 - Silence is never agreement: a dispute that isn't agreed by its deadline is escalated.
 - The service sends no mail. People poll `GET /disputes`, deadlines run whether or not they've
   looked, and a lost password can't be reset.

@@ -79,8 +79,8 @@ who is enrolled and hasn't left.
 | `GET /disputes/:id/proposals/:number` | the same | Any proposal, with its `effects` |
 | `POST /disputes/:id/preview` | the same | `shares`, as in `{"ID": 600, "ID2": 400}`. It shows their `effects`, and saves nothing |
 | `POST /disputes/:id/accept` | claimant | `proposal`, which is its number |
-| `POST /disputes/:id/counter` | claimant | `shares`, `reason` |
-| `POST /disputes/:id/escalate` | claimant | `reason` |
+| `POST /disputes/:id/counter` | claimant | `shares`, `reason`. Each claimant has 25 |
+| `POST /disputes/:id/escalate` | claimant | `reason`. Somebody has to have countered, and each other claimant countered or accepted |
 | `POST /disputes/:id/rule` | one of its `judges` | `shares`, `reason` |
 | `POST /disputes/:id/appeal` | claimant | `proposal`, `reason` |
 | `POST /disputes/:id/review` | finance | `approve`, `reason` |

@@ -20,8 +20,8 @@ pub data Proposal {
   accepted_by: List<Text> = [],
 }
 
-// This bounds the size of a dispute.
-const max_counters = 50
+// Each claimant has this many in a dispute, which bounds its size.
+const max_counters = 25
 
 pub type Reason = Text where 1 <= it.char_count() <= 2_000
 
@@ -173,12 +173,6 @@ spec fn Dispute.is_divided_by(self, shares: Map<Text, Amount>) -> Bool {
   shares.values().sum() == @original.total and every person, _ in shares { @claimants.has(person) }
 }
 
-spec fn Dispute.counters_by(self, person: Str) -> Int {
-  (@superseded + [@current]).count(
-    proposal => proposal.source is :counter and proposal.by == person
-  )
-}
-
 pub fn Dispute.join(edit self, by: Str, reason: Reason, now: Moment) {
   claim succeeds == ((old self).is_negotiable(now) and not (old @claimants).has(by))
 
@@ -211,8 +205,11 @@ pub fn Dispute.counter(edit self, by: Str, shares: Map<Text, Amount>, reason: Re
 
   @check_claimant(by)
   @check_status(:negotiating, now)
-  if @superseded.size >= max_counters {
-    fail error.conflict("a dispute has at most {max_counters} counters", code: "too_many_counters")
+  if @counters_by(by) >= max_counters {
+    fail error.conflict(
+      "you've made all {max_counters} of your counters",
+      code: "too_many_counters",
+    )
   }
 
   split = @split_of(shares)
@@ -220,6 +217,17 @@ pub fn Dispute.counter(edit self, by: Str, shares: Map<Text, Amount>, reason: Re
   @superseded.push(replace(edit @current, proposal))
   @record(:countered, now, by, reason)
 }
+
+fn Dispute.counters_by(self, person: Str) -> Int {
+  claim result == (@superseded + [@current]).count(
+    proposal => proposal.source is :counter and proposal.by == person
+  )
+
+  @superseded.count(proposal => proposal.is_counter_by(person))
+    + if @current.is_counter_by(person) { 1 } else { 0 }
+}
+
+fn Proposal.is_counter_by(self, person: Str) -> Bool { @source is :counter and @by == person }
 
 // The claimant names the proposal, so that they can't accept one that replaced it as they were
 // reading. Accepting a ruling gives up the right to appeal it.
@@ -237,10 +245,18 @@ pub fn Dispute.accept(edit self, by: Str, number: Int, now: Moment) {
   @record(:accepted, now, by)
 }
 
-// Declares a deadlock, without waiting for the deadline.
+// Declares a deadlock, without waiting for the deadline. That ends the others' chance to counter,
+// so each of them has to have answered.
 pub fn Dispute.escalate(edit self, by: Str, reason: Reason, now: Moment) {
   claim succeeds
-    == ((old self).is_negotiable(now) and @claimants.has(by) and @current.source is not :policy)
+    == ((old self).is_negotiable(now)
+      and @claimants.has(by)
+      and @current.source is not :policy
+      and every other in @claimants {
+        other == by
+          or @current.accepted_by.has(other)
+          or any proposal in @superseded { proposal.accepted_by.has(other) }
+      })
 
   @check_claimant(by)
   @check_status(:negotiating, now)
@@ -248,8 +264,21 @@ pub fn Dispute.escalate(edit self, by: Str, reason: Reason, now: Moment) {
     fail error.conflict("there's no deadlock until someone has countered", code: "no_deadlock")
   }
 
+  if not @claimants.all(person => person == by or @has_answered(person)) {
+    fail error.conflict(
+      "there's no deadlock until each other claimant has answered",
+      code: "no_deadlock",
+    )
+  }
+
   @status = :escalated
   @record(:escalated, now, by, reason)
+}
+
+// Whether they've accepted any proposal, even one since replaced. Whoever counters accepts their
+// own.
+fn Dispute.has_answered(self, person: Str) -> Bool {
+  @current.accepted_by.has(person) or @superseded.any(proposal => proposal.accepted_by.has(person))
 }
 
 // The caller has to check that `by` is one of the dispute's judges, which takes the org chart, and
@@ -333,6 +362,11 @@ pub fn Dispute.advance(edit self, is_quarter_closed: Bool, now: Moment) {
   claim if @status is :awaiting_finance and old @status is not :awaiting_finance {
     is_quarter_closed
       and any person: Text { @current.split.share(person) != @original.share(person) }
+  }
+
+  // And it's asked about every such change.
+  claim if @status is :settled and old @status is not :settled {
+    not is_quarter_closed or @current.split == @original
   }
 
   is_decided = match @status {

@@ -220,7 +220,7 @@ fn deadlocked() -> State {
   state.chart.enroll("mia", Person { name: "mia", role: :arbiter, manager: none })
   act(edit state, dispute => {
     dispute.counter("bo", all_to_bo, "It's mine.", Moment.epoch())
-    dispute.escalate("bo", "Ann won't answer.", Moment.epoch())
+    dispute.escalate("ann", "It's mine.", Moment.epoch())
   })
 
   state

@@ -88,7 +88,10 @@ fn main() {
     .object("shares", json.object().put(bo.id, 10_000_000_000))
     .put("reason", reason)
     .finish()
-  for _ in 0..50 { _ = bo.send("POST", "/disputes/{id}/counter", counter) }
+  for _ in 0..25 {
+    _ = ann.send("POST", "/disputes/{id}/counter", counter)
+    _ = bo.send("POST", "/disputes/{id}/counter", counter)
+  }
 
   dispute = json.parse(ann.api.get("/disputes/{id}").body)
   effect = dispute.at("effects").at(ann.id)

@@ -70,7 +70,7 @@ test "a ruling waits for finance too, whose rejection leaves the credit and allo
     company = found_company()
     Company { mia, ann, bo, fay, .. } = company
     path = dispute_last_year(company)
-    _ = bo.escalate(path)
+    _ = ann.escalate(path)
     _ = mia.rule(path, [(bo, "1000")])
     _ = fay.close("2026-Q4")
     wait(8 * day)

@@ -132,11 +132,11 @@ pub fn Company.credit(self, order: Str = "SO-1") -> Text {
 
 pub fn Employee.escalate(self, dispute: Str) -> Reply { @api.post("{dispute}/escalate", a_reason) }
 
-// Has Ann claim the contested order, ask for all of it and declare a deadlock.
+// Has Ann claim the contested order and ask for all of it, and Bo declare a deadlock.
 pub fn Company.deadlock(self, order: Str = "SO-1") -> Text {
   path = @open_dispute(order)
   _ = @ann.counter(path, [(@ann, "1000")])
-  expect @ann.escalate(path).text_at("status") == "escalated"
+  expect @bo.escalate(path).text_at("status") == "escalated"
   path
 }
 

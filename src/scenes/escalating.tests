@@ -43,10 +43,11 @@ test "silence isn't agreement: at the deadline the dispute rises, even after a r
 test "a manager who is a claimant is passed over" {
   with_server(() => {
     company = found_company()
-    Company { admin, vic, mia, ann, .. } = company
+    Company { admin, vic, mia, ann, bo, .. } = company
     path = company.open_dispute()
     _ = admin.admit(mia)
     _ = mia.claim_order()
+    _ = bo.accept(path, 1)
     _ = mia.counter(path, [(mia, "1000")])
     expect judges(ann.escalate(path)) == [vic.id]
   })

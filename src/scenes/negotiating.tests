@@ -55,7 +55,8 @@ test "a counter has to divide exactly the order's value among the claimants" {
     expect ann.counter(path, [(ann, "1001"), (bo, "-1")]).status() == 400
     expect ann.counter(path, [(ann, "500"), (ann, "500")]).status() == 400
 
-    for _ in 0..50 { expect ann.counter(path, [(ann, "1000")]).status() == 200 }
+    // Those that were refused used up none of her counters.
+    for _ in 0..25 { expect ann.counter(path, [(ann, "1000")]).status() == 200 }
     expect refusal(ann.counter(path, [(ann, "1000")])) == "409 too_many_counters"
   })
 }
@@ -90,7 +91,7 @@ test "every step of a negotiation can be taken until its last second" {
     expect cy.claim_order().text_at("status") == "negotiating"
     expect ann.accept(path, 1).text_at("status") == "negotiating"
     expect bo.counter(path, [(bo, "1000")]).text_at("status") == "negotiating"
-    expect ann.escalate(path).text_at("status") == "escalated"
+    expect cy.escalate(path).text_at("status") == "escalated"
   })
 }
 

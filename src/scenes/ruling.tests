@@ -123,7 +123,7 @@ test "a dispute shows who took each step, and on which proposal" {
     for at, (step, person, proposal) in [
       ("claimed", ann, 1),
       ("countered", ann, 2),
-      ("escalated", ann, 2),
+      ("escalated", bo, 2),
       ("ruled", mia, 3),
       ("accepted", ann, 3),
       ("appealed", bo, 3),
