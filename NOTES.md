@@ -1,7 +1,9 @@
 # Notes
 
 ## Open questions
-None.
+- **Should a ruling that was saved before rule 11, and hasn't taken effect yet, still do so if it
+  breaks that rule?** It does, since saved disputes keep their rulings. It can be appealed as before,
+  and the next ruling is limited. The alternative is to send such a dispute back to a judge.
 
 ## Rules that must always hold
 1. The credited shares of an order add up to exactly its value.

@@ -391,7 +391,8 @@ test "only someone who wasn't heard can open a dispute after a final ruling" {
   expect is_allowed(state, user, after => after.disputes.insert("e", again)) == (user == "fay")
 }
 
-test "only someone who wasn't heard can gain by a ruling after a final one" {
+// Fay has opened dispute "e" after the final ruling, Ann has joined it, and it's deadlocked.
+fn deadlocked_again() -> State {
   var state = finally_ruled(), again = later_dispute(state, "fay")
   again.join("ann", "Mine.", Moment.epoch())
   for person in ["ann", "bo"] {
@@ -400,9 +401,40 @@ test "only someone who wasn't heard can gain by a ruling after a final one" {
 
   again.escalate("fay", "It's mine.", Moment.epoch())
   state.disputes.insert("e", again)
+  state
+}
 
-  gainer = each("ann", "fay")
+fn award_a_cent(edit state: State, gainer: Str) {
+  var dispute = state.disputes.get("e") else panic("the test opened it")
   shares = Map.of_pairs<Text, Amount>([("bo", 99.99), (gainer, 0.01)])
-  again.rule("mia", shares, "A cent.", Moment.epoch())
-  expect is_allowed(state, "mia", after => after.disputes.put("e", again)) == (gainer == "fay")
+  dispute.rule("mia", shares, "A cent.", Moment.epoch())
+  state.disputes.put("e", dispute)
+}
+
+test "only someone who wasn't heard can gain by a ruling after a final one" {
+  gainer = each("ann", "fay")
+  expect (gainer == "fay")
+    == is_allowed(deadlocked_again(), "mia", state => award_a_cent(edit state, gainer))
+}
+
+// Saved data can be older than a rule, so these start from rows that no route would save today.
+test "a saved ruling that gives a bound claimant more is kept, and takes effect" {
+  var state = deadlocked_again()
+  award_a_cent(edit state, "ann")
+  deadline = Moment.epoch() + 24h * 7
+  expect is_allowed(state, "", deadline, after => {
+    dispute = after.disputes.get("e") else panic("the test opened it")
+    expect after.save_dispute("e", dispute, deadline).status is :settled
+  })
+}
+
+test "a saved claimant who has no part in the sale can still counter, and others can join them" {
+  var state = disputed()
+  act(edit state, dispute => dispute.join("fay", "Mine.", Moment.epoch()))
+  expect is_allowed(state, "fay", after => {
+    act(edit after, dispute => dispute.counter("fay", all_to_bo, "It's Bo's.", Moment.epoch()))
+  })
+
+  set_admitted(edit state, ["mia"])
+  expect is_allowed(state, "mia", after => claim_as_mia(edit after))
 }

@@ -119,6 +119,23 @@ test "a part in the sale goes by today's history, on the days of its stages" {
   })
 }
 
+test "a claimant who has no part in the sale today is still one after a restart, and can counter" {
+  with_server(() => {
+    company = found_company()
+    Company { admin, mia, ann, .. } = company
+    dee = hire(admin, "dee", "sales", mia)
+    path = company.open_dispute()
+    _ = assign(admin, "/accounts/acme", "2027-01-01", "owner", dee.id)
+    expect dee.claim_order().status() == 200
+    _ = assign(admin, "/accounts/acme", "2027-01-01", "owner", ann.id)
+
+    kill()
+    start([])
+    expect dee.counter(path, [(dee, "1000")]).text_at("claimants.2") == dee.id
+    expect dee.api.get("/orders/SO-1").json_at("admitted") == "[]"
+  })
+}
+
 test "holding the account at a stage that earns nothing is still a part in the sale" {
   with_server(() => {
     Company { admin, ann, .. } = found_company()
