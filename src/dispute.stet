@@ -193,6 +193,8 @@ pub fn Dispute.counter(edit self, by: Str, shares: Map<Text, Amount>, reason: Re
       and @is_divided_by(shares)
       and (old self).counters_by(by) < 25)
 
+  claim if succeeds { @current.source is :counter and @current.accepted_by == [by] }
+
   // A counter uses up one of its author's, and none of anyone else's.
   claim every person: Text {
     @counters_by(person)

@@ -227,13 +227,13 @@ pub fn everyone_is_heard(before: State, after: State, tx: Tx) -> Bool {
   })
 }
 
-// A proposal that's replaced is kept as it was, and the earlier ones never change. Answers and
-// counters are counted from them, so nobody's are made up or used by someone else.
-pub fn proposals_are_kept(before: State, after: State) -> Bool {
+// A proposal is replaced only by one of the user's own, and is then kept as it was. Answers and
+// counters are counted from the proposals, so nobody's are made up or used by someone else.
+pub fn proposals_are_kept(before: State, after: State, tx: Tx) -> Bool {
   after.disputes.all_changes(before.disputes, (_, earlier, changed) => {
     dispute = changed else return true
     was = earlier else return dispute.superseded.is_empty()
-    dispute.superseded == was.superseded + [was.current]
+    (dispute.superseded == was.superseded + [was.current] and dispute.current.by == tx.user_id)
       or (dispute.superseded == was.superseded and is_same_proposal(was.current, dispute.current))
   })
 }

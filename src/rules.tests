@@ -243,7 +243,11 @@ test "nobody ends a negotiation that someone else hasn't answered, before its de
 test "nobody slips in a counter of someone else's behind their own" {
   var after = disputed()
   act(edit after, dispute => dispute.counter("ann", all_to_bo, "It's Bo's.", Moment.epoch()))
-  expect proposals_are_kept(disputed(), after)
+  for user in ["ann", "bo"] {
+    tx = saved_state.fake_tx(user, Moment.epoch())
+    expect proposals_are_kept(disputed(), after, tx) == (user == "ann")
+  }
+
   act(edit after, dispute => dispute.counter("bo", all_to_bo, "It's mine.", Moment.epoch()))
   expect not is_allowed(disputed(), "bo", state => {
     state.disputes.put("d", after.disputes.get("d") else panic("the test opened it"))

@@ -223,7 +223,7 @@ pub State is saved_state.Stored {
       tx.keeps_rule("every claimant gets to answer", rules.everyone_is_heard(before, after, tx))
     proved require has_answers
     keeps_proposals =
-      tx.keeps_rule("a dispute keeps its proposals", rules.proposals_are_kept(before, after))
+      tx.keeps_rule("a dispute keeps its proposals", rules.proposals_are_kept(before, after, tx))
     proved require keeps_proposals
     is_judged =
       tx.keeps_rule("only a dispute's judge rules on it", rules.judges_rule(before, after, tx))
