@@ -53,7 +53,7 @@
 - A claimant can't withdraw or be removed, even if they have no part in the sale today.
 - Opening a dispute doesn't accept the policy's proposal, and making a counter accepts that counter.
   To drop a claim, counter with the present split. Each claimant has 25 counters in a dispute, and
-  then gets 409 `too_many_counters`.
+  then gets 409 `too_many_counters`. Counters in saved disputes count toward their author's 25.
 - A claimant may escalate only when somebody has countered, and each other claimant has countered or
   accepted some proposal, even one since replaced. Otherwise it's 409 `no_deadlock`.
 - Silence is never agreement: a dispute that isn't agreed by its deadline is escalated.

@@ -4,7 +4,7 @@ An HTTP service that resolves competing claims to a sale, for one company. It wo
 account at each stage of the sale, proposes a split under company policy, and shows what each
 proposal does to every claimant's commission. Claimants accept or counter. A deadlock goes to their
 lowest shared manager, whose ruling can be appealed, and a change to a closed quarter also needs
-finance. NOTES.md has the rules and the open questions.
+finance. NOTES.md has the rules and any open question.
 
 ## Running it
 
@@ -112,8 +112,13 @@ and `OrgChart.judges`):
 - A dispute starts from its order's credit and the policy in force, and keeps those terms. Working
   out who held the account, and the policy's split from that, is only tested.
 - A dispute that's settled has moved the credit, and one that has ended never changes.
-- Nobody opens a dispute over an order on which they've had a final ruling. They can still take
-  part in one that someone else opens.
+- Nobody becomes a claimant unless they have a share of the order, held its account at one of its
+  stages or were admitted to it. Finding who held an account on a day is only tested.
+- Nobody opens a dispute over an order on which they've had a final ruling. In one that someone else
+  opens, no new ruling gives them more than it began with, and any outcome but a ruling takes every
+  claimant's agreement. A ruling that was saved before this rule isn't checked again.
+- Before its deadline, nobody ends a negotiation until each other claimant has accepted a proposal
+  or countered. Nobody uses up someone else's counters.
 - Within a dispute, no claimant rules, nobody rules twice and nobody appeals twice.
 - A ruling comes from the claimants' lowest shared manager, passing over claimants, those who have
   left, and earlier judges and anyone below them. If there's none, it comes from an arbiter who
@@ -122,7 +127,7 @@ and `OrgChart.judges`):
 - Credit in a closed quarter moves only by the act of someone in finance who isn't a claimant.
 - Only finance sets plans and closes quarters. A quarter closes only after its last day, and then it
   stays closed and its plan can't be edited.
-- Only the admin edits people, history and policy, and books orders.
+- Only the admin edits people, history and policy, books orders and admits people to them.
 
 **Proved of the functions that the routes call.** That each route passes them the right values, sends
 their answer and refuses nothing more is only tested.
@@ -133,8 +138,10 @@ their answer and refuses nothing more is only tested.
   (src/settling.stet). This takes it that the index finds just a person's sales for the quarter, in
   order, which is only tested.
 - A valid step is never turned away by the dispute's own checks, whether it's to join, accept,
-  counter, escalate, rule, appeal or review. An agreement or a rejection by finance doesn't count as
-  a final ruling.
+  counter, escalate, rule, appeal or review. Each claimant gets just 25 counters.
+- No employee is refused a claim for want of a part if they have one, or were admitted.
+- An earlier dispute bars a ruling only if that would raise the share of someone who has had a final
+  one. An agreement or a rejection by finance doesn't count as a final ruling.
 - A dispute may be read by just its claimants, finance, the admin, and its present and past judges
   who haven't left. Anyone else who asks for it, a proposal or a preview is refused as if it didn't
   exist (src/privacy.stet). That the list and the routes that write hide it too is only tested.
@@ -143,6 +150,6 @@ their answer and refuses nothing more is only tested.
   enrolled, either. No proof of privacy covers timing.
 
 **Also only tested:** who is first credited with an order, that the org chart and acquisitions have no
-loops, that someone's leaving changes nobody's managers, that only staff read the books, that the
-background job runs at each deadline, requests that race, and recovery from crashes and a failing
-disk.
+loops, that someone's leaving changes nobody's managers, that only staff read the books, that a claim
+from someone with no part doesn't tell them whether there's a dispute, that the background job runs
+at each deadline, requests that race, and recovery from crashes and a failing disk.
