@@ -1,9 +1,7 @@
 # Notes
 
 ## Open questions
-- **Should a ruling that was saved before rule 11, and hasn't taken effect yet, still do so if it
-  breaks that rule?** It does, since saved disputes keep their rulings. It can be appealed as before,
-  and the next ruling is limited. The alternative is to send such a dispute back to a judge.
+None.
 
 ## Rules that must always hold
 1. The credited shares of an order add up to exactly its value.
@@ -20,6 +18,10 @@
 11. After a final ruling, none of its claimants gains on that order unless every claimant agrees.
 12. No claimant can end negotiation before each of the others has answered, or use up another's
     counters.
+13. After each payout, all of a person's pay so far, less what they now owe, plus what's now held,
+    equals their statements' commission for the covered quarters, to the cent.
+14. A payout never changes once it's made, and a claim alone never takes back pay.
+15. Nobody reads someone else's line of a payout but finance and the admin.
 
 ## Other rules
 - An order is first credited wholly to whoever held its account on the closing day. Later edits to
@@ -41,6 +43,8 @@
   rounded to the nearest cent, with halves going up.
 - Effects compare a proposal with the credit that its dispute began with, using the claimants' other
   sales as they are at the time of asking. Other open disputes aren't counted.
+- A dispute keeps the effects of the moment when it settled, on itself and on its last proposal.
+  Previews, other proposals and disputes that settled before there were payouts keep none.
 - A dispute keeps the policy and the account history that it began with.
 - Someone may open or join a dispute only if they have a share of the order, held its account at one
   of its stages by today's history, or were admitted to that order by the admin. Any other employee
@@ -72,12 +76,22 @@
   409 `already_ruled`. It may take from them for a new claimant, and come from a manager who was
   overruled. They can appeal afresh, and counter with or agree on any split. An agreement, or a
   ruling that finance rejected, binds nobody.
+- A ruling that was saved before `already_ruled` applied to rulings stands, even if it breaks rule 11.
+  It can be appealed, and the next ruling is limited.
 - An outcome that leaves the shares as they were needs no approval from finance.
-- Someone who has left keeps their shares, their statements and their say in their disputes, and can
-  claim as anyone else can. They see nothing else, and are passed over as a manager.
-- Only statements and disputes are confidential. All staff can read orders and plans, and could work
-  out a colleague's commission. A claimant who has left still sees a dispute's effects, which name
-  the others' later sales in that quarter.
+- A payout covers a closed quarter and all earlier ones. It can't be through an earlier quarter than
+  the last one, but may repeat it to pay corrections. It changes no share, statement or dispute.
+- For each person and quarter, a payout's amount is their commission, less earlier payouts' amounts,
+  less a hold. The hold is what they'd lose without their shares of all orders with an open dispute,
+  but no more than is still unpaid.
+- A shortfall is carried to the next payout as a debt, and comes out of later pay, even after leaving.
+- An entry names the person's disputes over that quarter's orders, except those that had ended when
+  a payout last covered the quarter, whether or not the person had a line in that payout.
+- Someone who has left keeps their shares, their statements, their pay and their say in their
+  disputes, and can claim as anyone else can. They see nothing else, and are passed over as a manager.
+- Only statements, payouts and disputes are confidential. All staff can read orders and plans, and
+  could work out a colleague's commission. A claimant who has left still sees a dispute's effects,
+  which name the others' later sales in that quarter.
 - The admin is trusted with the org chart and the history, and so can't hold credit, claim or rule.
   Their claim gets 403 `not_allowed`, and that of someone who isn't enrolled 403 `not_enrolled`.
 - A reason has 1 to 2,000 characters, and a request's body at most 64 KiB.
