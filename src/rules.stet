@@ -110,6 +110,19 @@ pub fn outcomes_stand(before: State, after: State) -> Bool {
   })
 }
 
+// Effects are saved just when their dispute settles, and never change.
+pub fn effects_are_kept(before: State, after: State) -> Bool {
+  are_saved = after.disputes.all_changes(before.disputes, (id, _, changed) => {
+    changed?.status != :settled or after.settled_effects.has(id)
+  })
+
+  are_saved and after.settled_effects.all_changes(before.settled_effects, (id, earlier, _) => {
+    earlier is none
+      and before.disputes.get(id)?.status != :settled
+      and after.disputes.get(id)?.status == :settled
+  })
+}
+
 // Nobody becomes a claimant without a share of the order, its account at one of its stages or the
 // admin's leave. Those who are claimants already aren't asked again.
 pub fn claimants_have_a_part(before: State, after: State) -> Bool {

@@ -114,6 +114,7 @@ test "only the admin sets the policy" {
 // Order 1 is credited to Ann, though Bo held the account.
 fn booked() -> State {
   var state = staffed()
+  state.plans.put(first_quarter, flat_plan)
   state.ownership.assign_account("acme", new_year, :owner("bo"))
   state.orders.insert("1", sample_order())
   state
@@ -372,6 +373,20 @@ test "a settlement moves the credit, and can't be undone" {
   expect not outcomes_stand(settled, reopened)
 }
 
+test "effects are saved just when their dispute settles, and never change" {
+  var state = disputed()
+  accept_as(edit state, ["ann"])
+  expect not is_allowed(state, "bo", after => after.settled_effects.put("d", Map()))
+  expect not is_allowed(state, "bo", after => {
+    accept_as(edit after, ["bo"])
+    after.settled_effects.remove("d")
+  })
+
+  accept_as(edit state, ["bo"])
+  expect not is_allowed(state, "fay", after => after.settled_effects.put("d", Map()))
+  expect not is_allowed(state, "fay", after => after.settled_effects.remove("d"))
+}
+
 // A ruling has given Bo all of the order. Ann and Fay are admitted to it.
 fn finally_ruled() -> State {
   var state = ruled()
@@ -441,4 +456,13 @@ test "a saved claimant who has no part in the sale can still counter, and others
 
   set_admitted(edit state, ["mia"])
   expect is_allowed(state, "mia", after => claim_as_mia(edit after))
+}
+
+test "a dispute that settled before effects were kept has them worked out afresh" {
+  var state = disputed()
+  accept_as(edit state, ["ann", "bo"])
+  state.settled_effects.remove("d")
+  state.plans.put(first_quarter, Plan { tiers: [Tier { from: 0, rate: 0.2 }] })
+  dispute = state.disputes.get("d") else panic("the test opened it")
+  expect state.current_effects("d", dispute).get("bo")?.total == 20
 }

@@ -22,6 +22,7 @@ pub type State {
   pub policy: Policy = default_policy,
   pub orders: store.Table<Text, Order, store.InMemory, OrderIndexes> = store.Table(),
   pub disputes: store.Table<Text, Dispute, store.InMemory, DisputeIndexes> = store.Table(),
+  pub settled_effects: store.Table<Text, Map<Text, Effect>> = store.Table(),  // by dispute
   pub plans: store.Table<Quarter, Plan> = store.Table(),  // by the first quarter that each covers
   pub closed_through: Quarter? = none,
 }
@@ -69,6 +70,12 @@ pub fn State.effects(self, dispute: Dispute, split: Split) -> Map<Text, Effect> 
   var effects = Map<Text, Effect>()
   for person in dispute.claimants { effects[person] = @effect_on(person, dispute, split) }
   effects
+}
+
+// A settled dispute's outcome has the effects of the moment when it settled, unless that was before
+// they were kept.
+pub fn State.current_effects(self, id: Str, dispute: Dispute) -> Map<Text, Effect> {
+  @settled_effects.get(id) else @effects(dispute, dispute.current.split)
 }
 
 pub fn State.effect_on(self, person: Str, dispute: Dispute, split: Split) -> Effect {
@@ -155,6 +162,7 @@ pub fn State.save_dispute(edit self, id: Str, take dispute: Dispute, now: Moment
 
   dispute.advance(@is_closed(order.quarter()), now)
   if dispute.status is :settled {
+    @settled_effects.insert(id, @effects(dispute, dispute.current.split))
     order.credit = dispute.current.split
     order.settled_by = id
     @orders.put(dispute.order, order)
@@ -177,6 +185,7 @@ pub State is saved_state.Stored {
       policy: _,
       orders: _,
       disputes: _,
+      settled_effects: _,
       plans: _,
       closed_through: _,
     } = after
@@ -204,6 +213,9 @@ pub State is saved_state.Stored {
     proved require is_settled
     stands = tx.keeps_rule("an outcome is paid, and stands", rules.outcomes_stand(before, after))
     proved require stands
+    keeps_effects =
+      tx.keeps_rule("a settled dispute keeps its effects", rules.effects_are_kept(before, after))
+    proved require keeps_effects
     has_part =
       tx.keeps_rule("a claim needs a part in the sale", rules.claimants_have_a_part(before, after))
     proved require has_part

@@ -67,10 +67,13 @@ pub fn proposal_details(
 ) -> ProposalDetails {
   dispute = access.viewer(state, caller).dispute(state, id)
   proposal = error.found(dispute.proposals().get(number - 1))
-  ProposalDetails {
-    proposal: format.Flat(proposal_reply(number, proposal)),
-    effects: state.effects(dispute, proposal.split),
+  effects = if number == dispute.current_number() {
+    state.current_effects(id, dispute)
+  } else {
+    state.effects(dispute, proposal.split)
   }
+
+  ProposalDetails { proposal: format.Flat(proposal_reply(number, proposal)), effects }
 }
 
 // `effects` are those of the current proposal.
@@ -93,7 +96,7 @@ pub fn details(state: State, caller: SignedIn<Text>, id: Str) -> Details {
     stages: dispute.stages,
     appellants: dispute.appellants,
     proposals: List.filled_by(proposals.size, at => proposal_reply(at + 1, proposals[at])),
-    effects: state.effects(dispute, dispute.current.split),
+    effects: state.current_effects(id, dispute),
     history: dispute.history,
   }
 }

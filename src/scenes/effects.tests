@@ -1,4 +1,5 @@
-import server/scenarios
+import server/scenarios { day, wait }
+import ./acme { Team, contested, restart, team_with }
 import ./company { Company, assign, book, found_company, refusal, shares_json, with_server }
 
 with scenarios
@@ -54,5 +55,59 @@ test "a split can be previewed, and an earlier proposal still shows its effects"
     }
 
     expect cy.api.get("{path}/proposals/1").status() == 404
+  })
+}
+
+test "two settled disputes keep the effects that each had, which add up to what they cost" {
+  with_server(() => {
+    team = team_with([contested("G", "40000"), contested("H", "40000")])
+    Team { bo, .. } = team
+    (g, h) = (team.dispute("G"), team.dispute("H"))
+    for id in [g, h] { team.agree(id) }
+    for id in [g, h] { team.review(id, true) }
+    if each(false, true) { restart() }
+    for (id, total) in [(g, "-2000.00"), (h, "-1500.00")] {
+      for path in ["/disputes/{id}", "/disputes/{id}/proposals/1"] {
+        expect bo.api.get(path).json_at("effects.{bo.id}.total") == total
+      }
+    }
+  })
+}
+
+test "only a settled outcome keeps its effects, and not a preview, another proposal or a rejection" {
+  with_server(() => {
+    team = team_with([contested("G", "40000"), contested("H", "40000")])
+    Team { ann, bo, .. } = team
+    (g, h) = (team.dispute("G"), team.dispute("H"))
+    halves = [(ann, "20000"), (bo, "20000")]
+    _ = ann.counter("/disputes/{g}", halves)
+    _ = bo.accept("/disputes/{g}", 2)
+    is_approved = each(true, false)
+    team.review(g, is_approved)
+    team.agree(h)
+    team.review(h, true)
+
+    total = "effects.{bo.id}.total"
+    for path in ["/disputes/{g}", "/disputes/{g}/proposals/2"] {
+      expect bo.api.get(path).json_at(total) == if is_approved { "-2000.00" } else { "-1500.00" }
+    }
+
+    expect bo.api.get("/disputes/{g}/proposals/1").json_at(total) == "-1500.00"
+    draft = "\{\"shares\":{shares_json(halves)}}"
+    expect bo.api.post("/disputes/{g}/preview", draft).json_at(total) == "-1500.00"
+  })
+}
+
+test "a ruling that settles at its deadline keeps its effects as more orders are booked" {
+  with_server(() => {
+    company = found_company()
+    Company { admin, mia, ann, bo, .. } = company
+    path = company.deadlock()
+    _ = mia.rule(path, [(ann, "1000")])
+    _ = book(admin, "BO-1", "acme", "100", "2027-02-11")
+    wait(8 * day)
+    expect book(admin, "BO-2", "acme", "100", "2027-02-12").status() == 201
+    expect bo.api.get(path).json_at("effects.{bo.id}.later_sales")
+      == `[{"order":"BO-1","closed":"2027-02-11","change":-5.00}]`
   })
 }

@@ -1,0 +1,62 @@
+// The company that the scenes about corrections and payouts start from.
+import server/scenarios { kill, start }
+import ./company { Employee, assign, hire, log_in, order_json }
+
+// Ann, Bo and Dee report to Mia, and Fay is in finance.
+pub data Team {
+  admin: Employee,
+  mia: Employee,
+  ann: Employee,
+  bo: Employee,
+  dee: Employee,
+  fay: Employee,
+}
+
+pub data Booking { id: Text, value: Text, lead: Text, proposal: Text, close: Text }
+
+// Bo is credited with this order, and the policy would give Ann half.
+pub fn contested(id: Str, value: Str) -> Booking {
+  Booking { id, value, lead: "2026-05-01", proposal: "2026-07-01", close: "2026-08-01" }
+}
+
+pub fn same_day(id: Str, value: Str, day: Str) -> Booking {
+  Booking { id, value, lead: day, proposal: day, close: day }
+}
+
+// The plan pays 5% of a quarter's first 50,000, and then 10%. Ann holds acme until Bo takes it on
+// 2026-07-15. This books the orders with acme, and closes 2026-Q3.
+pub fn team_with(orders: [Booking]) -> Team {
+  admin = log_in("admin")
+  (mia, fay) = (hire(admin, "mia", "sales"), hire(admin, "fay", "finance"))
+  (ann, bo) = (hire(admin, "ann", "sales", mia), hire(admin, "bo", "sales", mia))
+  dee = hire(admin, "dee", "sales", mia)
+  plan = `{"tiers":[{"from":0,"rate":0.05},{"from":50000,"rate":0.10}]}`
+  expect fay.api.put("/quarters/2026-Q1/plan", plan).status() == 204
+  expect assign(admin, "/accounts/acme", "2026-01-01", "owner", ann.id).status() == 204
+  expect assign(admin, "/accounts/acme", "2026-07-15", "owner", bo.id).status() == 204
+  for order in orders {
+    body = order_json(order.id, "acme", order.value, order.lead, order.proposal, order.close)
+    expect admin.api.post("/orders", body).status() == 201
+  }
+
+  expect fay.close("2026-Q3").status() == 204
+  Team { admin, mia, ann, bo, dee, fay }
+}
+
+// Has Ann claim the order, and returns the dispute's id.
+pub fn Team.dispute(self, order: Str = "SO-1") -> Text { @ann.claim_order(order).text_at("id") }
+
+// Has Ann and Bo accept the policy's split of an order in a closed quarter.
+pub fn Team.agree(self, id: Str) {
+  _ = @ann.accept("/disputes/{id}", 1)
+  expect @bo.accept("/disputes/{id}", 1).text_at("status") == "awaiting_finance"
+}
+
+pub fn Team.review(self, id: Str, approve: Bool) {
+  expect @fay.review("/disputes/{id}", approve).status() == 200
+}
+
+pub fn restart() {
+  kill()
+  start([])
+}
