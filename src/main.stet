@@ -15,6 +15,7 @@ import ./routes/disputes
 import ./routes/history
 import ./routes/orders
 import ./routes/pay
+import ./routes/payouts
 import ./routes/sessions
 import ./routes/staff
 import ./settling
@@ -26,6 +27,7 @@ fn add_routes(edit router: http.Router<Text>) {
   history.add_routes(edit router)
   orders.add_routes(edit router)
   pay.add_routes(edit router)
+  payouts.add_routes(edit router)
   company_policy.add_routes(edit router)
   disputes.add_routes(edit router)
   router.health("/healthz", () => true)

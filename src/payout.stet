@@ -1,8 +1,12 @@
-// What a payout gives one person. Nothing here reads the store: callers pass in what the person
-// has earned, and their lines in earlier payouts.
+// A payout, and what it gives one person. Nothing here reads the store: callers pass in what the
+// person has earned, and their lines in earlier payouts.
 import json { Json }
+import server/store
 import ./money { Money }
 import ./quarter { Quarter }
+
+// `total` is the pay of all of its lines, which are stored by person.
+pub data Payout is Json { through: Quarter, at: Moment, by: Text, total: Money }
 
 // A person's commission for a quarter as it stands. `at_risk` is how far it would fall without
 // their shares of the orders that have an open dispute.
@@ -47,3 +51,9 @@ pub fn next_line(past: [Line], covered: [Earnings]) -> Line {
 
 // A payout leaves out someone who has no entries and no debt.
 pub fn Line.is_empty(self) -> Bool { @quarters.is_empty() and @owed_before == 0 }
+
+pub data LineIndexes { payout: store.Index<Int> }
+
+pub LineIndexes is store.Indexes<(Text, Int), Line> {
+  fn add_keys(edit self, key: (Text, Int), _line: Line) { @payout.add(key.1) }
+}

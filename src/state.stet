@@ -7,6 +7,7 @@ import ./dispute { Dispute, DisputeIndexes, Reason }
 import ./effect { Effect, effect_of }
 import ./order { Order, OrderIndexes }
 import ./ownership { Ownership }
+import ./payout { Line, LineIndexes, Payout }
 import ./people { OrgChart }
 import ./policy { Policy, default_policy, had_a_stage }
 import ./quarter { Quarter }
@@ -25,6 +26,10 @@ pub type State {
   pub settled_effects: store.Table<Text, Map<Text, Effect>> = store.Table(),  // by dispute
   pub plans: store.Table<Quarter, Plan> = store.Table(),  // by the first quarter that each covers
   pub closed_through: Quarter? = none,
+  pub payouts: store.Table<Int, Payout> = store.Table(),  // numbered from 1
+
+  // These are stored by person, and then by their payout's number.
+  pub lines: store.Table<(Text, Int), Line, store.InMemory, LineIndexes> = store.Table(),
 }
 
 pub State is store.Tables
@@ -60,6 +65,11 @@ pub fn State.sales(self, person: Str, quarter: Quarter) -> List<Sale> {
     Sale { order: row.key(), closed: order.dates.close, share: order.credit.share(person) }
   })
 }
+
+pub fn State.last_payout(self) -> Payout? { @payouts.get(@payouts.size()) }
+
+// Returns a person's lines in all payouts, oldest first.
+pub fn State.lines_of(self, person: Str) -> List<Line> { @lines.all().under(person).values() }
 
 // Returns what this split does for each claimant, compared with the credit that the dispute began
 // with. It uses their other sales as they are now, so it can change as orders are booked.
@@ -188,6 +198,8 @@ pub State is saved_state.Stored {
       settled_effects: _,
       plans: _,
       closed_through: _,
+      payouts: _,
+      lines: _,
     } = after
 
     // Each is also proved, for every route and job.

@@ -1,5 +1,5 @@
 // The company that the scenes about corrections and payouts start from.
-import server/scenarios { kill, start }
+import server/scenarios { Reply, kill, start }
 import ./company { Employee, assign, hire, log_in, order_json }
 
 // Ann, Bo and Dee report to Mia, and Fay is in finance.
@@ -43,6 +43,15 @@ pub fn team_with(orders: [Booking]) -> Team {
   Team { admin, mia, ann, bo, dee, fay }
 }
 
+// Bo earns 3,500 and 3,000 in 2026-Q3, and 1,000 in 2026-Q4.
+pub fn usual_team() -> Team {
+  team_with([
+    contested("SO-1", "60000"),
+    same_day("SO-2", "30000", "2026-09-01"),
+    same_day("SO-3", "20000", "2026-11-01"),
+  ])
+}
+
 // Has Ann claim the order, and returns the dispute's id.
 pub fn Team.dispute(self, order: Str = "SO-1") -> Text { @ann.claim_order(order).text_at("id") }
 
@@ -59,4 +68,24 @@ pub fn Team.review(self, id: Str, approve: Bool) {
 pub fn restart() {
   kill()
   start([])
+}
+
+fn money(reply: Reply, path: Str) -> Text { reply.json_at(path).trim_suffix(".00") }
+
+// Describes a person's line in a payout, but for its entries.
+pub fn balance(payout: Reply, person: Employee) -> Text {
+  ["owed_before", "pay", "owes"]
+    .map(field => "{field} {money(payout, "lines.{person.id}.{field}")}")
+    .join(", ")
+}
+
+// Describes each entry of a person's line in a payout.
+pub fn entries(payout: Reply, person: Employee) -> List<Text> {
+  List.filled_by(payout.int_at("lines.{person.id}.quarters.size"), at => {
+    entry = "lines.{person.id}.quarters.{at}"
+    figures = ["earned", "earlier", "held", "amount"].map(
+      field => "{field} {money(payout, "{entry}.{field}")}"
+    )
+    "{payout.text_at("{entry}.quarter")}: {figures.join(", ")}"
+  })
 }

@@ -160,3 +160,7 @@ pub fn Employee.review(self, dispute: Str, approve: Bool) -> Reply {
 }
 
 pub fn Employee.close(self, quarter: Str) -> Reply { @api.post("/quarters/{quarter}/close", "") }
+
+pub fn Employee.pay(self, through: Str = "2026-Q3", path: Str = "/payouts") -> Reply {
+  @api.post(path, json.object().put("through", through).finish())
+}

@@ -51,6 +51,8 @@ fn set_up_team(name: Str) -> Customer {
   expect fay.review(paths[4], true).text_at("status") == "settled"
   expect fay.review(paths[5], false).text_at("status") == "rejected"
 
+  for path in ["/payouts/preview", "/payouts"] { _ = fay.pay(quarter, path) }
+
   open = paths[0]
   _ = bo.api.post("{open}/preview", "\{\"shares\":{shares_json([(bo, "1000")])}}")
   for read in ["{open}/proposals/1", "/accounts/{name}/holder/{day}"] { _ = bo.api.get(read) }
@@ -68,6 +70,8 @@ fn set_up_team(name: Str) -> Customer {
       (ann.api, "POST /orders"),
       (ann.api, "POST /orders/:id/admit"),
       (ann.api, "POST /quarters/*"),
+      (ann.api, "/payouts/*"),
+      (admin.api, "POST /payouts/*"),
       (ann.api, "POST /disputes/:id/review"),
       (ann.api, "POST /disputes/:id/rule"),
     ],

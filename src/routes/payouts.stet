@@ -1,0 +1,55 @@
+// The routes for payouts, which are the record that payroll pays from.
+import error
+import format
+import json { Json }
+import server/http { Later, Request, Response, SignedIn }
+import server/verbs { Verbs }
+import /src/access
+import /src/money { Money }
+import /src/payout { Line, Payout }
+import /src/payroll
+import /src/quarter { Quarter }
+import /src/state { State, database }
+
+pub fn add_routes(edit router: http.Router<Text>) {
+  router.write("POST /payouts", make)
+  router.read("POST /payouts/preview", preview)
+}
+
+data PayoutSummary is Json { number: Int, payout: format.Flat<Payout> }
+data PayoutReply is Json { summary: format.Flat<PayoutSummary>, lines: Map<Text, Line> }
+
+fn summary(number: Int, payout: Payout) -> PayoutSummary {
+  PayoutSummary { number, payout: format.Flat(payout) }
+}
+
+fn reply_for(state: State, number: Int) -> PayoutReply {
+  payout = error.found(state.payouts.get(number))
+  rows = state.lines.all_with_key(it => it.payout, number)
+  lines = Map.of_pairs(rows.map(row => (row.key().0, row.value())))
+  PayoutReply { summary: format.Flat(summary(number, payout)), lines }
+}
+
+data NewPayout is Json { through: Quarter }
+
+fn make(caller: SignedIn<Text>, request: Request, sent: Later<NewPayout>) -> Response {
+  // A repeated idempotency key skips the check in the write, and its reply has everyone's lines.
+  access.viewer(database.state(), caller).permit(:manage_pay)
+  through = sent.read().through
+  database.write(request, caller, (state, tx) => {
+    access.writer(state, tx).permit(:manage_pay)
+    number = payroll.pay(edit state, through, tx.user_id, tx.now)
+    http.json_of(201, reply_for(state, number))
+  })
+}
+
+data PayoutPreview is Json { through: Quarter, total: Money, lines: Map<Text, Line> }
+
+fn preview(caller: SignedIn<Text>, request: Request, sent: Later<NewPayout>) -> PayoutPreview {
+  database.read(request, state => {
+    access.viewer(state, caller).permit(:manage_pay)
+    through = sent.read().through
+    lines = payroll.lines_due(state, through)
+    PayoutPreview { through, total: payroll.total_pay(lines), lines }
+  })
+}
