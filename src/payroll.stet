@@ -9,9 +9,12 @@ import ./state { State }
 pub fn lines_due(state: State, through: Quarter) -> Map<Text, Line> {
   check_payable(state, through)
   quarters = quarters_with_orders(state).filter(quarter => quarter <= through)
+  named = disputes_to_name(state)
   var lines = Map<Text, Line>()
   for person in state.chart.people.all().keys() {
-    covered = quarters.map(quarter => earnings(state, person, quarter))
+    covered = quarters.map(
+      quarter => earnings(state, person, quarter, named.get((person, quarter)) else [])
+    )
     line = next_line(state.lines_of(person), covered)
     if not line.is_empty() { lines[person] = line }
   }
@@ -47,8 +50,31 @@ fn quarters_with_orders(state: State) -> List<Quarter> {
   quarters.keys().sorted()
 }
 
-fn earnings(state: State, person: Str, quarter: Quarter) -> Earnings {
+fn earnings(state: State, person: Str, quarter: Quarter, disputes: [Text]) -> Earnings {
   plan = state.plan_for(quarter) else panic("an order's quarter has a plan")
-  earned = plan.commissions(state.sales(person, quarter)).sum()
-  Earnings { quarter, earned, at_risk: 0, disputes: [] }
+  sales = state.sales(person, quarter)
+  undisputed =
+    sales.filter(sale => state.disputes.count_by(it => it.open_for_order, sale.order) == 0)
+  earned = plan.commissions(sales).sum()
+  Earnings { quarter, earned, at_risk: earned - plan.commissions(undisputed).sum(), disputes }
+}
+
+// Returns the disputes that the next payout names, by claimant and quarter, oldest first.
+fn disputes_to_name(state: State) -> Map<(Text, Quarter), List<Text>> {
+  var named = Map<(Text, Quarter), List<Text>>()
+  for row in state.disputes.all() {
+    (id, dispute) = (row.key(), row.value())
+    quarter = state.disputed_order(dispute).quarter()
+    if not dispute.is_open() and was_covered_since_ending(state, id, quarter) { continue }
+    for person in dispute.claimants { named.get_or_insert((person, quarter), []).push(id) }
+  }
+
+  named
+}
+
+// The last payout covers every quarter that an earlier one did, so it's the only one to ask about.
+fn was_covered_since_ending(state: State, dispute_id: Str, quarter: Quarter) -> Bool {
+  last = state.last_payout() else return false
+  quarter <= last.through
+    and (state.ended_after_payout.get(dispute_id) else 0) < state.payouts.size()
 }

@@ -30,6 +30,10 @@ pub type State {
 
   // These are stored by person, and then by their payout's number.
   pub lines: store.Table<(Text, Int), Line, store.InMemory, LineIndexes> = store.Table(),
+
+  // How many payouts had been made when each dispute ended, since their times can tie or go back.
+  // One that ended before this was kept has no row, and came before them all.
+  pub ended_after_payout: store.Table<Text, Int> = store.Table(),
 }
 
 pub State is store.Tables
@@ -158,7 +162,7 @@ pub fn State.new_dispute(
   Dispute.open(id, order.credit, @policy, stages, by, reason, now)
 }
 
-fn State.disputed_order(self, dispute: Dispute) -> Order {
+pub fn State.disputed_order(self, dispute: Dispute) -> Order {
   @orders.get(dispute.order) else panic("orders are never removed")
 }
 
@@ -178,6 +182,7 @@ pub fn State.save_dispute(edit self, id: Str, take dispute: Dispute, now: Moment
     @orders.put(dispute.order, order)
   }
 
+  if not dispute.is_open() { @ended_after_payout.insert(id, @payouts.size()) }
   @disputes.put(id, dispute)
   dispute
 }
@@ -200,6 +205,7 @@ pub State is saved_state.Stored {
       closed_through: _,
       payouts: _,
       lines: _,
+      ended_after_payout: _,
     } = after
 
     // Each is also proved, for every route and job.

@@ -89,3 +89,9 @@ pub fn entries(payout: Reply, person: Employee) -> List<Text> {
     "{payout.text_at("{entry}.quarter")}: {figures.join(", ")}"
   })
 }
+
+// The disputes that one of a person's entries names.
+pub fn named(payout: Reply, person: Employee, entry: Int = 0) -> List<Text> {
+  path = "lines.{person.id}.quarters.{entry}.disputes"
+  List.filled_by(payout.int_at("{path}.size"), at => payout.text_at("{path}.{at}"))
+}

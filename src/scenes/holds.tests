@@ -1,0 +1,104 @@
+import tasks
+import server/scenarios
+import ./acme { Team, balance, contested, entries, named, team_with, usual_team }
+import ./company { with_server }
+
+with scenarios
+
+test "what a dispute puts at risk is held, and paid out once it has ended" {
+  with_server(() => {
+    team = usual_team()
+    Team { ann, bo, fay, .. } = team
+    id = team.dispute()
+    first = fay.pay()
+    expect entries(first, bo) == ["2026-Q3: earned 6500, earlier 0, held 5000, amount 1500"]
+    expect balance(first, bo) == "owed_before 0, pay 1500, owes 0" and named(first, bo) == [id]
+    expect not first.contains(ann.id)
+    expect bo.statement("2026-Q3").json_at("commission") == "6500.00"
+
+    team.agree(id)
+    is_approved = each(true, false)
+    team.review(id, is_approved)
+    second = fay.pay()
+    expect named(second, bo) == [id]
+    if is_approved {
+      expect entries(second, bo) == ["2026-Q3: earned 3500, earlier 1500, held 0, amount 2000"]
+      expect balance(second, bo) == "owed_before 0, pay 2000, owes 0"
+      expect balance(second, ann) == "owed_before 0, pay 1500, owes 0"
+    } else {
+      expect balance(second, bo) == "owed_before 0, pay 5000, owes 0"
+      expect not second.contains(ann.id)
+    }
+  })
+}
+
+test "a second claim holds no more than is unpaid, and both disputes are named" {
+  with_server(() => {
+    team = usual_team()
+    Team { admin, bo, dee, fay, .. } = team
+    anns = team.dispute()
+    _ = fay.pay()
+    _ = admin.admit(dee, "SO-2")
+    dees = dee.claim_order("SO-2").text_at("id")
+    second = fay.pay()
+    expect entries(second, bo) == ["2026-Q3: earned 6500, earlier 1500, held 5000, amount 0"]
+    expect balance(second, bo) == "owed_before 0, pay 0, owes 0"
+    expect named(second, bo) == [anns, dees]
+  })
+}
+
+test "two corrections are recovered together, and a dispute that was accounted for isn't named again" {
+  with_server(() => {
+    team = team_with([contested("G", "40000"), contested("H", "40000")])
+    Team { ann, bo, fay, .. } = team
+    expect balance(fay.pay(), bo) == "owed_before 0, pay 5500, owes 0"
+    (g, h) = (team.dispute("G"), team.dispute("H"))
+    for id in [g, h] { team.agree(id) }
+    team.review(g, true)
+    if each(false, true) {
+      expect named(fay.pay(), bo) == [g, h]
+      team.review(h, true)
+      third = fay.pay()
+      expect named(third, bo) == [h]
+      expect balance(third, bo) == "owed_before 2000, pay 0, owes 3500"
+    } else {
+      team.review(h, true)
+      second = fay.pay()
+      expect entries(second, bo) == ["2026-Q3: earned 2000, earlier 5500, held 0, amount -3500"]
+      expect balance(second, ann) == "owed_before 0, pay 2000, owes 0"
+    }
+  })
+}
+
+test "a dispute is named when its quarter is first covered, though it ended before other payouts" {
+  with_server(() => {
+    team = usual_team()
+    Team { admin, ann, bo, fay, .. } = team
+    _ = admin.admit(ann, "SO-3")
+    id = team.dispute("SO-3")
+    for claimant in [ann, bo] { _ = claimant.accept("/disputes/{id}", 1) }
+    expect named(fay.pay(), bo).is_empty()
+    _ = fay.close("2026-Q4")
+    expect named(fay.pay("2026-Q4"), bo) == [id]
+  })
+}
+
+test "a payout that races an approval sees all of it or none, and the next one makes up the rest" {
+  with_server(() => {
+    team = usual_team()
+    Team { ann, bo, fay, .. } = team
+    id = team.dispute()
+    team.agree(id)
+    replies = simulate(only: [], () => tasks.map_index(2, at => {
+      if at == 0 { fay.pay() } else { fay.review("/disputes/{id}", true) }
+    }))
+
+    (first, second) = (replies[0], fay.pay())
+    if first.contains(ann.id) {
+      expect first.json_at("total") == "5000.00" and second.json_at("lines") == "\{}"
+    } else {
+      expect first.json_at("total") == "1500.00" and second.json_at("total") == "3500.00"
+      expect named(second, bo) == [id]
+    }
+  })
+}
