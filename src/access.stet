@@ -49,6 +49,13 @@ pub fn Viewer.permit_statement(self, state: State, owner: Str) {
   if @id != owner and not state.chart.managers_of(owner).has(@id) { @permit(:read_all_pay) }
 }
 
+// Lines in payouts are for their owner, even after they've left. They aren't for managers, since a
+// hold would give away a dispute.
+pub fn Viewer.permit_lines(self, state: State, owner: Str) {
+  if @id != owner { @permit(:read_all_pay) }
+  _ = error.found(state.chart.people.get(owner))
+}
+
 // A claimant sees the others' pay and can block their agreement, so a claim takes a part in the
 // sale or the admin's leave. This reads no dispute, so that its refusal can't tell whether there is
 // one.

@@ -10,10 +10,14 @@ import /src/payout { Line, Payout }
 import /src/payroll
 import /src/quarter { Quarter }
 import /src/state { State, database }
+import ./paging { Listing, Paging }
 
 pub fn add_routes(edit router: http.Router<Text>) {
   router.write("POST /payouts", make)
   router.read("POST /payouts/preview", preview)
+  router.read("GET /payouts", list)
+  router.read("GET /payouts/:number", show)
+  router.read("GET /people/:id/payouts", list_lines)
 }
 
 data PayoutSummary is Json { number: Int, payout: format.Flat<Payout> }
@@ -51,5 +55,39 @@ fn preview(caller: SignedIn<Text>, request: Request, sent: Later<NewPayout>) -> 
     through = sent.read().through
     lines = payroll.lines_due(state, through)
     PayoutPreview { through, total: payroll.total_pay(lines), lines }
+  })
+}
+
+fn list(caller: SignedIn<Text>, request: Request, paging: Paging) -> Listing<PayoutSummary> {
+  database.read(request, state => {
+    access.viewer(state, caller).permit(:read_all_pay)
+    rows = state.payouts.all().reversed()
+    Listing(rows.page(paging.from, paging.limit, (number, payout) => summary(number, payout)))
+  })
+}
+
+// `number` is text so that whatever it is, an outsider gets 403 and not 404.
+fn show(caller: SignedIn<Text>, request: Request, number: Str) -> PayoutReply {
+  database.read(request, state => {
+    access.viewer(state, caller).permit(:read_all_pay)
+    reply_for(state, error.found(number.to_int()))
+  })
+}
+
+data LineReply is Json { number: Int, at: Moment, line: format.Flat<Line> }
+
+fn list_lines(
+  caller: SignedIn<Text>,
+  request: Request,
+  id: Str,
+  paging: Paging,
+) -> Listing<LineReply> {
+  database.read(request, state => {
+    access.viewer(state, caller).permit_lines(state, id)
+    rows = state.lines.all().under(id).reversed()
+    Listing(rows.page(paging.from, paging.limit, ((_, number), line) => {
+      payout = state.payouts.get(number) else panic("a line is saved with its payout")
+      LineReply { number, at: payout.at, line: format.Flat(line) }
+    }))
   })
 }

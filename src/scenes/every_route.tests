@@ -57,6 +57,8 @@ fn set_up_team(name: Str) -> Customer {
   _ = bo.api.post("{open}/preview", "\{\"shares\":{shares_json([(bo, "1000")])}}")
   for read in ["{open}/proposals/1", "/accounts/{name}/holder/{day}"] { _ = bo.api.get(read) }
   _ = ann.statement(quarter)
+  _ = ann.api.get("/people/{ann.id}/payouts")
+  _ = fay.api.get("/payouts/1")
 
   Customer {
     people: [admin.api, fay.api, art.api, mia.api, ann.api, bo.api],
@@ -64,7 +66,8 @@ fn set_up_team(name: Str) -> Customer {
       (stranger.api, "/* except /join /login /logout /password /healthz"),
       (
         leaver.api,
-        "/* except /join /login /logout /password /healthz /disputes /people/:id/statements/:quarter",
+        "/* except /join /login /logout /password /healthz /disputes /people/:id/statements/:quarter"
+          + " /people/:id/payouts",
       ),
       (ann.api, "PUT /*"),
       (ann.api, "POST /orders"),

@@ -1,6 +1,6 @@
 import tasks
-import server/scenarios
-import ./acme { Team, balance, entries, usual_team }
+import server/scenarios { Reply }
+import ./acme { Team, balance, entries, named, restart, usual_team }
 import ./company { Employee, enroll, hire, refusal, sign_up, with_server }
 
 with scenarios
@@ -11,6 +11,7 @@ test "a payout pays a closed quarter once, as its preview showed" {
     preview = fay.pay(path: "/payouts/preview")
     expect preview.status() == 200 and preview.json_at("total") == "6500.00"
     expect preview.text_at("through") == "2026-Q3"
+    expect fay.api.get("/payouts").json_at("items") == "[]"
 
     first = fay.pay()
     expect first.status() == 201 and first.int_at("number") == 1
@@ -78,5 +79,106 @@ test "two payouts at once pay nobody twice" {
     expect in_order.map(reply => reply.int_at("number")) == [1, 2]
     expect balance(in_order[0], bo) == "owed_before 0, pay 6500, owes 0"
     expect in_order[1].json_at("lines") == "\{}"
+  })
+}
+
+// Bo is paid for SO-1 and then loses half of it, and leaves in debt. Returns the five payouts.
+fn overpay_bo(team: Team) -> List<Reply> {
+  Team { admin, bo, fay, .. } = team
+  first = fay.pay()
+  id = team.dispute()
+  team.agree(id)
+  second = fay.pay()
+  team.review(id, true)
+  third = fay.pay()
+  _ = enroll(admin, bo, "former")
+  _ = fay.close("2026-Q4")
+  [first, second, third, fay.pay("2026-Q4"), fay.pay("2026-Q4")]
+}
+
+test "what was overpaid is recovered from later pay, even after leaving, and no payout changes" {
+  with_server(() => {
+    team = usual_team()
+    Team { admin, ann, bo, fay, .. } = team
+    payouts = overpay_bo(team)
+    [_, second, third, fourth, fifth] = payouts else panic("there are five")
+    expect second.json_at("lines") == "\{}"
+
+    expect third.json_at("total") == "1500.00"
+    expect balance(third, ann) == "owed_before 0, pay 1500, owes 0"
+    expect entries(third, bo) == ["2026-Q3: earned 3500, earlier 6500, held 0, amount -3000"]
+    expect balance(third, bo) == "owed_before 0, pay 0, owes 3000"
+    id = fay.api.get("/disputes").text_at("items.0.id")
+    expect named(third, ann) == [id] and named(third, bo) == [id]
+
+    expect not fourth.contains(ann.id)
+    expect entries(fourth, bo) == ["2026-Q4: earned 1000, earlier 0, held 0, amount 1000"]
+    expect balance(fourth, bo) == "owed_before 3000, pay 0, owes 2000"
+    expect entries(fifth, bo).is_empty()
+    expect balance(fifth, bo) == "owed_before 2000, pay 0, owes 2000"
+
+    restart()
+    for at, payout in payouts {
+      for reader in [fay, admin] {
+        expect reader.api.get("/payouts/{at + 1}").body == payout.body
+      }
+    }
+  })
+}
+
+// Reads a list two items at a time, and returns their numbers.
+fn numbers_in(reader: Employee, path: Str) -> List<Int> {
+  var numbers = List<Int>(), from = ""
+  loop {
+    page = reader.api.get("{path}?limit=2&from={from}")
+    for at in 0..page.int_at("items.size") { numbers.push(page.int_at("items.{at}.number")) }
+    if page.json_at("next") == "null" { return numbers }
+    from = page.text_at("next")
+  }
+}
+
+test "finance and the admin read payouts, and a person reads their own lines, newest first" {
+  with_server(() => {
+    team = usual_team()
+    Team { admin, ann, bo, dee, fay, .. } = team
+    fifth = overpay_bo(team)[4]
+    for reader in [fay, admin] {
+      expect numbers_in(reader, "/payouts") == [5, 4, 3, 2, 1]
+      expect reader.api.get("/payouts").json_at("items.0") == "{fifth.body.cut_text(`,"lines"`).0}}"
+      for path in ["/payouts/6", "/payouts/0", "/payouts/last", "/people/nobody/payouts"] {
+        expect reader.api.get(path).status() == 404
+      }
+    }
+
+    path = "/people/{bo.id}/payouts"
+    for reader in [bo, fay, admin] {
+      expect numbers_in(reader, path) == [5, 4, 3, 1]
+      expect reader.api.get(path).body == bo.api.get(path).body
+    }
+
+    line = fifth.json_at("lines.{bo.id}").trim_prefix("\{")
+    expect bo.api.get(path).json_at("items.0")
+      == "\{\"number\":5,\"at\":{fifth.json_at("at")},{line}"
+    expect numbers_in(ann, "/people/{ann.id}/payouts") == [3]
+    expect numbers_in(dee, "/people/{dee.id}/payouts").is_empty()
+  })
+}
+
+test "anyone else gets 403, even a manager, and whether or not the payout or the person exists" {
+  with_server(() => {
+    team = usual_team()
+    Team { admin, mia, ann, bo, fay, .. } = team
+    _ = overpay_bo(team)
+    _ = enroll(admin, fay, "former")
+    for reader in [mia, ann, bo, fay, sign_up("eve")] {
+      for path in [
+        "/payouts", "/payouts/1", "/payouts/6", "/payouts/last", "/people/nobody/payouts",
+      ] {
+        expect reader.api.get(path).status() == 403
+      }
+
+      expect reader.api.get("/people/{bo.id}/payouts").status()
+        == if reader.id == bo.id { 200 } else { 403 }
+    }
   })
 }
