@@ -265,5 +265,16 @@ pub State is saved_state.Stored {
       rules.finance_approves(before, after, tx),
     )
     proved require is_approved
+    is_payable =
+      tx.keeps_rule("finance pays closed quarters, in order", rules.finance_pays(before, after, tx))
+    proved require is_payable
+    keeps_payouts = tx.keeps_rule("a payout never changes", rules.payouts_stand(before, after))
+    proved require keeps_payouts
+    keeps_endings =
+      tx.keeps_rule("a dispute's ending is recorded", rules.endings_are_true(before, after))
+    proved require keeps_endings
+
+    // This one is only checked, since a proof can't follow the index that finds a person's sales.
+    tx.guard_rule("pay adds up to commission", rules.payouts_balance(before, after))
   }
 }

@@ -1,4 +1,5 @@
 import server/scenarios { power_loss, start }
+import ./acme { Team, balance, usual_team }
 import ./company { Company, Employee, found_company, shares_json, with_server }
 
 // This runs many times, with a crash, a power loss, a full disk or a failed sync at each write.
@@ -23,5 +24,24 @@ test "whatever fails, a dispute is settled just when its credit has moved" with 
     power_loss()
     start([])
     expect company.credit() == halves
+  })
+}
+
+test "whatever fails, a payout is saved whole or not at all, and a retry pays once" with scenarios {
+  set_time_limit(5m)
+  with_server(() => {
+    Team { bo, fay, .. } = usual_team()
+    retrying = Employee { ..fay, api: fay.api.with_header("idempotency-key", "k") }
+    reply = simulate(() => retrying.pay())
+
+    saved = fay.api.get("/payouts").int_at("items.size")
+    if reply.end is :status(201) { expect saved == 1 }
+    expect bo.api.get("/people/{bo.id}/payouts").int_at("items.size") == saved
+
+    expect retrying.pay().int_at("number") == 1
+    power_loss()
+    start([])
+    expect fay.api.get("/payouts").int_at("items.size") == 1
+    expect balance(fay.api.get("/payouts/1"), bo) == "owed_before 0, pay 6500, owes 0"
   })
 }
