@@ -1,5 +1,6 @@
 // The stored data, and the questions and changes that take more than one of its tables.
 import error
+import server/http
 import server/saved_state { Tx }
 import server/store
 import ./commission { Plan, Sale }
@@ -39,6 +40,10 @@ pub type State {
 pub State is store.Tables
 
 pub const database = saved_state.Database<State>.new()
+
+// For a route whose change goes through many orders. Without a time limit of its own, a change is
+// stopped after a second of CPU time, and could then never be made.
+pub const long_change = http.Options { time_limit: 30s }
 
 pub fn State.is_closed(self, quarter: Quarter) -> Bool {
   claim result

@@ -1,53 +1,16 @@
 // Takes the built server through one dispute at the largest sizes, with real sockets and files: the
 // largest order, a plan and reasons that fill a request, every counter, and a very busy quarter.
 import exec
-import json { Json }
-import settings
+import json
 import tasks
-import web
-
-type Money = Decimal(2)
+import ./driver { Employee, Money, enter, start }
 
 const later_sales = 20_000
 const tiers = 1_900  // about as many as fit in a request
 
-data Login is Json { id: Text, token: Text }
-data Employee { id: Text, api: web.Client }
-
-fn start() -> exec.Child {
-  program = settings.program("PROGRAM") else panic("PROGRAM isn't set")
-  options = exec.Start {
-    output: :pipe,
-    settings: [
-      exec.EnvVar { name: "ADMIN_NAME", value: "admin" },
-      exec.EnvVar { name: "ADMIN_PASSWORD", value: "admin password" },
-    ],
-    overrides: exec.any_environment(),
-  }
-
-  :started(server) = exec.start(program, options) else panic("the server didn't start")
-  if Exec.stream(server, :output)?.next() is none { panic("the server didn't start") }
-  server
-}
-
-fn enter(path: Url, name: Str) -> Employee {
-  url = settings.url("URL") else panic("URL isn't set")
-  var api = web.Client { site: web.site(url) }
-  login = api.post_json<Login>(
-    path,
-    json.object().put("name", name).put("password", "{name} password").finish(),
-  )
-  api.auth = web.bearer_from_secret(copy login.token, url)
-  Employee { id: login.id, api }
-}
-
-// Fails unless the reply is a 2xx.
-fn Employee.send(self, method: Str, path: Url, body: Str) -> List<u8> {
-  @api.request(path, web.Request { method, body: :bytes("application/json", body) }).body
-}
-
-fn Employee.commission(self) -> Money {
-  json.parse(@api.get("/people/{@id}/statements/2024-Q1").body).at("commission").decode<Money>()
+fn commission(person: Employee) -> Money {
+  json.parse(person.api.get("/people/{person.id}/statements/2024-Q1").body)
+    .at("commission").decode<Money>()
 }
 
 fn book(admin: Employee, id: Str, value: Int, day: Str) {
@@ -96,12 +59,21 @@ fn main() {
   dispute = json.parse(ann.api.get("/disputes/{id}").body)
   effect = dispute.at("effects").at(ann.id)
   if effect.at("later_sales").items().count() != later_sales { panic("a later sale is missing") }
-  promised = ann.commission() + effect.at("total").decode<Money>()
+  promised = commission(ann) + effect.at("total").decode<Money>()
   _ = ann.send("POST", "/disputes/{id}/accept", `{"proposal":51}`)
 
   // The settlement is really on the disk.
   _ = exec.stop(server, :kill, 0s)
   server = start()
-  if ann.commission() != promised { panic("Ann's commission isn't what the proposal showed") }
+  if commission(ann) != promised { panic("Ann's commission isn't what the proposal showed") }
+  kept = json.parse(ann.api.get("/disputes/{id}").body)
+  if kept.at("effects").json() != dispute.at("effects").json() { panic("the effects weren't kept") }
+
+  _ = fay.send("POST", "/quarters/2024-Q1/close", "")
+  payout = fay.pay("2024-Q1")
+  if payout.at("lines").at(ann.id).at("pay").decode<Money>() != promised {
+    panic("Ann wasn't paid her commission")
+  }
+
   if exec.stop(server, :term, 10s) is not :exited(0) { panic("the server didn't stop cleanly") }
 }

@@ -9,7 +9,7 @@ import /src/access
 import /src/dispute { Dispute, Reason, Status }
 import /src/money { Amount }
 import /src/reference { Reference }
-import /src/state { State, database }
+import /src/state { State, database, long_change }
 import ./dispute_replies {
   Details, Preview, ProposalDetails, Summary, details, preview_of, proposal_details, summary,
 }
@@ -21,12 +21,17 @@ pub fn add_routes(edit router: http.Router<Text>) {
   router.read("GET /disputes/:id", show)
   router.read("GET /disputes/:id/proposals/:number", show_proposal)
   router.read("POST /disputes/:id/preview", preview)
-  router.write("POST /disputes/:id/accept", accept)
   router.write("POST /disputes/:id/counter", counter)
   router.write("POST /disputes/:id/escalate", escalate)
-  router.write("POST /disputes/:id/rule", rule)
   router.write("POST /disputes/:id/appeal", appeal)
-  router.write("POST /disputes/:id/review", review)
+
+  // These can settle a dispute, which works out its effects.
+  router.with(long_change, group => {
+    group.write("POST /disputes/:id/accept", accept)
+    group.write("POST /disputes/:id/rule", rule)
+    group.write("POST /disputes/:id/review", review)
+  })
+
   router.background(
     () => jobs.when_due(database, state => state.disputes.times(it => it.deadline), pass_deadline)
   )

@@ -9,11 +9,11 @@ import /src/money { Money }
 import /src/payout { Line, Payout }
 import /src/payroll
 import /src/quarter { Quarter }
-import /src/state { State, database }
+import /src/state { State, database, long_change }
 import ./paging { Listing, Paging }
 
 pub fn add_routes(edit router: http.Router<Text>) {
-  router.write("POST /payouts", make)
+  router.with(long_change, group => group.write("POST /payouts", make))
   router.read("POST /payouts/preview", preview)
   router.read("GET /payouts", list)
   router.read("GET /payouts/:number", show)
