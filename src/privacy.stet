@@ -1,5 +1,6 @@
-// Proves who can read a dispute or a statement, and that a refusal gives nothing away. Nothing
-// calls this. It restates the rules, or a slip in access.stet would change them with the code.
+// Proves who can read a dispute, a statement or a payout, and that a refusal gives nothing away.
+// Nothing calls this. It restates the rules, or a slip in access.stet would change them with the
+// code.
 import error
 import server/http { SignedIn }
 import ./access
@@ -8,7 +9,9 @@ import ./money { Amount }
 import ./order { Order }
 import ./quarter { Quarter }
 import ./routes/dispute_replies
+import ./routes/paging { Paging }
 import ./routes/pay
+import ./routes/payouts
 import ./state { State, admin_role }
 
 spec fn is_staff(state: State, caller: SignedIn<Text>) -> Bool {
@@ -114,4 +117,38 @@ pub fn chart_is_hidden(
   for_one = refusal(() => pay.statement_of(state, caller, one, quarter))
   for_another = refusal(() => pay.statement_of(state, caller, another, quarter))
   proof_only(may_tell or identical(for_one, for_another))
+}
+
+// Every route that reads saved payouts. Add a case for each new one.
+pub type PayoutRead = list(Paging) | payout(Text) | lines(Text, Paging)
+
+fn PayoutRead.refusal(self, state: State, caller: SignedIn<Text>) -> error.Error? {
+  match self {
+    :list(paging) => refusal(() => payouts.payouts_page(state, caller, paging))
+    :payout(number) => refusal(() => payouts.payout_of(state, caller, number))
+    :lines(owner, paging) => refusal(() => payouts.lines_page(state, caller, owner, paging))
+  }
+}
+
+spec fn PayoutRead.is_for(self, state: State, caller: SignedIn<Text>) -> Bool {
+  sees_all_pay(state, caller) or (self is :lines(owner, _) and owner == caller.id)
+}
+
+// Anyone but finance and the admin is refused all but their own lines, in the same words whatever
+// they ask for.
+pub fn payouts_are_hidden(
+  state: State,
+  caller: SignedIn<Text>,
+  one: PayoutRead,
+  another: PayoutRead,
+) -> ProofOnly<Bool> fails nothing {
+  claim result
+
+  for_one = one.refusal(state, caller)
+  for_another = another.refusal(state, caller)
+  proof_only(
+    one.is_for(state, caller)
+      or another.is_for(state, caller)
+      or (for_one is not none and identical(for_one, for_another))
+  )
 }

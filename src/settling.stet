@@ -79,3 +79,21 @@ pub fn settling_does_what_was_shown(
       and (not are_found or shown.is_difference(plan, sales_before, sales_after, disputed, settled))
   )
 }
+
+// Once it has settled, a dispute shows each claimant the effect that it showed just before.
+pub fn settling_keeps_what_was_shown(
+  edit state: State,
+  id: Str,
+  dispute: Dispute,
+  person: Str,
+  now: Moment,
+) -> ProofOnly<Bool> fails nothing {
+  claim result
+
+  if not dispute.claimants.has(person) { return proof_only(true) }
+  shown = state.effect_on(person, dispute, dispute.current.split)
+  saved = state.save_dispute(id, dispute, now)
+  if saved.status is not :settled { return proof_only(true) }
+  kept = state.current_effects(id, saved)
+  proof_only(kept.get(person) == shown)
+}

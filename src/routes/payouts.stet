@@ -1,4 +1,5 @@
-// The routes for payouts, which are the record that payroll pays from.
+// The routes for payouts, which are the record that payroll pays from. privacy.stet proves who can
+// read them through the public functions here, so put any new logic in those and not in a handler.
 import error
 import format
 import json { Json }
@@ -20,8 +21,8 @@ pub fn add_routes(edit router: http.Router<Text>) {
   router.read("GET /people/:id/payouts", list_lines)
 }
 
-data PayoutSummary is Json { number: Int, payout: format.Flat<Payout> }
-data PayoutReply is Json { summary: format.Flat<PayoutSummary>, lines: Map<Text, Line> }
+pub data PayoutSummary is Json { number: Int, payout: format.Flat<Payout> }
+pub data PayoutReply is Json { summary: format.Flat<PayoutSummary>, lines: Map<Text, Line> }
 
 fn summary(number: Int, payout: Payout) -> PayoutSummary {
   PayoutSummary { number, payout: format.Flat(payout) }
@@ -59,22 +60,30 @@ fn preview(caller: SignedIn<Text>, request: Request, sent: Later<NewPayout>) -> 
 }
 
 fn list(caller: SignedIn<Text>, request: Request, paging: Paging) -> Listing<PayoutSummary> {
-  database.read(request, state => {
-    access.viewer(state, caller).permit(:read_all_pay)
-    rows = state.payouts.all().reversed()
-    Listing(rows.page(paging.from, paging.limit, (number, payout) => summary(number, payout)))
-  })
+  database.read(request, state => payouts_page(state, caller, paging))
+}
+
+pub fn payouts_page(
+  state: State,
+  caller: SignedIn<Text>,
+  paging: Paging,
+) -> Listing<PayoutSummary> {
+  access.viewer(state, caller).permit(:read_all_pay)
+  rows = state.payouts.all().reversed()
+  Listing(rows.page(paging.from, paging.limit, (number, payout) => summary(number, payout)))
 }
 
 // `number` is text so that whatever it is, an outsider gets 403 and not 404.
 fn show(caller: SignedIn<Text>, request: Request, number: Str) -> PayoutReply {
-  database.read(request, state => {
-    access.viewer(state, caller).permit(:read_all_pay)
-    reply_for(state, error.found(number.to_int()))
-  })
+  database.read(request, state => payout_of(state, caller, number))
 }
 
-data LineReply is Json { number: Int, at: Moment, line: format.Flat<Line> }
+pub fn payout_of(state: State, caller: SignedIn<Text>, number: Str) -> PayoutReply {
+  access.viewer(state, caller).permit(:read_all_pay)
+  reply_for(state, error.found(number.to_int()))
+}
+
+pub data LineReply is Json { number: Int, at: Moment, line: format.Flat<Line> }
 
 fn list_lines(
   caller: SignedIn<Text>,
@@ -82,12 +91,26 @@ fn list_lines(
   id: Str,
   paging: Paging,
 ) -> Listing<LineReply> {
-  database.read(request, state => {
-    access.viewer(state, caller).permit_lines(state, id)
-    rows = state.lines.all().under(id).reversed()
-    Listing(rows.page(paging.from, paging.limit, ((_, number), line) => {
-      payout = state.payouts.get(number) else panic("a line is saved with its payout")
-      LineReply { number, at: payout.at, line: format.Flat(line) }
-    }))
+  database.read(request, state => lines_page(state, caller, id, paging))
+}
+
+pub fn lines_page(
+  state: State,
+  caller: SignedIn<Text>,
+  id: Str,
+  paging: Paging,
+) -> Listing<LineReply> {
+  claim if succeeds {
+    every item in result.items { state.lines.row((id, item.number)) == item.line.value }
+  }
+
+  access.viewer(state, caller).permit_lines(state, id)
+  rows = state.lines.all().under(id).reversed()
+  page = rows.page(paging.from, paging.limit, (key, line) => (key.1, line))
+  items = page.items.map(((number, line)) => {
+    payout = state.payouts.get(number) else panic("a line is saved with its payout")
+    LineReply { number, at: payout.at, line: format.Flat(line) }
   })
+
+  Listing { items, next: page.next }
 }
