@@ -4,7 +4,8 @@ An HTTP service that resolves competing claims to a sale, for one company. It wo
 account at each stage of the sale, proposes a split under company policy, and shows what each
 proposal does to every claimant's commission. Claimants accept or counter. A deadlock goes to their
 lowest shared manager, whose ruling can be appealed, and a change to a closed quarter also needs
-finance. NOTES.md has the rules and any open question.
+finance. Payouts then record what payroll pays, holding what's disputed and recovering what was
+overpaid. NOTES.md has the rules and any open question.
 
 ## Running it
 
@@ -13,7 +14,13 @@ finance. NOTES.md has the rules and any open question.
 
 It listens on 127.0.0.1:8080 and saves its data in data/. `HOST`, `PORT` and `DATA` change those.
 
-## A first dispute
+**The first payout includes every quarter that was already paid by hand.** Saved data opens with no
+payouts, and the service knows of no other payment. So don't pay that part again: make the first
+payout through the last quarter that was paid by hand, and compare it with what was really paid.
+What it holds is paid out by a later payout, even if that was paid by hand too. A payout can't be
+undone, so preview it first.
+
+## A first dispute and payout
 
 In another shell, with curl and jq:
 
@@ -50,6 +57,11 @@ api $bo GET /disputes/$id | jq .effects
 api $ann POST /disputes/$id/accept '{"proposal": 1}'
 api $bo POST /disputes/$id/accept '{"proposal": 1}'
 api $ann GET /people/$ann_id/statements/2026-Q4
+
+# Finance closes the quarter and pays it: 1,500 to Ann, and 3,500 to Bo.
+api $fay POST /quarters/2026-Q4/close
+api $fay POST /payouts '{"through": "2026-Q4"}' | jq .lines
+api $bo GET /people/$bo_id/payouts
 ```
 
 ## Routes
@@ -84,11 +96,17 @@ who is enrolled and hasn't left.
 | `POST /disputes/:id/rule` | one of its `judges` | `shares`, `reason` |
 | `POST /disputes/:id/appeal` | claimant | `proposal`, `reason` |
 | `POST /disputes/:id/review` | finance | `approve`, `reason` |
+| `POST /payouts` | finance | `through`, a closed quarter (409 `quarter_open`) that's not before the last payout's (409 `out_of_order`). The reply has `number`, `through`, `at`, `by`, `total` and `lines`, by person |
+| `POST /payouts/preview` | finance | The same. It shows `through`, `total` and `lines`, and saves nothing |
+| `GET /payouts`, `/payouts/:number` | finance, admin | The list is newest first, and has no `lines` |
+| `GET /people/:id/payouts` | that person, finance, admin | Their lines, newest first, each with its payout's `number` and `at` |
 | `GET /healthz` | anyone | |
 
 A dispute is `negotiating` until every claimant accepts or it's `escalated`. It's then `ruled`, and an
 appeal makes it `escalated` again. Once it's agreed, or a ruling is final, it's `settled` and the
 credit moves. In a closed quarter it's first `awaiting_finance`, and may end as `rejected`.
+A settled dispute and its last proposal keep the `effects` of the moment when it settled, unless that
+was before the service had payouts.
 
 A final ruling binds its claimants on that order. They can't open another dispute, and no ruling in
 someone else's may raise their shares (409 `already_ruled`). They can still agree on any split.
@@ -96,6 +114,22 @@ someone else's may raise their shares (409 `already_ruled`). They can still agre
 **An appeal can leave you with less.** Each claimant has one appeal in a dispute, and it's a fresh
 hearing. Say that Ann has 500, is awarded 600 and appeals: the next ruling may give her 0, and she
 can't appeal that. Or Bo wins his appeal, and then loses everything on Ann's.
+
+## A line of a payout
+
+A payout covers `through` and all earlier quarters, and may repeat a quarter to pay corrections. A
+person's line has an entry in `quarters` for each one with an `amount` or a hold, oldest first:
+
+| Field | What it is |
+|-|-|
+| `earned` | The commission on the quarter's statement when the payout was made |
+| `earlier` | Their amounts for that quarter in earlier payouts |
+| `held` | What they'd lose, later sales included, without their shares of orders that have an open dispute. It's at most `earned` less `earlier`, and never below 0 |
+| `amount` | `earned` less `earlier` less `held`. It may be negative |
+| `disputes` | Their disputes over that quarter's orders, except those that had ended when a payout last covered it |
+
+The amounts, less `owed_before`, are the line's `pay`. A shortfall is `owes`, and is the next
+payout's `owed_before`. Someone with no entries and no debt has no line.
 
 ## What's proved, and what's tested
 
@@ -128,6 +162,12 @@ and `OrgChart.judges`):
 - Only finance sets plans and closes quarters. A quarter closes only after its last day, and then it
   stays closed and its plan can't be edited.
 - Only the admin edits people, history and policy, books orders and admits people to them.
+- Only finance makes a payout, in their own name, through a closed quarter that's not before the last
+  one's. It changes no share, plan or dispute. Neither it nor its lines ever change afterward.
+- A dispute's effects are saved as it settles, and never change.
+
+**Checked on every payout, which is refused if it fails:** all of each person's pay so far, less what
+they owe, plus what's held, is their commission for the covered quarters.
 
 **Proved of the functions that the routes call.** That each route passes them the right values, sends
 their answer and refuses nothing more is only tested.
@@ -137,6 +177,11 @@ their answer and refuses nothing more is only tested.
   its effects showed: on that order, on each other sale and in total. Nobody else's share moves
   (src/settling.stet). This takes it that the index finds just a person's sales for the quarter, in
   order, which is only tested.
+- A dispute that settles goes on to show each claimant the effect that it showed just before.
+- Given a person's earlier lines and each quarter's commission, their next line makes their pay, less
+  their debt, plus their holds, equal that commission. It takes nothing back for a quarter unless the
+  commission has fallen below what was paid for it, holds no more than is at risk, and pays out
+  nothing that is. Finding the commission, what's at risk and the disputes to name is only tested.
 - A valid step is never turned away by the dispute's own checks, whether it's to join, accept,
   counter, escalate, rule, appeal or review. Each claimant gets just 25 counters.
 - No employee is refused a claim for want of a part if they have one, or were admitted.
@@ -147,7 +192,10 @@ their answer and refuses nothing more is only tested.
   exist (src/privacy.stet). That the list and the routes that write hide it too is only tested.
 - A statement is refused to all but its owner, their managers who haven't left, finance and the
   admin, and the refusal doesn't depend on any order. It doesn't tell someone who has left who is
-  enrolled, either. No proof of privacy covers timing.
+  enrolled, either.
+- Saved payouts are refused to all but finance and the admin, in the same words whatever is asked
+  for, except that a person may list their own lines. That list has nobody else's. That only finance
+  gets a preview, or a repeated request's reply, is only tested. No proof of privacy covers timing.
 
 **Also only tested:** who is first credited with an order, that the org chart and acquisitions have no
 loops, that someone's leaving changes nobody's managers, that only staff read the books, that a claim
