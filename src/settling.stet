@@ -56,9 +56,10 @@ pub fn settling_does_what_was_shown(
   }
 
   if state.save_dispute(id, dispute, now).status is not :settled { return proof_only(true) }
+  prove order.credit == dispute.original
   sales_after = state.sales(person, order.quarter())
   credit = state.orders.get(dispute.order)?.credit else return proof_only(false)
-  prove order.credit == dispute.original and credit == dispute.current.split
+  prove credit == dispute.current.split
   if not dispute.claimants.has(person) {
     return proof_only(credit.share(person) == order.credit.share(person))
   }
