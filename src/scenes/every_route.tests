@@ -55,6 +55,7 @@ fn set_up_team(name: Str) -> Customer {
 
   open = paths[0]
   _ = bo.api.post("{open}/preview", "\{\"shares\":{shares_json([(bo, "1000")])}}")
+  _ = bo.api.post("{open}/preview", "\{\"shares\":{shares_json([(ann, "400"), (bo, "600")])}}")
   for read in ["{open}/proposals/1", "/accounts/{name}/holder/{day}"] { _ = bo.api.get(read) }
   _ = ann.statement(quarter)
   _ = ann.api.get("/people/{ann.id}/payouts")
