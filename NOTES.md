@@ -1,7 +1,11 @@
 # Notes
 
 ## Open questions
-None.
+- **Should finance be able to approve a correction of dates in a closed quarter?** The ticket on
+  correcting dates doesn't mention closed quarters, and the admin alone can't move their credit
+  (rule 5). So a correction that would change anyone's credit or commission for one is refused, and
+  an order that was booked in the wrong quarter stays there once either quarter is closed. Other
+  corrections go through, even one that reorders a closed quarter's statement.
 
 ## Rules that must always hold
 1. The credited shares of an order add up to exactly its value.
@@ -22,6 +26,9 @@ None.
     equals their statements' commission for the covered quarters, to the cent.
 14. A payout never changes once it's made, and a claim alone never takes back pay.
 15. Nobody reads someone else's line of a payout but finance and the admin.
+16. Correcting dates never changes an order's value or anyone's share of it.
+17. Each share is on exactly one statement, that of the quarter of the order's closing day.
+18. Only the admin changes an order's dates, and every change is listed on the order for good.
 
 ## Other rules
 - An order is first credited wholly to whoever held its account on the closing day. Later edits to
@@ -29,7 +36,13 @@ None.
   can't be disputed.
 - An order can't be booked in a closed quarter, in one with no plan, or more than a day ahead of UTC.
   Its value is at most 10,000,000,000.00, in the company's one currency.
-- An order can't be corrected or canceled.
+- Only an order's dates can be corrected, and it can't be canceled. The new closing day can't be more
+  than a day ahead of UTC, and needs a holder and a plan. Those refusals come before `quarter_closed`.
+- A correction gets 409 `quarter_closed` if it would take a share into or out of a closed quarter, or
+  change anyone's commission for one. A new closing day in the same quarter can do that by rounding.
+- Sending the dates that an order already has succeeds and lists nothing, even in a closed quarter.
+- After a correction, statements, effects that weren't kept, new claims and new disputes go by the new
+  dates. Whoever held the account on the new closing day gets no share by it, but can claim.
 - A history entry holds until the next one, and a second entry for the same day replaces the first.
   An entry is refused if it leads to nobody, or makes a loop of acquisitions.
 - The policy gives a percentage for each of three stages (lead, proposal and close) to whoever held
@@ -45,7 +58,7 @@ None.
   sales as they are at the time of asking. Other open disputes aren't counted.
 - A dispute keeps the effects of the moment when it settled, on itself and on its last proposal.
   Previews, other proposals and disputes that settled before there were payouts keep none.
-- A dispute keeps the policy and the account history that it began with.
+- A dispute keeps the policy, the account history and the stages' days that it began with.
 - Someone may open or join a dispute only if they have a share of the order, held its account at one
   of its stages by today's history, or were admitted to that order by the admin. Any other employee
   gets 403 `no_part`, whether or not there's a dispute, or 404 if they've left.
