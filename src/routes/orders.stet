@@ -9,7 +9,7 @@ import /src/money { Amount }
 import /src/order { Order, StageDates }
 import /src/reference { Reference }
 import /src/split { Split }
-import /src/state { database }
+import /src/state { State, database }
 import ./paging { Listing, Paging }
 
 pub fn add_routes(edit router: http.Router<Text>) {
@@ -46,28 +46,36 @@ fn book(caller: SignedIn<Text>, request: Request, new: NewOrder) -> Response {
   database.write(request, caller, (state, tx) => {
     access.writer(state, tx).permit(:keep_books)
     NewOrder { id, account, value, dates } = new
-
-    // The company's date may be a day ahead of the date in UTC.
-    if time.days_between(time.date(tx.now), dates.close) > 1 {
-      fail error.bad_request("the order hasn't closed yet", code: "not_closed_yet")
-    }
-
+    check_has_closed(dates, tx.now)
     if state.orders.has(id) {
       fail error.conflict("that order is already booked", code: "taken")
     }
 
-    closer = state.ownership.holder(account, dates.close)
-      else fail error.conflict("nobody held the account at the close", code: "not_held")
-
-    order = Order { account, value, dates, credit: Split.whole(closer.person, value) }
+    closer = holder_at_close(state, account, dates)
+    order = Order { account, value, dates, credit: Split.whole(closer, value) }
     state.check_open(order.quarter())
-    if state.plan_for(order.quarter()) is none {
-      fail error.conflict("finance hasn't set a plan for that quarter", code: "no_plan")
-    }
-
+    check_has_plan(state, order)
     state.orders.insert(id, order)
     http.json_of(201, reply_for(id, order))
   })
+}
+
+fn check_has_closed(dates: StageDates, now: Moment) {
+  // The company's date may be a day ahead of the date in UTC.
+  if time.days_between(time.date(now), dates.close) > 1 {
+    fail error.bad_request("the order hasn't closed yet", code: "not_closed_yet")
+  }
+}
+
+fn holder_at_close(state: State, account: Str, dates: StageDates) -> Text {
+  state.ownership.holder(account, dates.close)?.person
+    else fail error.conflict("nobody held the account at the close", code: "not_held")
+}
+
+fn check_has_plan(state: State, order: Order) {
+  if state.plan_for(order.quarter()) is none {
+    fail error.conflict("finance hasn't set a plan for that quarter", code: "no_plan")
+  }
 }
 
 data Admission is Json { person: Text }
