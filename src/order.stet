@@ -11,8 +11,11 @@ import ./split { Split }
 pub data StageDates is Json { lead: Date, proposal: Date, close: Date }
   where lead <= proposal <= close, "must be in the order lead, proposal, close"
 
+// `was` is the dates that it replaced.
+pub data Correction is Json { at: Moment, was: StageDates }
+
 // `settled_by` is the dispute that last set the credit, if there has been one. `admitted` is those
-// whom the admin has let claim the order, oldest first.
+// whom the admin has let claim the order. They and `corrections` are oldest first.
 pub data Order {
   account: Reference,
   value: Amount,
@@ -20,6 +23,7 @@ pub data Order {
   credit: Split,
   settled_by: Text? = none,
   admitted: List<Text> = [],
+  corrections: List<Correction> = [],
 }
 
 // The quarter that the order counts toward.
@@ -28,6 +32,11 @@ pub fn Order.quarter(self) -> Quarter {
     and 3 * result.number - 2 <= @dates.close.month <= 3 * result.number
 
   Quarter.containing(@dates.close)
+}
+
+pub fn Order.correct_dates(edit self, dates: StageDates, now: Moment) {
+  @corrections.push(Correction { at: now, was: @dates })
+  @dates = dates
 }
 
 pub data OrderIndexes { account: store.Index<Text>, credited: store.Index<(Text, Date)> }

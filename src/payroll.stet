@@ -43,7 +43,8 @@ fn check_payable(state: State, through: Quarter) {
   }
 }
 
-// Orders are never removed, so nobody has earned or been paid anything for another quarter.
+// Orders are never removed, and no share leaves a closed quarter. So nobody has earned or been paid
+// anything for another quarter.
 fn quarters_with_orders(state: State) -> List<Quarter> {
   var quarters = Set<Quarter>()
   for row in state.orders.all() { quarters.add(row.read(order => order.quarter())) }

@@ -3,12 +3,13 @@
 import time
 import server/saved_state { Tx }
 import ./dispute { Dispute, Event, Proposal }
+import ./order { Correction }
 import ./policy { had_a_stage, split_by_stage }
 import ./quarter { Quarter }
 import ./state { State, admin_role }
 
 // Only the admin edits the org chart, the history and the policy, and books orders. The admin never
-// joins the chart, nobody is removed from it, and the facts of an order never change.
+// joins the chart, nobody is removed from it, and an order's account never changes.
 pub fn admin_keeps_books(before: State, after: State, tx: Tx) -> Bool {
   is_admin = tx.role >= admin_role
   keeps_chart = after.chart.people.all_changes(before.chart.people, (id, _, person) => {
@@ -21,7 +22,7 @@ pub fn admin_keeps_books(before: State, after: State, tx: Tx) -> Bool {
     after.ownership.territories.all_changes(before.ownership.territories, (_, _, _) => is_admin)
   keeps_orders = after.orders.all_changes(before.orders, (_, earlier, changed) => {
     was = earlier else return is_admin
-    changed is some(order) and order.account == was.account and order.dates == was.dates
+    changed is some(order) and order.account == was.account
   })
 
   keeps_policy = is_admin or after.policy == before.policy
@@ -38,6 +39,19 @@ pub fn admin_admits(before: State, after: State, tx: Tx) -> Bool {
         and order.admitted.last() is some(person)
         and order.admitted == was.admitted + [person]
         and not was.admitted.has(person))
+  })
+}
+
+// Only the admin changes an order's dates, and that moves no credit. Each change adds the dates
+// that it replaced to the order's corrections, which nothing else edits.
+pub fn admin_corrects_dates(before: State, after: State, tx: Tx) -> Bool {
+  after.orders.all_changes(before.orders, (_, earlier, changed) => {
+    order = changed else return true
+    was = earlier else return order.corrections.is_empty()
+    if order.dates == was.dates { return order.corrections == was.corrections }
+    tx.role >= admin_role
+      and order.credit == was.credit
+      and order.corrections == was.corrections + [Correction { at: tx.now, was: was.dates }]
   })
 }
 
@@ -293,6 +307,16 @@ pub fn finance_approves(before: State, after: State, tx: Tx) -> Bool {
       and before.disputes.get(id) is some(dispute)
       and dispute.status is :awaiting_finance
       and not dispute.claimants.has(tx.user_id)
+  })
+}
+
+// Nor does a new closing day take a share into or out of a closed quarter.
+pub fn closed_quarters_keep_orders(before: State, after: State) -> Bool {
+  after.orders.all_changes(before.orders, (_, earlier, changed) => {
+    (some(was), some(order)) = (earlier, changed) else return true
+    order.quarter() == was.quarter()
+      or was.credit.shares.is_empty()
+      or not (before.is_closed(was.quarter()) or before.is_closed(order.quarter()))
   })
 }
 

@@ -6,7 +6,7 @@ import server/saved_state
 import ./commission { Plan, Tier }
 import ./dispute { Dispute }
 import ./money { Amount }
-import ./order { Order, StageDates }
+import ./order { Correction, Order, StageDates }
 import ./payout { Line, Payout }
 import ./payroll
 import ./people { Person }
@@ -62,7 +62,7 @@ test "an order's shares add up to its value" {
   expect not is_allowed(booked(), "admin", state => state.orders.put("1", dearer))
 }
 
-test "only the admin books an order, and its facts never change" {
+test "only the admin books an order, and its account never changes" {
   expect not is_allowed(State {}, "ann", state => state.orders.insert("1", sample_order()))
 
   moved = Order { ..sample_order(), account: "globex" }
@@ -83,6 +83,55 @@ test "only the admin admits someone, once and for good" {
 
   wrong = each<List<Text>>([], ["fay"], ["fay", "mia"], ["mia", "mia"])
   expect not is_allowed(state, user, after => set_admitted(edit after, wrong))
+}
+
+fn set_close(edit state: State, close: Date, now: Moment = Moment.epoch()) {
+  dates = StageDates { lead: close, proposal: close, close }
+  expect state.orders.update("1", order => order.correct_dates(dates, now))
+}
+
+const may_day = Date { year: 2027, month: 5, day: 1 }
+
+test "only the admin corrects an order's dates, at the true time" {
+  (user, now) = (each("admin", "ann", "fay", ""), Moment.epoch() + each(0ms, 1ms))
+  expect (user == "admin" and now == Moment.epoch())
+    == is_allowed(booked(), user, state => set_close(edit state, may_day, now))
+}
+
+test "each change of dates is listed for good, and nothing else is" {
+  var state = booked()
+  set_close(edit state, may_day)
+  order = state.orders.get("1") else panic("the test booked it")
+  first = order.corrections[0]
+  second = Correction { ..first, was: order.dates }
+  dates = each(order.dates, first.was)
+  corrections = each<List<Correction>>([], [first], [second], [first, first], [first, second])
+  expect is_allowed(state, "admin", after => after.orders.put("1", Order {
+    ..order,
+    dates,
+    corrections,
+  })) == (corrections == if dates == order.dates { [first] } else { [first, second] })
+
+  expect not is_allowed(state, "admin", after => after.orders.insert("2", order))
+}
+
+test "a correction moves no credit" {
+  // Other rules would refuse this too, so it asks just the one.
+  var after = booked()
+  credit_to(edit after, "bo")
+  set_close(edit after, may_day)
+  tx = saved_state.fake_tx("admin", Moment.epoch(), role: admin_role)
+  expect not admin_corrects_dates(booked(), after, tx)
+}
+
+test "no share enters or leaves a closed quarter" {
+  days = [Date { year: 2026, month: 12, day: 31 }, new_year, may_day]
+  (from, to) = (each(days), each(days))
+  var state = booked()
+  set_close(edit state, from)
+  state.closed_through = first_quarter
+  expect (from == to)
+    == is_allowed(state, "admin", after => { set_close(edit after, Date { ..to, day: 15 }) })
 }
 
 // Fay is in finance, and the others are in sales.

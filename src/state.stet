@@ -59,6 +59,13 @@ pub fn State.check_open(self, quarter: Quarter) {
   }
 }
 
+// Refuses a correction that would take a share into or out of a closed quarter.
+pub fn State.check_move(self, was: Order, order: Order) {
+  if order.quarter() == was.quarter() or order.credit.shares.is_empty() { return }
+  @check_open(was.quarter())
+  @check_open(order.quarter())
+}
+
 pub fn State.plan_for(self, quarter: Quarter) -> Plan? {
   @plans.all().through(quarter).reversed().limit(1).values().first()
 }
@@ -219,6 +226,11 @@ pub State is saved_state.Stored {
     proved require is_admins
     is_admitted = tx.keeps_rule("only the admin admits", rules.admin_admits(before, after, tx))
     proved require is_admitted
+    is_listed = tx.keeps_rule(
+      "only the admin corrects dates, and each correction is listed",
+      rules.admin_corrects_dates(before, after, tx),
+    )
+    proved require is_listed
     is_finances = tx.keeps_rule(
       "finance sets pay, and a closing is for good",
       rules.finance_sets_pay(before, after, tx),
@@ -270,6 +282,11 @@ pub State is saved_state.Stored {
       rules.finance_approves(before, after, tx),
     )
     proved require is_approved
+    stays_closed = tx.keeps_rule(
+      "no share enters or leaves a closed quarter",
+      rules.closed_quarters_keep_orders(before, after),
+    )
+    proved require stays_closed
     is_payable =
       tx.keeps_rule("finance pays closed quarters, in order", rules.finance_pays(before, after, tx))
     proved require is_payable

@@ -1,12 +1,13 @@
-// The routes for booking orders, admitting people to claim them, and looking them up.
+// The routes for booking orders, correcting their dates, admitting people to claim them, and
+// looking them up.
 import error
 import json { Json }
 import time
-import server/http { Request, Response, SignedIn }
+import server/http { Later, Request, Response, SignedIn }
 import server/verbs { Verbs }
 import /src/access
 import /src/money { Amount }
-import /src/order { Order, StageDates }
+import /src/order { Correction, Order, StageDates }
 import /src/reference { Reference }
 import /src/split { Split }
 import /src/state { State, database }
@@ -14,6 +15,7 @@ import ./paging { Listing, Paging }
 
 pub fn add_routes(edit router: http.Router<Text>) {
   router.write("POST /orders", book)
+  router.write("PUT /orders/:id/dates", correct_dates)
   router.write("POST /orders/:id/admit", admit)
   router.read("GET /orders/:id", show)
   router.read("GET /accounts/:account/orders", list)
@@ -26,6 +28,7 @@ data OrderReply is Json {
   dates: StageDates,
   shares: Map<Text, Amount>,
   admitted: List<Text>,
+  corrections: List<Correction>,
 }
 
 fn reply_for(id: Str, order: Order) -> OrderReply {
@@ -36,6 +39,7 @@ fn reply_for(id: Str, order: Order) -> OrderReply {
     dates: order.dates,
     shares: order.credit.shares,
     admitted: order.admitted,
+    corrections: order.corrections,
   }
 }
 
@@ -57,6 +61,30 @@ fn book(caller: SignedIn<Text>, request: Request, new: NewOrder) -> Response {
     check_has_plan(state, order)
     state.orders.insert(id, order)
     http.json_of(201, reply_for(id, order))
+  })
+}
+
+// The shares stay as they are, whoever held the account on the new closing day.
+fn correct_dates(
+  caller: SignedIn<Text>,
+  request: Request,
+  id: Reference,
+  sent: Later<StageDates>,
+) -> Response {
+  database.write(request, caller, (state, tx) => {
+    access.writer(state, tx).permit(:keep_books)
+    was = error.found(state.orders.get(id))
+    dates = sent.read()
+    if dates == was.dates { return http.json_of(200, reply_for(id, was)) }
+
+    var order = was
+    order.correct_dates(dates, tx.now)
+    check_has_closed(dates, tx.now)
+    _ = holder_at_close(state, order.account, dates)
+    check_has_plan(state, order)
+    state.check_move(was, order)
+    state.orders.put(id, order)
+    http.json_of(200, reply_for(id, order))
   })
 }
 

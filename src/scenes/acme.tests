@@ -24,8 +24,8 @@ pub fn same_day(id: Str, value: Str, day: Str) -> Booking {
 }
 
 // The plan pays 5% of a quarter's first 50,000, and then 10%. Ann holds acme until Bo takes it on
-// 2026-07-15. This books the orders with acme, and closes 2026-Q3.
-pub fn team_with(orders: [Booking]) -> Team {
+// 2026-07-15. This books the orders with acme.
+pub fn open_team_with(orders: [Booking]) -> Team {
   admin = log_in("admin")
   (mia, fay) = (hire(admin, "mia", "sales"), hire(admin, "fay", "finance"))
   (ann, bo) = (hire(admin, "ann", "sales", mia), hire(admin, "bo", "sales", mia))
@@ -39,18 +39,28 @@ pub fn team_with(orders: [Booking]) -> Team {
     expect admin.api.post("/orders", body).status() == 201
   }
 
-  expect fay.close("2026-Q3").status() == 204
   Team { admin, mia, ann, bo, dee, fay }
 }
 
+// The same, with 2026-Q3 closed.
+pub fn team_with(orders: [Booking]) -> Team {
+  team = open_team_with(orders)
+  expect team.fay.close("2026-Q3").status() == 204
+  team
+}
+
 // Bo earns 3,500 and 3,000 in 2026-Q3, and 1,000 in 2026-Q4.
-pub fn usual_team() -> Team {
-  team_with([
+fn usual_orders() -> List<Booking> {
+  [
     contested("SO-1", "60000"),
     same_day("SO-2", "30000", "2026-09-01"),
     same_day("SO-3", "20000", "2026-11-01"),
-  ])
+  ]
 }
+
+pub fn usual_team() -> Team { team_with(usual_orders()) }
+
+pub fn open_team() -> Team { open_team_with(usual_orders()) }
 
 // Has Ann claim the order, and returns the dispute's id.
 pub fn Team.dispute(self, order: Str = "SO-1") -> Text { @ann.claim_order(order).text_at("id") }
@@ -71,6 +81,14 @@ pub fn restart() {
 }
 
 fn money(reply: Reply, path: Str) -> Text { reply.json_at(path).trim_suffix(".00") }
+
+// Lists each sale on a person's statement, with its commission.
+pub fn sales(person: Employee, quarter: Str) -> List<Text> {
+  statement = person.statement(quarter)
+  List.filled_by(statement.int_at("sales.size"), at => {
+    "{statement.text_at("sales.{at}.order")} {money(statement, "sales.{at}.commission")}"
+  })
+}
 
 // Describes a person's line in a payout, but for its entries.
 pub fn balance(payout: Reply, person: Employee) -> Text {

@@ -39,13 +39,16 @@ pub fn assign(admin: Employee, path: Str, since: Str, kind: Str, target: Str) ->
   admin.api.put("{path}/history/{since}", body)
 }
 
+pub fn dates_json(lead: Str, proposal: Str, close: Str) -> Text {
+  json.object().put("lead", lead).put("proposal", proposal).put("close", close).finish()
+}
+
 pub fn order_json(id: Str, account: Str, value: Str, lead: Str, proposal: Str, close: Str) -> Text {
-  dates = json.object().put("lead", lead).put("proposal", proposal).put("close", close)
   json.object()
     .put("id", id)
     .put("account", account)
     .raw("value", value)
-    .object("dates", dates)
+    .raw("dates", dates_json(lead, proposal, close))
     .finish()
 }
 
@@ -53,6 +56,13 @@ pub fn order_json(id: Str, account: Str, value: Str, lead: Str, proposal: Str, c
 pub fn book(admin: Employee, id: Str, account: Str, value: Str, day: Str) -> Reply {
   admin.api.post("/orders", order_json(id, account, value, day, day, day))
 }
+
+pub fn Employee.correct(self, order: Str, lead: Str, proposal: Str, close: Str) -> Reply {
+  @api.put("/orders/{order}/dates", dates_json(lead, proposal, close))
+}
+
+// Corrects all three of an order's dates to one day.
+pub fn Employee.move_order(self, order: Str, day: Str) -> Reply { @correct(order, day, day, day) }
 
 // This pays 5% of a quarter's first 1,000, and 10% of the rest.
 pub const usual_plan = `{"tiers":[{"from":0,"rate":0.05},{"from":1000,"rate":0.10}]}`

@@ -35,6 +35,7 @@ fn set_up_team(name: Str) -> Customer {
   _ = assign(admin, "/accounts/{name}-sub", "2026-06-01", "acquired_by", name)
   for order in 0..6 { _ = book(admin, "{name}-{order}", name, "1000", day) }
   for order in 0..6 { _ = admin.admit(bo, "{name}-{order}") }
+  expect admin.correct("{name}-0", "2026-02-01", "2026-03-01", day).status() == 200
   _ = fay.close(quarter)
 
   // Each step leaves a dispute behind, so that the search starts with one in every status.

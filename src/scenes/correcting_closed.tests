@@ -1,0 +1,49 @@
+// Corrections of dates that touch a closed quarter.
+import server/scenarios
+import ./acme { Team, balance, same_day, sales, team_with, usual_team }
+import ./company { assign, refusal, with_server }
+
+with scenarios
+
+test "no correction takes a share into or out of a closed quarter, paid or not" {
+  with_server(() => {
+    Team { admin, bo, fay, .. } = usual_team()
+    if each(false, true) { _ = fay.pay() }
+    before = admin.api.get("/accounts/acme/orders").body
+    for (order, day) in [("SO-2", "2026-10-01"), ("SO-2", "2026-06-30"), ("SO-3", "2026-09-30")] {
+      expect refusal(admin.move_order(order, day)) == "409 quarter_closed"
+    }
+
+    expect admin.api.get("/accounts/acme/orders").body == before
+    expect admin.move_order("SO-3", "2027-01-01").status() == 200
+    expect sales(bo, "2026-Q3") == ["SO-1 3500", "SO-2 3000"]
+  })
+}
+
+test "a closed quarter's order can be corrected within it, which changes no pay" {
+  with_server(() => {
+    Team { admin, bo, fay, .. } = usual_team()
+    expect balance(fay.pay(), bo) == "owed_before 0, pay 6500, owes 0"
+    expect admin.move_order("SO-2", "2026-09-01").json_at("corrections") == "[]"
+    expect admin.correct("SO-2", "2026-01-01", "2026-02-01", "2026-09-01").status() == 200
+    expect admin.move_order("SO-2", "2026-07-20").status() == 200
+    expect sales(bo, "2026-Q3") == ["SO-2 1500", "SO-1 5000"]
+    expect fay.pay().json_at("lines") == "\{}"
+  })
+}
+
+test "an order of no value has no share to move, so it can leave a closed quarter and come back" {
+  with_server(() => {
+    Team { admin, .. } = team_with([same_day("SO-1", "0", "2026-09-01")])
+    for day in ["2026-10-01", "2026-09-30"] { expect admin.move_order("SO-1", day).status() == 200 }
+  })
+}
+
+test "a missing holder or plan is reported before a closed quarter" {
+  with_server(() => {
+    Team { admin, ann, .. } = usual_team()
+    expect refusal(admin.move_order("SO-2", "2025-12-01")) == "409 not_held"
+    _ = assign(admin, "/accounts/acme", "2025-01-01", "owner", ann.id)
+    expect refusal(admin.move_order("SO-2", "2025-12-01")) == "409 no_plan"
+  })
+}
