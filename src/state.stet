@@ -6,6 +6,7 @@ import server/store
 import ./commission { Plan, Sale }
 import ./dispute { Dispute, DisputeIndexes, Reason }
 import ./effect { Effect, effect_of }
+import ./money { Money }
 import ./order { Order, OrderIndexes }
 import ./ownership { Ownership }
 import ./payout { Line, LineIndexes, Payout }
@@ -59,13 +60,6 @@ pub fn State.check_open(self, quarter: Quarter) {
   }
 }
 
-// Refuses a correction that would take a share into or out of a closed quarter.
-pub fn State.check_move(self, was: Order, order: Order) {
-  if order.quarter() == was.quarter() or order.credit.shares.is_empty() { return }
-  @check_open(was.quarter())
-  @check_open(order.quarter())
-}
-
 pub fn State.plan_for(self, quarter: Quarter) -> Plan? {
   @plans.all().through(quarter).reversed().limit(1).values().first()
 }
@@ -80,6 +74,30 @@ pub fn State.sales(self, person: Str, quarter: Quarter) -> List<Sale> {
     order = row.value()
     Sale { order: row.key(), closed: order.dates.close, share: order.credit.share(person) }
   })
+}
+
+// Saves an order whose dates were corrected. Only finance can change a closed quarter, so this
+// fails if that takes a share into or out of one, or changes anyone's commission for one. The
+// caller's change then saves nothing.
+pub fn State.save_correction(edit self, id: Str, was: Order, order: Order) {
+  if order.quarter() != was.quarter() and not order.credit.shares.is_empty() {
+    @check_open(was.quarter())
+    @check_open(order.quarter())
+  }
+
+  // Each sale's commission is rounded, so the same sales in another order may add up differently.
+  commissions = @closed_commissions(order)
+  @orders.put(id, order)
+  if @closed_commissions(order) != commissions {
+    fail error.conflict("that would change a closed quarter's commission", code: "quarter_closed")
+  }
+}
+
+// If the order's quarter is closed, returns the commission for it of each person who has a share.
+fn State.closed_commissions(self, order: Order) -> List<Money> {
+  if not @is_closed(order.quarter()) { return [] }
+  plan = @plan_for(order.quarter()) else panic("an order's quarter has a plan")
+  order.credit.shares.map((person, _) => plan.commissions(@sales(person, order.quarter())).sum())
 }
 
 pub fn State.last_payout(self) -> Payout? { @payouts.get(@payouts.size()) }

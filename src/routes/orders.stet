@@ -10,12 +10,12 @@ import /src/money { Amount }
 import /src/order { Correction, Order, StageDates }
 import /src/reference { Reference }
 import /src/split { Split }
-import /src/state { State, database }
+import /src/state { State, database, long_change }
 import ./paging { Listing, Paging }
 
 pub fn add_routes(edit router: http.Router<Text>) {
   router.write("POST /orders", book)
-  router.write("PUT /orders/:id/dates", correct_dates)
+  router.with(long_change, group => group.write("PUT /orders/:id/dates", correct_dates))
   router.write("POST /orders/:id/admit", admit)
   router.read("GET /orders/:id", show)
   router.read("GET /accounts/:account/orders", list)
@@ -77,13 +77,12 @@ fn correct_dates(
     dates = sent.read()
     if dates == was.dates { return http.json_of(200, reply_for(id, was)) }
 
-    var order = was
+    var order = copy was
     order.correct_dates(dates, tx.now)
     check_has_closed(dates, tx.now)
     _ = holder_at_close(state, order.account, dates)
     check_has_plan(state, order)
-    state.check_move(was, order)
-    state.orders.put(id, order)
+    state.save_correction(id, was, order)
     http.json_of(200, reply_for(id, order))
   })
 }

@@ -1,6 +1,6 @@
 // Corrections of dates that touch a closed quarter.
 import server/scenarios
-import ./acme { Team, balance, same_day, sales, team_with, usual_team }
+import ./acme { Team, balance, open_team_with, same_day, sales, team_with, usual_team }
 import ./company { assign, refusal, with_server }
 
 with scenarios
@@ -28,6 +28,29 @@ test "a closed quarter's order can be corrected within it, which changes no pay"
     expect admin.correct("SO-2", "2026-01-01", "2026-02-01", "2026-09-01").status() == 200
     expect admin.move_order("SO-2", "2026-07-20").status() == 200
     expect sales(bo, "2026-Q3") == ["SO-2 1500", "SO-1 5000"]
+    expect fay.pay().json_at("lines") == "\{}"
+  })
+}
+
+test "a correction that would change a closed quarter's commission by rounding is refused" {
+  with_server(() => {
+    Team { admin, bo, fay, .. } = open_team_with([
+      same_day("SO-1", "50000", "2026-08-01"),
+      same_day("SO-2", "100.05", "2026-09-01"),
+    ])
+
+    // While the quarter is open, the order of these two can gain or lose Bo a cent.
+    for (day, commission) in [("2026-07-20", "2510.00"), ("2026-09-01", "2510.01")] {
+      _ = admin.move_order("SO-2", day)
+      expect bo.statement("2026-Q3").json_at("commission") == commission
+    }
+
+    _ = fay.close("2026-Q3")
+    _ = fay.pay()
+    before = admin.api.get("/accounts/acme/orders").body
+    expect refusal(admin.move_order("SO-2", "2026-07-20")) == "409 quarter_closed"
+    expect admin.api.get("/accounts/acme/orders").body == before
+    expect admin.move_order("SO-2", "2026-08-02").status() == 200
     expect fay.pay().json_at("lines") == "\{}"
   })
 }
