@@ -40,7 +40,8 @@ pub type Step =
 pub data Event is Json { step: Step, at: Moment, by: Text?, reason: Reason?, proposal: Int }
 
 // `original` is the order's credit when the dispute began. `policy` and `stages` are from that
-// moment too, so later edits to the policy or to the account's history don't alter a dispute.
+// moment too, so later edits to the policy, the account's history or the order's dates don't alter
+// a dispute.
 pub type Dispute {
   pub readonly order: Text,
   pub readonly original: Split,
