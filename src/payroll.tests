@@ -1,4 +1,5 @@
-// Compares payouts with a slow model that follows the ticket's words, over generated histories.
+// Compares payouts and corrections of dates with a slow model that follows the tickets' words, over
+// generated histories.
 import time { Date }
 import ./commission { Plan, Sale, Tier }
 import ./money { Amount }
@@ -10,6 +11,7 @@ import ./split { Split }
 type Seller = ann | bo | cy
 type Cents = Int where 0 <= it <= 10_000
 type Pick = Int where 0 <= it <= 5
+type DayOfMonth = Int where 1 <= it <= 30
 
 table Season | year: time.Year | month: time.Month {
   summer     | 2026            | 9
@@ -25,7 +27,12 @@ data Booking { season: Season, seller: Seller, cents: Cents }
 
 // A Pick chooses among the orders, or among the open disputes. `agree` gives the claimant who came
 // last that much of the order, and the one who came first the rest.
-type Step = dispute(Pick, Seller) | agree(Pick, Cents) | end(Pick, Cents, Bool) | pay(Bool)
+type Step =
+  | dispute(Pick, Seller)
+  | agree(Pick, Cents)
+  | end(Pick, Cents, Bool)
+  | correct(Pick, Season, DayOfMonth)
+  | pay(Bool)
 
 const plan = Plan { tiers: [Tier { from: 0, rate: 0.0333 }, Tier { from: 60, rate: 0.125 }] }
 
@@ -41,13 +48,32 @@ fn open_disputes(state: State) -> List<Text> {
   })
 }
 
-fn model_commission(state: State, person: Str, quarter: Quarter, lost: [Text]) -> Money {
+fn model_sales(state: State, person: Str, quarter: Quarter) -> List<Sale> {
   sales = state.orders.all().to_list().filter_map(((id, order)) => {
-    if order.quarter() != quarter or lost.has(id) { return none }
-    Sale { order: id, closed: order.dates.close, share: order.credit.share(person) }
+    if order.quarter() != quarter { return none }
+    Sale { order: id, closed: order.dates.close, share: try order.credit.shares.get(person) }
   })
 
-  plan.commissions(sales).sum()  // A quarter's orders are all of one day, so they go by id.
+  sales.sorted_by(sale => (sale.closed, sale.order[..]))
+}
+
+fn model_commission(state: State, person: Str, quarter: Quarter, lost: [Text]) -> Money {
+  plan.commissions(model_sales(state, person, quarter).filter(sale => not lost.has(sale.order)))
+    .sum()
+}
+
+// Everyone's credit and commission for each closed quarter.
+fn closed_totals(state: State) -> List<(Money, Money)> {
+  var totals = List<(Money, Money)>()
+  for season in Season.all {
+    if not state.is_closed(season.quarter()) { continue }
+    for seller in Seller.all {
+      credited: Money = model_sales(state, seller.name, season.quarter()).sum(sale => sale.share)
+      totals.push((credited, model_commission(state, seller.name, season.quarter(), [])))
+    }
+  }
+
+  totals
 }
 
 fn model_entry(state: State, past: [ModelPayout], person: Str, quarter: Quarter) -> Entry {
@@ -149,8 +175,38 @@ fn resolve(edit state: State, pick: Pick, cents: Cents, answer: Bool?) {
   }
 }
 
-test "payouts agree with the model" (bookings: List<Booking>, steps: List<Step>) {
+// A correction is refused just if it would change a closed quarter's totals. Afterward, each share
+// is on the statement for its closing day's quarter, and on no other.
+fn correct(edit state: State, pick: Pick, close: Date) {
+  if state.orders.size() == 0 { return }
+  id = "{pick % state.orders.size()}"
+  was = state.orders.get(id) else panic("the test booked it")
+  var order = copy was, forced = copy state, corrected = copy state
+  order.correct_dates(StageDates { lead: close, proposal: close, close }, now)
+  forced.orders.put(id, order)
+  is_harmless = closed_totals(forced) == closed_totals(state)
+  corrected.save_correction(id, was, order) catch e {
+    expect e.code == "quarter_closed" and not is_harmless
+    return
+  }
+
+  expect is_harmless
+  state = corrected
+  for season in Season.all {
+    for seller in Seller.all {
+      expect state.sales(seller.name, season.quarter())
+        == model_sales(forced, seller.name, season.quarter())
+    }
+  }
+}
+
+test "payouts and corrections agree with the model" (
+  bookings: List<Booking>,
+  closed: Season,
+  steps: List<Step>,
+) {
   var state = booked(bookings), past = List<ModelPayout>(), season = 0, has_credit_moved = false
+  state.closed_through = closed.quarter()
   for step in steps + [:pay(true)] {
     match step {
       :dispute(pick, by) => open_dispute(edit state, pick, by)
@@ -159,13 +215,15 @@ test "payouts agree with the model" (bookings: List<Booking>, steps: List<Step>)
         resolve(edit state, pick, cents, is_approved)
         has_credit_moved = has_credit_moved or is_approved
       }
+      :correct(pick, to, day) => correct(edit state, pick, Date { ..to.day(), day })
       :pay(covers_more) => {
         if covers_more and season + 1 < Season.all.size { season += 1 }
         expected = model_payout(state, past, Season.all[season].quarter())
+        if not state.is_closed(expected.through) { state.closed_through = expected.through }
         expect lines_due(state, expected.through) == expected.lines
         expect pay(edit state, expected.through, "fay", now) == past.size + 1
 
-        // Claims, agreements and rejections take nothing back.
+        // Claims, agreements, rejections and corrections take nothing back.
         expect has_credit_moved
           or expected.lines.all((_, line) => line.quarters.all(entry => entry.amount >= 0))
         has_credit_moved = false
