@@ -1,6 +1,7 @@
 // Corrections of dates that touch a closed quarter.
+import tasks
 import server/scenarios
-import ./acme { Team, balance, open_team_with, same_day, sales, team_with, usual_team }
+import ./acme { Team, balance, open_team, open_team_with, same_day, sales, team_with, usual_team }
 import ./company { assign, refusal, with_server }
 
 with scenarios
@@ -68,5 +69,18 @@ test "a missing holder or plan is reported before a closed quarter" {
     expect refusal(admin.move_order("SO-2", "2025-12-01")) == "409 not_held"
     _ = assign(admin, "/accounts/acme", "2025-01-01", "owner", ann.id)
     expect refusal(admin.move_order("SO-2", "2025-12-01")) == "409 no_plan"
+  })
+}
+
+test "a correction that races a closing never moves a sale after it" {
+  with_server(() => {
+    Team { admin, bo, fay, .. } = open_team()
+    (order, day) = each(("SO-2", "2026-10-01"), ("SO-3", "2026-09-30"))
+    seen = simulate(only: [], () => tasks.map_index(2, at => {
+      _ = if at == 0 { fay.close("2026-Q3") } else { admin.move_order(order, day) }
+      sales(bo, "2026-Q3")
+    }))
+
+    expect sales(bo, "2026-Q3") == seen[0]
   })
 }

@@ -1,5 +1,5 @@
 import server/scenarios { power_loss, start }
-import ./acme { Team, balance, usual_team }
+import ./acme { Team, balance, open_team, sales, usual_team }
 import ./company { Company, Employee, found_company, shares_json, with_server }
 
 // This runs many times, with a crash, a power loss, a full disk or a failed sync at each write.
@@ -43,5 +43,26 @@ test "whatever fails, a payout is saved whole or not at all, and a retry pays on
     start([])
     expect fay.api.get("/payouts").int_at("items.size") == 1
     expect balance(fay.api.get("/payouts/1"), bo) == "owed_before 0, pay 6500, owes 0"
+  })
+}
+
+test "whatever fails, a sale is on one statement, and moves just when that's listed"
+    with scenarios {
+  set_time_limit(5m)
+  with_server(() => {
+    Team { admin, bo, .. } = open_team()
+    reply = simulate(() => admin.move_order("SO-2", "2026-10-01"))
+
+    is_listed = bo.api.get("/orders/SO-2").int_at("corrections.size") == 1
+    if reply.end is :status(200) { expect is_listed }
+    expect sales(bo, "2026-Q3").has("SO-2 3000") == not is_listed
+    expect sales(bo, "2026-Q4").has("SO-2 1500") == is_listed
+
+    // A retry needs no idempotency key.
+    expect admin.move_order("SO-2", "2026-10-01").status() == 200
+    power_loss()
+    start([])
+    expect bo.api.get("/orders/SO-2").int_at("corrections.size") == 1
+    expect sales(bo, "2026-Q3") == ["SO-1 3500"]
   })
 }
