@@ -133,6 +133,7 @@ pub fn Dispute.open(
 
   claim if succeeds {
     result.current.source is :policy
+      and result.superseded.is_empty()
       and result.current.by is none
       and result.current.accepted_by.is_empty()
       and identical(result.current.split, split_by_stage(original.total, stages))
