@@ -1,5 +1,6 @@
 // Takes the built server through one dispute at the largest sizes, with real sockets and files: the
 // largest order, a plan and reasons that fill a request, every counter, and a very busy quarter.
+// Then it pays that quarter, and corrects an order in it.
 import exec
 import json
 import tasks
@@ -74,6 +75,13 @@ fn main() {
   if payout.at("lines").at(ann.id).at("pay").decode<Money>() != promised {
     panic("Ann wasn't paid her commission")
   }
+
+  // Ann's sales are all of one size, so their order makes no difference to her commission.
+  dates = `{"lead":"2024-01-15","proposal":"2024-01-15","close":"2024-01-15"}`
+  _ = admin.send("PUT", "/orders/9-9/dates", dates)
+  statement = json.parse(ann.api.get("/people/{ann.id}/statements/2024-Q1").body)
+  if statement.at("sales").item(0).at("order").text() != "9-9" { panic("the sale didn't move") }
+  if commission(ann) != promised { panic("a closed quarter's commission changed") }
 
   if exec.stop(server, :term, 10s) is not :exited(0) { panic("the server didn't stop cleanly") }
 }
