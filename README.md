@@ -80,6 +80,7 @@ who is enrolled and hasn't left.
 | `PUT /accounts/:account/history/:date` | admin | The same, or `{"territory": name}` or `{"acquired_by": account}` |
 | `PUT /policy` | admin | `weights` (`lead`, `proposal`, `close`), `negotiation_days`, `appeal_days`. At first 25, 25, 50, 14 and 7 |
 | `POST /orders` | admin | `id`, `account`, `value`, `dates` (`lead`, `proposal`, `close`) |
+| `PUT /orders/:id/dates` | admin | `lead`, `proposal`, `close`. An order lists its `corrections`, oldest first, each with `at` and the dates that it `was` |
 | `POST /orders/:id/admit` | admin | `person`, who may then claim it. An order lists them in `admitted` |
 | `PUT /quarters/:quarter/plan` | finance | `tiers`, which hold from that quarter until the next plan |
 | `POST /quarters/:quarter/close` | finance | Closes it and all earlier ones, for good |
@@ -114,6 +115,19 @@ someone else's may raise their shares (409 `already_ruled`). They can still agre
 **An appeal can leave you with less.** Each claimant has one appeal in a dispute, and it's a fresh
 hearing. Say that Ann has 500, is awarded 600 and appeals: the next ruling may give her 0, and she
 can't appeal that. Or Bo wins his appeal, and then loses everything on Ann's.
+
+## Correcting an order's dates
+
+A correction leaves the shares as they are, and they count toward the quarter of the new closing day.
+Statements, effects, new claims and new disputes go by the new dates. A dispute that has begun keeps
+its claimants, stages and proposals, and effects that were kept at settling stay as they are.
+
+The new closing day can't be more than a day ahead (400 `not_closed_yet`). Somebody has to have held
+the account then (409 `not_held`), and its quarter needs a plan (409 `no_plan`).
+
+**Correct an order's quarter before finance closes it.** A correction gets 409 `quarter_closed` if it
+would take a share into or out of a closed quarter, or change anyone's commission for one. Each
+sale's commission is rounded, so a new closing day within the quarter can do that too.
 
 ## A line of a payout
 
@@ -162,12 +176,18 @@ and `OrgChart.judges`):
 - Only finance sets plans and closes quarters. A quarter closes only after its last day, and then it
   stays closed and its plan can't be edited.
 - Only the admin edits people, history and policy, books orders and admits people to them.
+- Only the admin changes an order's dates. That changes neither its value nor anyone's share, and
+  takes no share into or out of a closed quarter. Each change is listed on the order for good, with
+  its true time and the dates that it replaced.
 - Only finance makes a payout, in their own name, through a closed quarter that's not before the last
   one's. It changes no share, plan or dispute. Neither it nor its lines ever change afterward.
 - A dispute's effects are saved as it settles, and never change.
 
 **Checked on every payout, which is refused if it fails:** all of each person's pay so far, less what
 they owe, plus what's held, is their commission for the covered quarters.
+
+**Checked on every correction, which is refused if it fails:** nobody's commission for a closed
+quarter changes.
 
 **Proved of the functions that the routes call.** That each route passes them the right values, sends
 their answer and refuses nothing more is only tested.
@@ -197,7 +217,9 @@ their answer and refuses nothing more is only tested.
   for, except that a person may list their own lines. That list has nobody else's. That only finance
   gets a preview, or a repeated request's reply, is only tested. No proof of privacy covers timing.
 
-**Also only tested:** who is first credited with an order, that the org chart and acquisitions have no
-loops, that someone's leaving changes nobody's managers, that only staff read the books, that a claim
-from someone with no part doesn't tell them whether there's a dispute, that the background job runs
-at each deadline, requests that race, and recovery from crashes and a failing disk.
+**Also only tested:** who is first credited with an order, that each share is on just the statement
+for its closing day's quarter, which corrections are refused, that the org chart and acquisitions
+have no loops, that someone's leaving changes nobody's managers, that only staff read the books,
+that a claim from someone with no part doesn't tell them whether there's a dispute, that the
+background job runs at each deadline, requests that race, and recovery from crashes and a failing
+disk.
