@@ -147,19 +147,23 @@ payout's `owed_before`. Someone with no entries and no debt has no line.
 
 ## What's proved, and what's tested
 
-The proofs take the store's library, sign-in and the machine's clock on trust.
+The proofs take the store's library, sign-in and the machine's clock on trust. They're about
+accounts, and not the people behind them. The admin chooses who is in finance and who manages whom,
+and nothing stops them from giving those roles to a second account of their own.
 
 **Proved for every route and background job** (src/rules.stet, and the claims on `Dispute`, `Split`
 and `OrgChart.judges`):
 - An order's shares add up to exactly its value.
 - Nobody's share is reduced unless they accepted that split, or it's a ruling and they've either used
-  their appeal on an earlier ruling or let its time run out. This rests on the order's credit not
-  having moved since its dispute began, which is checked each time that a dispute is updated.
+  their appeal on an earlier ruling or let the time to appeal run out. This rests on the order's
+  shares not having moved since its dispute began, which is checked each time that a dispute is
+  updated. It protects the share, and not the commission on it.
 - A ruling that was appealed never takes effect. The dispute waits for a new one.
-- Each time in a dispute is that of the change which wrote it, and its history is only added to.
+- Each step in a dispute is recorded with its true time, and its history is only added to.
 - A dispute starts from its order's credit and the policy in force, and keeps those terms. Working
   out who held the account, and the policy's split from that, is only tested.
-- A dispute that's settled has moved the credit, and one that has ended never changes.
+- When a dispute settles, the order gets the shares that were agreed or ruled. A dispute that has
+  ended never changes.
 - Nobody becomes a claimant unless they have a share of the order, held its account at one of its
   stages or were admitted to it. Finding who held an account on a day is only tested.
 - Nobody opens a dispute over an order on which they've had a final ruling. In one that someone else
@@ -178,7 +182,8 @@ and `OrgChart.judges`):
 - Only the admin edits people, history and policy, books orders and admits people to them.
 - Only the admin changes an order's dates. That changes neither its value nor anyone's share, and
   takes no share into or out of a closed quarter. Each change is listed on the order for good, with
-  its true time and the dates that it replaced.
+  its true time and the dates that it replaced. In an open quarter it can change commission, without
+  anyone's agreement.
 - Only finance makes a payout, in their own name, through a closed quarter that's not before the last
   one's. It changes no share, plan or dispute. Neither it nor its lines ever change afterward.
 - A dispute's effects are saved as it settles, and never change.
@@ -186,8 +191,8 @@ and `OrgChart.judges`):
 **Checked on every payout, which is refused if it fails:** all of each person's pay so far, less what
 they owe, plus what's held, is their commission for the covered quarters.
 
-**Checked on every correction, which is refused if it fails:** nobody's commission for a closed
-quarter changes.
+**Checked on every correction of dates, which is refused if it fails:** nobody's total commission for
+a closed quarter changes. The commission on each sale in it still can, since they may be reordered.
 
 **Proved of the functions that the routes call.** That each route passes them the right values, sends
 their answer and refuses nothing more is only tested.
@@ -195,13 +200,13 @@ their answer and refuses nothing more is only tested.
   negative or more than the share. Finding the quarter's plan is only tested.
 - If nothing else changes first, settling a proposal changes each claimant's commission by just what
   its effects showed: on that order, on each other sale and in total. Nobody else's share moves
-  (src/settling.stet). This takes it that the index finds just a person's sales for the quarter, in
-  order, which is only tested.
+  (src/settling.stet). Finding a person's sales for the quarter, in order, is only tested. A new
+  order, a new plan or corrected dates can change the effects, even after someone has accepted.
 - A dispute that settles goes on to show each claimant the effect that it showed just before.
-- Given a person's earlier lines and each quarter's commission, their next line makes their pay, less
-  their debt, plus their holds, equal that commission. It takes nothing back for a quarter unless the
-  commission has fallen below what was paid for it, holds no more than is at risk, and pays out
-  nothing that is. Finding the commission, what's at risk and the disputes to name is only tested.
+- After a person's next line in a payout, all of their pay, less what they owe, plus what's held,
+  equals their commission. The line takes nothing back for a quarter unless its commission has fallen
+  below what was paid for it. It holds no more than open disputes put at risk, and pays out none of
+  that. Finding the commission, what's at risk and the disputes to name is only tested.
 - A valid step is never turned away by the dispute's own checks, whether it's to join, accept,
   counter, escalate, rule, appeal or review. Each claimant gets just 25 counters.
 - No employee is refused a claim for want of a part if they have one, or were admitted.
@@ -215,7 +220,11 @@ their answer and refuses nothing more is only tested.
   enrolled, either.
 - Saved payouts are refused to all but finance and the admin, in the same words whatever is asked
   for, except that a person may list their own lines. That list has nobody else's. That only finance
-  gets a preview, or a repeated request's reply, is only tested. No proof of privacy covers timing.
+  gets a preview, or a repeated request's reply, is only tested.
+
+**Those last three rules don't keep commission secret.** All staff can read orders and plans, and so
+can work out a colleague's. A dispute's effects show each claimant's changes in commission to the
+others, even one who has left. No proof of privacy covers how long a reply takes.
 
 **Also only tested:** who is first credited with an order, that each share is on just the statement
 for its closing day's quarter, which corrections are refused, that the org chart and acquisitions
