@@ -230,6 +230,13 @@ test "payouts and corrections agree with the model" (
         past.push(expected)
       }
     }
+
+    for seller in Seller.all {
+      expect state.credited_quarters(seller.name)
+        == Season.all
+          .map(any_season => any_season.quarter())
+          .filter(quarter => not model_sales(state, seller.name, quarter).is_empty())
+    }
   }
 }
 

@@ -67,6 +67,21 @@ pub fn finance_sets_pay(before: State, after: State, tx: Tx) -> Bool {
   sets_plans and not reopens and (may_close or after.closed_through == before.closed_through)
 }
 
+// Nobody sets a plan that could reach a quarter in which they have a share, closes such a quarter,
+// or saves a line of their own in a payout.
+pub fn nobody_pays_themselves(before: State, after: State, tx: Tx) -> Bool {
+  user = tx.user_id
+  plans_for_others = after.plans.all_changes(before.plans, (from, _, _) => {
+    before.credited_quarters(user).all(quarter => quarter < from)
+  })
+
+  closes_for_others = after.closed_through == before.closed_through
+    or before.credited_quarters(user)
+      .all(quarter => after.is_closed(quarter) == before.is_closed(quarter))
+  pays_others = after.lines.all_changes(before.lines, (key, _, _) => key.0 != user)
+  plans_for_others and closes_for_others and pays_others
+}
+
 // A dispute starts from its order's credit, and proposes what the policy in force makes of the
 // account's history. It's never removed, and keeps the terms that it began with.
 pub fn terms_are_kept(before: State, after: State) -> Bool {

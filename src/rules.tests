@@ -542,6 +542,22 @@ test "only finance makes a payout, in their own name and at the true time" {
     == (user == "fay" and by == "fay" and now == Moment.epoch())
 }
 
+test "nobody sets, closes or pays their own commission" {
+  var state = booked()
+  state.chart.enroll("ann", Person { name: "ann", role: :finance, manager: none })
+  (user, quarter) = (each("ann", "fay"), Quarter { year: each(2026, 2027, 2028), number: 1 })
+  dearer = Plan { tiers: [Tier { from: 0, rate: 1 }] }
+  expect (user == "fay" or quarter > first_quarter)
+    == is_allowed(state, user, after => after.plans.put(quarter, dearer))
+
+  later = time.parse("2029-01-01T00:00:00Z") else panic("that's a time")
+  expect (user == "fay" or quarter < first_quarter)
+    == is_allowed(state, user, later, after => after.closed_through = quarter)
+
+  state.closed_through = first_quarter
+  expect (user == "fay") == is_allowed(state, user, after => pay_as(edit after, user))
+}
+
 test "a payout has the next number, and is through a closed quarter that's not before the last" {
   var state = staffed()
   state.closed_through = first_quarter

@@ -76,6 +76,19 @@ pub fn State.sales(self, person: Str, quarter: Quarter) -> List<Sale> {
   })
 }
 
+// Returns the quarters in which a person has a share, oldest first. It reads one order of each.
+pub fn State.credited_quarters(self, person: Str) -> List<Quarter> {
+  var quarters = List<Quarter>()
+  var next = @orders.all_by(it => it.credited).under(person).limit(1).values()
+  while next is [order] {
+    quarters.push(order.quarter())
+    end = (person, order.quarter().last_day())
+    next = @orders.all_by(it => it.credited).under(person).after(end).limit(1).values()
+  }
+
+  quarters
+}
+
 // Saves an order whose dates were corrected. Only finance can change a closed quarter, so this
 // fails if that takes a share into or out of one, or changes anyone's commission for one. The
 // caller's change then saves nothing.
@@ -254,6 +267,11 @@ pub State is saved_state.Stored {
       rules.finance_sets_pay(before, after, tx),
     )
     proved require is_finances
+    is_others = tx.keeps_rule(
+      "nobody sets, closes or pays their own commission",
+      rules.nobody_pays_themselves(before, after, tx),
+    )
+    proved require is_others
     adds_up =
       tx.keeps_rule("an order's shares add up to its value", rules.fully_credited(before, after))
     proved require adds_up
