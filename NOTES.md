@@ -29,6 +29,7 @@
 16. Correcting dates never changes an order's value or anyone's share of it.
 17. Each share is on exactly one statement, that of the quarter of the order's closing day.
 18. Only the admin changes an order's dates, and every change is listed on the order for good.
+19. Nobody closes a quarter in which they have a share, or makes a payout with a line of their own.
 
 ## Other rules
 - An order is first credited wholly to whoever held its account on the closing day. Later edits to

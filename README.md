@@ -145,6 +145,18 @@ person's line has an entry in `quarters` for each one with an `amount` or a hold
 The amounts, less `owed_before`, are the line's `pay`. A shortfall is `owes`, and is the next
 payout's `owed_before`. Someone with no entries and no debt has no line.
 
+## Finance's own pay
+
+**Anyone in finance who has a share needs a second person in finance.** They get 403 `own_pay`, after
+any other refusal, for:
+- setting a quarter's plan, if they have a share in that quarter or a later one;
+- closing, if they have a share in any quarter that this would newly close;
+- making a payout in which they'd have a line, even if it's only a hold or a debt. They may still
+  preview it.
+
+A plan that was set before its author had a share stands, so whoever closes a quarter should look at
+its plan first.
+
 ## What's proved, and what's tested
 
 The proofs take the store's library, sign-in and the machine's clock on trust. They're about
@@ -179,6 +191,9 @@ and `OrgChart.judges`):
 - Credit in a closed quarter moves only by the act of someone in finance who isn't a claimant.
 - Only finance sets plans and closes quarters. A quarter closes only after its last day, and then it
   stays closed and its plan can't be edited.
+- Nobody sets the plan for a quarter if they have a share in it or a later one, closes a quarter in
+  which they have a share, or makes a payout with a line of their own. Finding the quarters in which
+  someone has a share is only tested.
 - Only the admin edits people, history and policy, books orders and admits people to them.
 - Only the admin changes an order's dates. That changes neither its value nor anyone's share, and
   takes no share into or out of a closed quarter. Each change is listed on the order for good, with

@@ -6,6 +6,7 @@ import ./dispute { Dispute }
 import ./order { Order }
 import ./people { Role }
 import ./policy { had_a_stage }
+import ./quarter { Quarter }
 import ./state { State, admin_role }
 
 pub type Action = read_books | keep_books | manage_pay | read_all_pay | read_all_disputes
@@ -40,6 +41,22 @@ fn look_up(state: State, id: Str, sign_in_role: Int) -> Viewer {
 
 pub fn Viewer.permit(self, action: Action) {
   if not may(@standing, action) { fail not_allowed() }
+}
+
+// A plan holds until the next one, so it can reach any later quarter.
+pub fn Viewer.permit_plan(self, state: State, from: Quarter) {
+  if state.credited_quarters(@id).any(quarter => quarter >= from) { fail own_pay() }
+}
+
+// A closing takes in the earlier quarters that are still open.
+pub fn Viewer.permit_closing(self, state: State, through: Quarter) {
+  quarters = state.credited_quarters(@id)
+  if quarters.any(quarter => quarter <= through and not state.is_closed(quarter)) { fail own_pay() }
+}
+
+// This is for the payout that was just made. If it fails, the caller's change saves nothing.
+pub fn Viewer.permit_payout(self, state: State, number: Int) {
+  if state.lines.has((@id, number)) { fail own_pay() }
 }
 
 // A statement is for its owner, even after they've left, and for their managers.
@@ -101,3 +118,7 @@ pub fn Viewer.dispute(self, state: State, id: Str) -> Dispute {
 }
 
 fn not_allowed() -> error.Error { error.forbidden("you may not do that", code: "not_allowed") }
+
+fn own_pay() -> error.Error {
+  error.forbidden("your own pay takes someone else in finance", code: "own_pay")
+}

@@ -42,8 +42,10 @@ fn make(caller: SignedIn<Text>, request: Request, sent: Later<NewPayout>) -> Res
   access.viewer(database.state(), caller).permit(:manage_pay)
   through = sent.read().through
   database.write(request, caller, (state, tx) => {
-    access.writer(state, tx).permit(:manage_pay)
+    viewer = access.writer(state, tx)
+    viewer.permit(:manage_pay)
     number = payroll.pay(edit state, through, tx.user_id, tx.now)
+    viewer.permit_payout(state, number)
     http.json_of(201, reply_for(state, number))
   })
 }

@@ -1,4 +1,5 @@
 // Nobody in finance sets, closes or pays their own commission.
+import tasks
 import server/scenarios { Reply }
 import ./acme { Team, balance, open_team, usual_team }
 import ./company { Employee, assign, book, enroll, hire, refusal, with_server }
@@ -88,5 +89,17 @@ test "a line that only has a hold or a debt is a line too" {
     _ = fay.pay()
     expect bo.pay("2026-Q3", "/payouts/preview").json_at("lines.{bo.id}.pay") == "0.00"
     expect refusal(bo.pay()) == "403 own_pay"
+  })
+}
+
+test "a closing that races its maker's first order never takes that order in" {
+  with_server(() => {
+    Team { admin, fay, .. } = open_team()
+    _ = assign(admin, "/accounts/globex", "2026-01-01", "owner", fay.id)
+    replies = simulate(only: [], () => tasks.map_index(2, i => {
+      if i == 0 { book(admin, "SO-4", "globex", "10", "2026-09-15") } else { fay.close("2026-Q3") }
+    }))
+
+    expect replies.map(reply => reply.status()) is [201, 403] | [409, 204]
   })
 }
