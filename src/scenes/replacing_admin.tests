@@ -1,5 +1,9 @@
 // A start with a new ADMIN_NAME replaces the admin.
-import server/scenarios { Reply, anonymous, start }
+import server/members
+import server/saved_state
+import server/scenarios { Reply, anonymous, power_loss, start }
+import /src/main as service
+import /src/state { admin_role, database }
 import ./acme { Team, open_team }
 import ./company { Employee, enroll, hire, log_in, refusal, with_server }
 
@@ -27,6 +31,60 @@ test "a new admin shuts out the old one, whose name doesn't bring them back" {
       expect ann.api.get("/people").status() == 200
       expect refusal(enroll(log_in("bo"), ann, "finance")) == "403 not_allowed"
       expect bo.api.get("/people").contains(`"name":"bo","role":"sales"`)
+    }
+  })
+}
+
+// Ann is an employee, so her name is taken. `nobody` is a start with no name.
+type Name = admin | ada | eve | ann | nobody
+
+// Expects just these people to be able to keep the books, by a token from before or by a new one.
+fn expect_admins(admins: [Text], known: Map<Text, Employee>, ann: Employee) {
+  for name, person in known {
+    is_admin = admins.has(name)
+    expect enroll(person, ann, "sales").status() == if is_admin { 200 } else { 401 }
+    expect try_login(name).status() == if is_admin { 200 } else { 403 }
+  }
+
+  expect refusal(enroll(ann, ann, "finance")) == "403 not_allowed"
+}
+
+// Adds a second admin, as saved data may have, and then runs the service.
+fn main() -> u8 {
+  with saved_state.Store = database.open() {
+    members.add_admin_from_env("SAVED_NAME", "SAVED_PASSWORD", database, admin_role)
+    database.close()
+  }
+
+  service.main()
+}
+
+test "after any starts, the admins are those since the last new name" (
+  has_saved_admin: Bool,
+  starts: [(Name, Bool); 4],
+) {
+  scenarios.run(main, settings: ["ADMIN_NAME=admin", "ADMIN_PASSWORD=admin password"], () => {
+    var admins: List<Text> = ["admin"]
+    var known = Map.of_pairs<Text, Employee>([("admin", log_in("admin"))])
+    ann = hire(log_in("admin"), "ann", "sales")
+    if has_saved_admin {
+      start(["SAVED_NAME=max", "SAVED_PASSWORD=max password"])
+      admins.push("max")
+      known["max"] = log_in("max")
+    }
+
+    for (choice, loses_power) in starts {
+      name = if choice is :nobody { "" } else { choice.name }
+      is_new = choice is not :nobody | :ann and not known.has(name)
+      password = if is_new { "{name} password" } else { "another password" }
+      if loses_power { power_loss() }
+      start(["ADMIN_NAME={name}", "ADMIN_PASSWORD={password}"])
+      if is_new {
+        admins = [name]
+        known[name] = log_in(name)
+      }
+
+      expect_admins(admins, known, ann)
     }
   })
 }
