@@ -14,6 +14,14 @@ overpaid. NOTES.md has the rules and any open question.
 
 It listens on 127.0.0.1:8080 and saves its data in data/. `HOST`, `PORT` and `DATA` change those.
 
+**To replace the admin,** start it with an `ADMIN_NAME` that nobody has used, and their
+`ADMIN_PASSWORD`. That shuts out every earlier admin for good: their tokens get 401, and their logins
+403 `shut_out`. Any other start changes nothing, so two admins in saved data stay until the next new
+name. If the name is taken or the password is refused, the service still starts, with the old admin,
+so log in as the new one to be sure.
+
+**`ADMIN_PASSWORD` counts only with a new name.** An admin changes theirs by `POST /password`.
+
 **The first payout includes every quarter that was already paid by hand.** Saved data opens with no
 payouts, and the service knows of no other payment. So don't pay that part again: make the first
 payout through the last quarter that was paid by hand, and compare it with what was really paid.
@@ -244,6 +252,7 @@ others, even one who has left. No proof of privacy covers how long a reply takes
 **Also only tested:** who is first credited with an order, that each share is on just the statement
 for its closing day's quarter, which corrections are refused, that the org chart and acquisitions
 have no loops, that someone's leaving changes nobody's managers, that only staff read the books,
+that a new admin shuts out the earlier ones,
 that a claim from someone with no part doesn't tell them whether there's a dispute, that the
 background job runs at each deadline, requests that race, and recovery from crashes and a failing
 disk.

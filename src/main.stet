@@ -19,7 +19,7 @@ import ./routes/payouts
 import ./routes/sessions
 import ./routes/staff
 import ./settling
-import ./state { admin_role, database }
+import ./state { database }
 
 fn add_routes(edit router: http.Router<Text>) {
   sessions.add_routes(edit router)
@@ -46,7 +46,7 @@ pub fn main() {
   // Check the settings first, since opening the data may upgrade it, and that can't be undone.
   http_config.validate(host)
   with saved_state.Store = database.open() {
-    members.add_admin_from_env("ADMIN_NAME", "ADMIN_PASSWORD", database, admin_role)
+    sessions.replace_admin_from_env()
     cores.each(config.core_count(port), _ => {
       http.serve(
         host,

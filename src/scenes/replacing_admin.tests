@@ -35,6 +35,23 @@ test "a new admin shuts out the old one, whose name doesn't bring them back" {
   })
 }
 
+test "a new name whose password is refused leaves the old admin in place" {
+  with_server(() => {
+    admin = log_in("admin")
+    start(["ADMIN_NAME=ada", "ADMIN_PASSWORD={each("", "x")}"])
+    expect admin.api.get("/people").status() == 200
+  })
+}
+
+test "whatever fails in a start with a new name, there's just one admin" {
+  set_time_limit(5m)
+  with_server(() => {
+    simulate(() => start_as("ada"))
+    start(["ADMIN_NAME="])
+    expect ["admin", "ada"].count(name => try_login(name).status() == 200) == 1
+  })
+}
+
 // Ann is an employee, so her name is taken. `nobody` is a start with no name.
 type Name = admin | ada | eve | ann | nobody
 
