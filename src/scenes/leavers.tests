@@ -1,14 +1,16 @@
 // Someone who has left gets a new order only if the admin says so.
 import server/scenarios { Reply }
+import /src/people { Role }
 import ./acme { Team, open_team, usual_team }
 import ./company { Employee, assign, book, enroll, order_json, refusal, shares_json, with_server }
 
 with scenarios
 
-// Books an order as `book` does, with this JSON for `credit_former`.
+// Adds `credit_former` to an order's JSON.
+fn flagged(order: Str, flag: Str) -> Text { "{order.trim_suffix("}")},\"credit_former\":{flag}}" }
+
 fn book_with(admin: Employee, id: Str, account: Str, value: Str, day: Str, flag: Str) -> Reply {
-  fields = order_json(id, account, value, day, day, day).trim_prefix("\{")
-  admin.api.post("/orders", "\{\"credit_former\":{flag},{fields}")
+  admin.api.post("/orders", flagged(order_json(id, account, value, day, day, day), flag))
 }
 
 test "an order isn't booked to a holder who has left, unless the body asks for that" {
@@ -55,5 +57,42 @@ test "an order's dates can still be corrected to a day whose holder has left" {
     Team { admin, bo, .. } = usual_team()
     _ = enroll(admin, bo, "former")
     expect admin.move_order("SO-3", "2026-12-01").status() == 200
+  })
+}
+
+// How the account leads to its holder on the closing day.
+type Way = owner | territory | acquired_by
+
+// Dee held the account at the close, and has each role in turn. Ann, who held it at the lead and
+// holds it now, has left.
+test "however an account is held, a leaver is credited just when the admin asks" (
+  way: Way,
+  roles: [Role; 3],
+  is_worthless: Bool,
+) {
+  with_server(() => {
+    Team { admin, ann, dee, .. } = open_team()
+    _ = assign(admin, "/territories/west", "2026-01-01", "owner", dee.id)
+    _ = assign(admin, "/accounts/west", "2026-01-01", "territory", "west")
+    target = if way is :owner { dee.id } else { "west" }
+    expect assign(admin, "/accounts/acme", "2026-12-01", way.name, target).status() == 204
+    _ = assign(admin, "/accounts/acme", "2026-12-02", "owner", ann.id)
+    _ = enroll(admin, ann, "former")
+
+    (value, shares) = if is_worthless { ("0", "\{}") } else { ("5", shares_json([(dee, "5.00")])) }
+    for at, role in roles {
+      _ = enroll(admin, dee, role.name)
+      for flag in ["", "false", "true"] {
+        id = "{at}-{flag}-order"
+        order = order_json(id, "acme", value, "2026-02-01", "2026-12-01", "2026-12-01")
+        reply = admin.api.post("/orders", if flag == "" { order } else { flagged(order, flag) })
+        if role is :former and flag != "true" {
+          expect refusal(reply) == "409 holder_left"
+          expect admin.api.get("/orders/{id}").status() == 404
+        } else {
+          expect reply.json_at("shares") == shares
+        }
+      }
+    }
   })
 }
