@@ -37,6 +37,8 @@
   can't be disputed.
 - An order can't be booked in a closed quarter, in one with no plan, or more than a day ahead of UTC.
   Its value is at most 10,000,000,000.00, in the company's one currency.
+- `holder_left` comes after a booking's other refusals, and applies to an order of no value too.
+  `credit_former` does nothing but lift it. A correction of dates doesn't ask whether anyone has left.
 - Only an order's dates can be corrected, and it can't be canceled. The new closing day can't be more
   than a day ahead of UTC, and needs a holder and a plan. Those refusals come before `quarter_closed`.
 - A correction gets 409 `quarter_closed` if it would take a share into or out of a closed quarter, or

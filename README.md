@@ -87,7 +87,7 @@ who is enrolled and hasn't left.
 | `PUT /territories/:territory/history/:date` | admin | `holding`, which is `{"owner": id}` |
 | `PUT /accounts/:account/history/:date` | admin | The same, or `{"territory": name}` or `{"acquired_by": account}` |
 | `PUT /policy` | admin | `weights` (`lead`, `proposal`, `close`), `negotiation_days`, `appeal_days`. At first 25, 25, 50, 14 and 7 |
-| `POST /orders` | admin | `id`, `account`, `value`, `dates` (`lead`, `proposal`, `close`) |
+| `POST /orders` | admin | `id`, `account`, `value`, `dates` (`lead`, `proposal`, `close`). If the holder on the closing day is now `former`, it's 409 `holder_left`, unless `credit_former` is `true` |
 | `PUT /orders/:id/dates` | admin | `lead`, `proposal`, `close`. An order lists its `corrections`, oldest first, each with `at` and the dates that it `was` |
 | `POST /orders/:id/admit` | admin | `person`, who may then claim it. An order lists them in `admitted` |
 | `PUT /quarters/:quarter/plan` | finance | `tiers`, which hold from that quarter until the next plan |
@@ -249,7 +249,8 @@ their answer and refuses nothing more is only tested.
 can work out a colleague's. A dispute's effects show each claimant's changes in commission to the
 others, even one who has left. No proof of privacy covers how long a reply takes.
 
-**Also only tested:** who is first credited with an order, that each share is on just the statement
+**Also only tested:** who is first credited with an order, that it's someone who has left only if the
+admin asks, that each share is on just the statement
 for its closing day's quarter, which corrections are refused, that the org chart and acquisitions
 have no loops, that someone's leaving changes nobody's managers, that only staff read the books,
 that a new admin shuts out the earlier ones,

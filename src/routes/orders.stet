@@ -43,13 +43,20 @@ fn reply_for(id: Str, order: Order) -> OrderReply {
   }
 }
 
-data NewOrder is Json { id: Reference, account: Reference, value: Amount, dates: StageDates }
+// `credit_former` is for a holder who has left, and may have closed the order before they did.
+data NewOrder is Json {
+  id: Reference,
+  account: Reference,
+  value: Amount,
+  dates: StageDates,
+  credit_former: Bool = false,
+}
 
 // Until someone disputes it, all of the credit goes to whoever held the account at the close.
 fn book(caller: SignedIn<Text>, request: Request, new: NewOrder) -> Response {
   database.write(request, caller, (state, tx) => {
     access.writer(state, tx).permit(:keep_books)
-    NewOrder { id, account, value, dates } = new
+    NewOrder { id, account, value, dates, credit_former } = new
     check_has_closed(dates, tx.now)
     if state.orders.has(id) {
       fail error.conflict("that order is already booked", code: "taken")
@@ -59,6 +66,10 @@ fn book(caller: SignedIn<Text>, request: Request, new: NewOrder) -> Response {
     order = Order { account, value, dates, credit: Split.whole(closer, value) }
     state.check_open(order.quarter())
     check_has_plan(state, order)
+    if state.chart.person(closer).role is :former and not credit_former {
+      fail error.conflict("whoever held the account at the close has left", code: "holder_left")
+    }
+
     state.orders.insert(id, order)
     http.json_of(201, reply_for(id, order))
   })
