@@ -1,6 +1,6 @@
 // The company that the scenes about corrections and payouts start from.
 import server/scenarios { Reply, kill, start }
-import ./company { Employee, assign, hire, log_in, order_json }
+import ./company { Employee, assign, enroll, hire, log_in, order_json }
 
 // Ann, Bo and Dee report to Mia, and Fay is in finance.
 pub data Team {
@@ -64,6 +64,21 @@ pub fn open_team() -> Team { open_team_with(usual_orders()) }
 
 // Has Ann claim the order, and returns the dispute's id.
 pub fn Team.dispute(self, order: Str = "SO-1") -> Text { @ann.claim_order(order).text_at("id") }
+
+// Hires Vic as Mia's manager.
+pub fn Team.hire_vic(self) -> Employee {
+  vic = hire(@admin, "vic", "sales")
+  expect enroll(@admin, @mia, "sales", vic).status() == 200
+  vic
+}
+
+// Has Ann claim SO-1 and ask for all of it, and Bo escalate. Returns the dispute's path.
+pub fn Team.deadlock(self) -> Text {
+  path = "/disputes/{@dispute()}"
+  _ = @ann.counter(path, [(@ann, "60000")])
+  expect @bo.escalate(path).text_at("status") == "escalated"
+  path
+}
 
 // Has Ann and Bo accept the policy's split of an order in a closed quarter.
 pub fn Team.agree(self, id: Str) {

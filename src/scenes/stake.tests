@@ -1,0 +1,52 @@
+// Nobody rules on an order that they could claim.
+import server/scenarios { day, wait }
+import ./acme { Team, open_team }
+import ./company { Employee, assign, enroll, hire, judges, shares_json, with_server }
+
+with scenarios
+
+test "a manager whom corrections give a part in the sale is passed over" {
+  with_server(() => {
+    team = open_team()
+    Team { admin, mia, ann, bo, .. } = team
+    (vic, path) = (team.hire_vic(), team.deadlock())
+    _ = assign(admin, "/accounts/acme", "2026-08-10", "owner", mia.id)
+    expect judges(ann.api.get(path)) == [mia.id]
+
+    expect admin.correct("SO-1", "2026-05-01", "2026-07-01", "2026-08-10").status() == 200
+    dispute = ann.api.get(path)
+    expect judges(dispute) == [vic.id]
+    expect dispute.json_at("claimants") == "[\"{bo.id}\",\"{ann.id}\"]"
+    expect mia.rule(path, [(ann, "60000")]).status() == 404
+    expect vic.rule(path, [(ann, "60000")]).status() == 200
+  })
+}
+
+test "managers and arbiters who are admitted to the order are passed over" {
+  with_server(() => {
+    team = open_team()
+    Team { admin, mia, ann, .. } = team
+    (cy, dee) = (hire(admin, "cy", "arbiter"), team.dee)
+    _ = enroll(admin, dee, "arbiter")
+    (vic, path) = (team.hire_vic(), team.deadlock())
+    _ = admin.admit(mia)
+    expect judges(ann.api.get(path)) == [vic.id]
+    _ = admin.admit(vic)
+    expect judges(ann.api.get(path)).sorted() == [cy.id, dee.id].sorted()
+    _ = admin.admit(cy)
+    expect judges(ann.api.get(path)) == [dee.id]
+  })
+}
+
+test "a ruling stands, even if its judge gets a part later" {
+  with_server(() => {
+    team = open_team()
+    Team { admin, mia, ann, .. } = team
+    path = team.deadlock()
+    _ = mia.rule(path, [(ann, "60000")])
+    _ = admin.admit(mia)
+    wait(7 * day + 1m)
+    expect mia.api.get(path).text_at("status") == "settled"
+    expect mia.api.get("/orders/SO-1").json_at("shares") == shares_json([(ann, "60000.00")])
+  })
+}
