@@ -293,6 +293,18 @@ pub fn judges_rule(before: State, after: State, tx: Tx) -> Bool {
   })
 }
 
+// Nobody rules on an order that they could claim. An earlier ruling isn't checked again.
+pub fn judges_have_no_part(before: State, after: State, tx: Tx) -> Bool {
+  after.disputes.all_changes(before.disputes, (_, earlier, changed) => {
+    (some(was), some(dispute)) = (earlier, changed) else return true
+    if not has_new_ruling(was, dispute) { return true }
+    before.orders.get(dispute.order) is some(order)
+      and order.credit.share(tx.user_id) == 0
+      and not had_a_stage(before.ownership, order, tx.user_id)
+      and not order.admitted.has(tx.user_id)
+  })
+}
+
 // An appeal escalates the dispute, and only a new ruling moves it on from there. So a ruling that
 // was appealed never takes effect.
 pub fn appeals_are_heard(before: State, after: State) -> Bool {

@@ -316,6 +316,19 @@ test "only a dispute's judge rules on it" {
   expect not is_allowed(deadlocked(), "mia", state => rule_as(edit state, "fay"))
 }
 
+test "nobody rules on an order that they could claim" {
+  var state = deadlocked()
+  (admitted, holder) = (each("mia", "fay"), each("mia", "fay"))
+  set_admitted(edit state, [admitted])
+  state.ownership.assign_account("acme", new_year, :owner(holder))
+
+  // Another rule may refuse this too, so it asks just the one.
+  var after = copy state
+  rule_as(edit after, "mia")
+  expect judges_have_no_part(state, after, saved_state.fake_tx("mia", Moment.epoch()))
+    == (admitted != "mia" and holder != "mia")
+}
+
 fn ruled() -> State {
   var state = deadlocked()
   rule_as(edit state, "mia")

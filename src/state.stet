@@ -311,6 +311,11 @@ pub State is saved_state.Stored {
     is_judged =
       tx.keeps_rule("only a dispute's judge rules on it", rules.judges_rule(before, after, tx))
     proved require is_judged
+    is_neutral = tx.keeps_rule(
+      "nobody rules on an order that they could claim",
+      rules.judges_have_no_part(before, after, tx),
+    )
+    proved require is_neutral
     is_heard = tx.keeps_rule("an appeal is heard", rules.appeals_are_heard(before, after))
     proved require is_heard
     is_approved = tx.keeps_rule(
