@@ -12,7 +12,8 @@
 2. Nobody's share is reduced without their agreement, or a ruling in a dispute where they had one
    appeal. A ruling that was appealed never takes effect.
 3. Within a dispute, nobody appeals twice, and nobody hears an appeal against their own ruling.
-4. No claimant rules on their own dispute. It goes to the lowest shared manager who isn't one.
+4. Nobody rules on a dispute in which they're a claimant, or on an order that they could claim. It
+   goes to the lowest shared manager who isn't passed over.
 5. No credit in a closed quarter moves unless someone in finance, who isn't a claimant, approves.
 6. The change in commission that a proposal shows is the change that settling it would make.
 7. Nobody claims, accepts, appeals or rules in someone else's name.
@@ -85,8 +86,11 @@
 - The judge is found from today's org chart. `PUT /people/:id` replaces the manager too, except that
   someone who is marked `former` keeps theirs unless another is named.
 - If no shared manager is left to rule, any arbiter may, and the dispute waits until there is one.
-- Arbiters and finance just can't be claimants. Either may report to a claimant, and a judge who is in
-  finance can approve their own ruling.
+- Whoever is admitted to an order, or held its account at a stage by today's history and dates, is
+  passed over as a judge, even if a final ruling bars their claim. They then don't see the dispute as
+  its judge, and they're a judge again if that history is undone.
+- Whoever reviews for finance just can't be a claimant, so they may have a part in the sale. They or an
+  arbiter may report to a claimant, and a judge who is in finance can approve their own ruling.
 - After a ruling takes effect, its claimants can't open another dispute on that order, though someone
   else can. No ruling in it may give them more than it began with: one that's otherwise valid gets
   409 `already_ruled`. It may take from them for a new claimant, and come from a manager who was

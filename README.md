@@ -117,6 +117,10 @@ credit moves. In a closed quarter it's first `awaiting_finance`, and may end as 
 A settled dispute and its last proposal keep the `effects` of the moment when it settled, unless that
 was before the service had payouts.
 
+A manager or arbiter is passed over, as a claimant is, if they're admitted to the order, or held its
+account at one of its stages by today's history and dates. That doesn't make them a claimant. **A
+ruling that's already made stands, even if its judge gets a part later.**
+
 A final ruling binds its claimants on that order. They can't open another dispute, and no ruling in
 someone else's may raise their shares (409 `already_ruled`). They can still agree on any split.
 
@@ -192,9 +196,11 @@ and `OrgChart.judges`):
 - Before its deadline, nobody ends a negotiation until each other claimant has accepted a proposal
   or countered. Nobody uses up someone else's counters.
 - Within a dispute, no claimant rules, nobody rules twice and nobody appeals twice.
-- A ruling comes from the claimants' lowest shared manager, passing over claimants, those who have
-  left, and earlier judges and anyone below them. If there's none, it comes from an arbiter who
-  isn't a claimant or an earlier judge, though they may report to one.
+- Nobody rules on an order if at that moment they have a share of it, are admitted to it or held its
+  account at one of its stages.
+- A ruling comes from the claimants' lowest shared manager, passing over claimants, those who could
+  claim or have left, and earlier judges and anyone below them. If there's none, it comes from an
+  arbiter who isn't a claimant or an earlier judge and couldn't claim, though they may report to one.
 - Nobody joins a dispute, accepts, counters, rules or appeals in someone else's name.
 - Credit in a closed quarter moves only by the act of someone in finance who isn't a claimant.
 - Only finance sets plans and closes quarters. A quarter closes only after its last day, and then it

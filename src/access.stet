@@ -86,9 +86,7 @@ pub fn Viewer.order_to_claim(self, state: State, id: Str) -> Order {
 
   if @standing is :admin { fail not_allowed() }
   order = error.found(state.orders.get(id))
-  may_claim = order.credit.shares.has(@id)
-    or order.admitted.has(@id)
-    or state.policy.reconstruct(state.ownership, order).any(stage => stage.credited_to == @id)
+  may_claim = state.interested_in(order).has(@id)
   if not may_claim and may(@standing, :read_books) {
     fail error.forbidden("you had no part in this sale, and aren't admitted to it", code: "no_part")
   }

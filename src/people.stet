@@ -92,41 +92,51 @@ pub spec fn OrgChart.could_judge(
   id: Text,
   claimants: [Text],
   earlier_judges: [Text],
+  interested: [Text],
 ) -> Bool {
   not claimants.is_empty()
     and every claimant in claimants { @is_above(id, claimant) }
     and not claimants.has(id)
+    and not interested.has(id)
     and @people.row(id)?.role != :former
     and every judge in earlier_judges { judge != id and not @is_above(judge, id) }
 }
 
 // Returns who may rule on a dispute. That's the claimants' lowest shared manager, passing over any
-// who is a claimant or has left. On appeal it also passes over those who have ruled, and anyone
-// below them. If no manager is left, it's each arbiter who is neither a claimant nor an earlier
-// judge.
-pub fn OrgChart.judges(self, claimants: [Text], earlier_judges: [Text]) -> List<Text> {
-  claim every judge in result { not claimants.has(judge) and not earlier_judges.has(judge) }
+// who is a claimant, is `interested` in the order or has left. On appeal it also passes over those
+// who have ruled, and anyone below them. If no manager is left, it's each arbiter who isn't a
+// claimant, interested or an earlier judge.
+pub fn OrgChart.judges(
+  self,
+  claimants: [Text],
+  earlier_judges: [Text],
+  interested: [Text],
+) -> List<Text> {
+  claim every judge in result {
+    not claimants.has(judge) and not earlier_judges.has(judge) and not interested.has(judge)
+  }
 
   // If any manager could judge, there's one judge, who could, and all the others are above them.
   claim every other: Text {
-    if @could_judge(other, claimants, earlier_judges) {
+    if @could_judge(other, claimants, earlier_judges, interested) {
       result is [judge]
-        and @could_judge(judge, claimants, earlier_judges)
+        and @could_judge(judge, claimants, earlier_judges, interested)
         and (other == judge or @is_above(other, judge))
     }
   }
 
   // Otherwise it's just the neutral arbiters.
-  claim if not any id: Text { @could_judge(id, claimants, earlier_judges) } {
+  claim if not any id: Text { @could_judge(id, claimants, earlier_judges, interested) } {
     every id: Text {
       result.has(id)
         == (@people.row(id)?.role == :arbiter
           and not claimants.has(id)
-          and not earlier_judges.has(id))
+          and not earlier_judges.has(id)
+          and not interested.has(id))
     }
   }
 
-  involved = claimants + earlier_judges
+  involved = claimants + earlier_judges + interested
   chains = claimants.map(claimant => @managers_of(claimant))
   manager = lowest_shared(chains, id => {
     not involved.has(id)

@@ -1,5 +1,5 @@
 type Seat = Int where 0 <= it <= 5
-type Part = bystander | claimant | earlier_judge
+type Part = bystander | claimant | earlier_judge | could_claim
 data Hire { role: Role, manager: Seat?, part: Part }
 
 // The model numbers people by their place in the list, and a manager is always earlier in it.
@@ -44,8 +44,10 @@ test "the judge is the lowest shared manager who may rule, or else any arbiter" 
   everyone = List.filled_by(hires.size, at => at)
   claimants = everyone.filter(at => hires[at].part is :claimant or at == 6)
   earlier = everyone.filter(at => hires[at].part is :earlier_judge and at != 6)
-  neutral =
-    everyone.filter(at => not (claimants + earlier).has(at) and hires[at].role is not :former)
+  interested = everyone.filter(at => hires[at].part is :could_claim)
+  neutral = everyone.filter(
+    at => not (claimants + earlier + interested).has(at) and hires[at].role is not :former
+  )
   shared = neutral
     .filter(boss => claimants.all(claimant => is_above(hires, boss, claimant)))
     .filter(boss => not earlier.any(judge => is_above(hires, judge, boss)))
@@ -56,6 +58,9 @@ test "the judge is the lowest shared manager who may rule, or else any arbiter" 
     lowest
   }
 
-  expect chart.judges(claimants.map(at => "{at}"), earlier.map(at => "{at}"))
-    == expected.map(at => "{at}")
+  expect chart.judges(
+    claimants.map(at => "{at}"),
+    earlier.map(at => "{at}"),
+    interested.map(at => "{at}"),
+  ) == expected.map(at => "{at}")
 }

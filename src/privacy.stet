@@ -22,6 +22,11 @@ spec fn sees_all_pay(state: State, caller: SignedIn<Text>) -> Bool {
   caller.role >= admin_role or state.chart.people.row(caller.id)?.role == :finance
 }
 
+fn judges_today(state: State, dispute: Dispute) -> List<Text> {
+  interested = state.interested_in(state.disputed_order(dispute))
+  state.chart.judges(dispute.claimants, dispute.ruled_by, interested)
+}
+
 // `judges` are those whom the org chart gives for the dispute today.
 spec fn is_insider(state: State, caller: SignedIn<Text>, dispute: Dispute, judges: [Text]) -> Bool {
   is_judge =
@@ -43,7 +48,7 @@ pub fn just_insiders_see_a_dispute(
   }
 
   may_see = viewer.may_see(state, dispute)
-  judges = state.chart.judges(dispute.claimants, dispute.ruled_by)
+  judges = judges_today(state, dispute)
   proof_only(may_see == is_insider(state, caller, dispute, judges))
 }
 
@@ -74,7 +79,7 @@ pub fn dispute_is_hidden(
   claim result
 
   dispute = state.disputes.get(id) else return proof_only(true)
-  judges = state.chart.judges(dispute.claimants, dispute.ruled_by)
+  judges = judges_today(state, dispute)
   spec may_read = is_insider(state, caller, dispute, judges)
   with_it = asked.refusal(state, caller, id)
   state.disputes.remove(id)

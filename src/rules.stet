@@ -288,7 +288,9 @@ pub fn judges_rule(before: State, after: State, tx: Tx) -> Bool {
     was = earlier else return dispute.current.source is not :ruling
     if not has_new_ruling(was, dispute) { return true }
     was.status is :escalated
-      and before.chart.judges(was.claimants, was.ruled_by).has(tx.user_id)
+      and before.orders.get(was.order) is some(order)
+      and before.chart.judges(was.claimants, was.ruled_by, before.interested_in(order))
+        .has(tx.user_id)
       and dispute.ruled_by.has(tx.user_id)
   })
 }

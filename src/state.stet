@@ -147,10 +147,24 @@ pub fn State.effect_on(self, person: Str, dispute: Dispute, split: Split) -> Eff
   effect_of(plan, @sales(person, order.quarter()), disputed, split.share(person))
 }
 
-// Returns who may rule on the dispute now. It goes by today's org chart, so a dispute doesn't stay
-// with a manager who has moved or left.
+// Returns those who could claim the order today, some perhaps twice.
+pub fn State.interested_in(self, order: Order) -> List<Text> {
+  claim every person: Text {
+    result.has(person)
+      == (order.credit.share(person) > 0
+        or had_a_stage(@ownership, order, person)
+        or order.admitted.has(person))
+  }
+
+  holders = @policy.reconstruct(@ownership, order).map(stage => stage.credited_to)
+  order.credit.shares.keys() + holders + order.admitted
+}
+
+// Returns who may rule on the dispute now. It goes by today's org chart, history and dates, so a
+// dispute doesn't stay with a manager who has moved or left, or turns out to have a part in it.
 pub fn State.judges(self, dispute: Dispute) -> List<Text> {
-  if dispute.status is :escalated { @chart.judges(dispute.claimants, dispute.ruled_by) } else { [] }
+  if dispute.status is not :escalated { return [] }
+  @chart.judges(dispute.claimants, dispute.ruled_by, @interested_in(@disputed_order(dispute)))
 }
 
 pub fn State.has_final_ruling(self, person: Str, order: Str) -> Bool {

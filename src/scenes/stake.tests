@@ -38,6 +38,23 @@ test "managers and arbiters who are admitted to the order are passed over" {
   })
 }
 
+test "an appeal passes over whoever held the account at any stage, and over nobody below them" {
+  with_server(() => {
+    team = open_team()
+    Team { admin, mia, ann, bo, .. } = team
+    (vic, art, path) = (team.hire_vic(), hire(admin, "art", "arbiter"), team.deadlock())
+    _ = assign(admin, "/territories/west", "2026-01-01", "owner", vic.id)
+    stage = each("2026-05-01", "2026-07-01", "2026-08-01")
+    _ = assign(admin, "/accounts/acme", stage, "territory", "west")
+    expect mia.rule(path, [(ann, "60000")]).status() == 200
+    expect judges(bo.appeal(path, 3)) == [art.id]
+
+    // It goes by today's history, so putting that back brings the judge back.
+    _ = assign(admin, "/accounts/acme", stage, "owner", ann.id)
+    expect judges(bo.api.get(path)) == [vic.id]
+  })
+}
+
 test "a ruling stands, even if its judge gets a part later" {
   with_server(() => {
     team = open_team()
