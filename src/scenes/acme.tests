@@ -72,9 +72,10 @@ pub fn Team.hire_vic(self) -> Employee {
   vic
 }
 
-// Has Ann claim SO-1 and ask for all of it, and Bo escalate. Returns the dispute's path.
-pub fn Team.deadlock(self) -> Text {
-  path = "/disputes/{@dispute()}"
+// Has Ann claim an order of 60,000 and ask for all of it, and Bo escalate. Returns the dispute's
+// path.
+pub fn Team.deadlock(self, order: Str = "SO-1") -> Text {
+  path = "/disputes/{@dispute(order)}"
   _ = @ann.counter(path, [(@ann, "60000")])
   expect @bo.escalate(path).text_at("status") == "escalated"
   path

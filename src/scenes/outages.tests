@@ -1,6 +1,7 @@
 // An outage doesn't make a ruling take effect.
-import server/scenarios { day, kill, start, wait }
-import ./acme { Team, open_team, restart }
+import json
+import server/scenarios { day, kill, power_loss, send_sigterm, start, wait }
+import ./acme { Team, contested, open_team, open_team_with, restart }
 import ./company { Employee, judges, refusal, shares_json, with_server }
 
 with scenarios
@@ -79,4 +80,64 @@ test "acceptances and used appeals stand, and the next ruling has days of its ow
     expect refusal(bo.appeal(path, 4)) == "409 no_appeal_left"
     expect ann.accept(path, 4).text_at("status") == "settled"
   })
+}
+
+type Length = Int where 0 <= it <= 4
+type Spell = up | killed | stopped | powerless
+
+// The rulings are a day apart, and the policy changes after their disputes have begun. Each spell
+// is a minute more than whole days, so that none ends just at a deadline.
+test "a ruling takes effect just when its deadline passes while the service is up" (
+  spells: [(Spell, Length); 5],
+) {
+  with_server(() => {
+    team = open_team_with([contested("SO-1", "60000"), contested("SO-2", "60000")])
+    Team { admin, bo, .. } = team
+    set_appeal_days(admin, 3)
+    paths = ["SO-1", "SO-2"].map(order => team.deadlock(order))
+    set_appeal_days(admin, 1)
+    for path in paths {
+      _ = team.mia.rule(path, [(team.ann, "60000")])
+      wait(day)
+    }
+
+    var time_left: List<Duration?> = [day, 2 * day]  // It's none once the ruling has taken effect.
+    for (spell, days) in spells {
+      length = days * day + 1m
+      match spell {
+        :up => {}
+        :killed => kill()
+        :stopped => send_sigterm()
+        :powerless => power_loss()
+      }
+
+      wait(length)
+      if spell is not :up { start([]) }
+      for at, path in paths {
+        if time_left[at] is some(left) {
+          time_left[at] = if left > length {
+            left - length
+          } else if spell is :up {
+            none
+          } else {
+            3 * day
+          }
+        }
+
+        dispute = bo.api.get(path)
+        if time_left[at] is some(left) {
+          expect dispute.text_at("status") == "ruled" and dispute.is_time_near("deadline", left)
+        } else {
+          expect dispute.text_at("status") == "settled"
+        }
+      }
+    }
+  })
+}
+
+fn set_appeal_days(admin: Employee, days: Int) {
+  weights = json.object().put("lead", 25).put("proposal", 25).put("close", 50)
+  policy =
+    json.object().object("weights", weights).put("negotiation_days", 14).put("appeal_days", days)
+  expect admin.api.put("/policy", policy.finish()).status() == 204
 }
