@@ -17,7 +17,7 @@
 5. No credit in a closed quarter moves unless someone in finance, who isn't a claimant, approves.
 6. The change in commission that a proposal shows is the change that settling it would make.
 7. Nobody claims, accepts, appeals or rules in someone else's name.
-8. Each time in a dispute is the true time of that step, so nobody loses any of their days to answer.
+8. Each time in a dispute is the true time of that step, by the machine's clock.
 9. A dispute or a statement is shown only to those whom README.md lists for it.
 10. Nobody becomes a claimant without a part in the sale or the admin's leave.
 11. After a final ruling, none of its claimants gains on that order unless every claimant agrees.
@@ -31,6 +31,7 @@
 17. Each share is on exactly one statement, that of the quarter of the order's closing day.
 18. Only the admin changes an order's dates, and every change is listed on the order for good.
 19. Nobody closes a quarter in which they have a share, or makes a payout with a line of their own.
+20. No ruling takes effect because its time to appeal ran out while the service was down.
 
 ## Other rules
 - An order is first credited wholly to whoever held its account on the closing day. Later edits to
@@ -81,6 +82,9 @@
 - The service sends no mail. People poll `GET /disputes`, deadlines run whether or not they've
   looked, and a lost password can't be reset.
 - Each person has one appeal in a dispute. It's a fresh hearing, so an appellant may end with less.
+- Days to appeal begin again at a start only if they've run out and the ruling hasn't yet taken
+  effect, which can happen more than once. They're the days of the dispute's own policy, and its history
+  lists no step for it. Any other outage, or a fast clock, uses up days to appeal or to negotiate.
 - A ruling takes effect when its appeal days end, or once every claimant has accepted it or has
   used their appeal. An appeal never goes to someone below an earlier judge, unless they're an arbiter.
 - The judge is found from today's org chart. `PUT /people/:id` replaces the manager too, except that

@@ -128,6 +128,17 @@ someone else's may raise their shares (409 `already_ruled`). They can still agre
 hearing. Say that Ann has 500, is awarded 600 and appeals: the next ruling may give her 0, and she
 can't appeal that. Or Bo wins his appeal, and then loses everything on Ann's.
 
+## Outages
+
+If a ruling's time to appeal ran out while the service was down, its full days to appeal begin again
+at the next start, and `deadline` shows that. Acceptances and used appeals stand. The service saves
+this before it serves, and doesn't start if it can't. That has limits:
+- **An outage that ends before the deadline gives no time back,** even if only a minute is left.
+- The deadline for negotiation is never moved. A dispute that passed it is escalated at the start.
+- Down means not running. A service that's running but can't be reached, or whose clock is fast,
+  still lets a ruling take effect.
+- A ruling that has already taken effect, or gone to finance, stays so.
+
 ## Correcting an order's dates
 
 A correction leaves the shares as they are, and they count toward the quarter of the new closing day.
@@ -184,6 +195,9 @@ and `OrgChart.judges`):
   updated. It protects the share, and not the commission on it.
 - A ruling that was appealed never takes effect. The dispute waits for a new one.
 - Each step in a dispute is recorded with its true time, and its history is only added to.
+- Days to appeal count from the ruling. They begin again only once they've run out, from the true
+  time, and never at a signed-in user's request. That each start does this for the rulings whose time
+  ran out in an outage is only tested.
 - A dispute starts from its order's credit and the policy in force, and keeps those terms. Working
   out who held the account, and the policy's split from that, is only tested.
 - When a dispute settles, the order gets the shares that were agreed or ruled. A dispute that has

@@ -41,7 +41,8 @@ pub data Event is Json { step: Step, at: Moment, by: Text?, reason: Reason?, pro
 
 // `original` is the order's credit when the dispute began. `policy` and `stages` are from that
 // moment too, so later edits to the policy, the account's history or the order's dates don't alter
-// a dispute.
+// a dispute. `appeal_restarted_at` is when the days to appeal the latest ruling last began again,
+// if they ever ran out in an outage.
 pub type Dispute {
   pub readonly order: Text,
   pub readonly original: Split,
@@ -54,6 +55,7 @@ pub type Dispute {
   pub readonly superseded: List<Proposal> = [],
   pub readonly ruled_by: List<Text> = [],
   pub readonly appellants: List<Text> = [],
+  pub readonly appeal_restarted_at: Moment? = none,
   pub readonly decided_at: Moment? = none,
   pub readonly history: List<Event> = [],
 }
@@ -73,8 +75,14 @@ pub type Dispute {
     @decided_at is some(decided) and every person in @claimants {
       @current.accepted_by.has(person)
         or (@current.source is :ruling
-          and (@appellants.has(person) or decided >= @current.at + 24h * @policy.appeal_days))
+          and (@appellants.has(person)
+            or decided >= (@appeal_restarted_at else @current.at) + 24h * @policy.appeal_days))
     }
+  }
+
+  // Starting the days to appeal again never shortens them.
+  claim if @appeal_restarted_at is some(restarted) {
+    @status is not :negotiating and restarted >= @current.at
   }
 
   claim if @status is :ruled { @current.source is :ruling }
@@ -142,6 +150,7 @@ pub fn Dispute.open(
   claim if succeeds {
     result.opened_at == now
       and result.current.at == now
+      and result.appeal_restarted_at is none
       and result.decided_at is none
       and result.history is [event]
       and event.at == now
@@ -168,7 +177,7 @@ spec fn Dispute.is_negotiable(self, now: Moment) -> Bool {
 }
 
 spec fn Dispute.is_appealable(self, now: Moment) -> Bool {
-  @status is :ruled and now < @current.at + 24h * @policy.appeal_days
+  @status is :ruled and now < (@appeal_restarted_at else @current.at) + 24h * @policy.appeal_days
 }
 
 spec fn Dispute.is_divided_by(self, shares: Map<Text, Amount>) -> Bool {
@@ -292,6 +301,7 @@ pub fn Dispute.rule(edit self, by: Str, shares: Map<Text, Amount>, reason: Reaso
   claim succeeds == (old @status is :escalated and @is_divided_by(shares))
   claim if succeeds { @current.at == now and @ruled_by == old @ruled_by + [by] }
   claim if succeeds { @status is :ruled and @current.accepted_by.is_empty() }
+  claim if succeeds { @appeal_restarted_at is none }
   claim if succeeds {
     every person: Text { @current.split.share(person) == (shares.get(person) else 0) }
   }
@@ -300,6 +310,7 @@ pub fn Dispute.rule(edit self, by: Str, shares: Map<Text, Amount>, reason: Reaso
   ruling = Proposal { source: :ruling, by, split: @split_of(shares), at: now }
   @superseded.push(replace(edit @current, ruling))
   @ruled_by.push(by)
+  @appeal_restarted_at = none
   @status = :ruled
   @record(:ruled, now, by, reason)
 }
@@ -308,9 +319,8 @@ pub fn Dispute.rule(edit self, by: Str, shares: Map<Text, Amount>, reason: Reaso
 pub fn Dispute.appeal(edit self, by: Str, number: Int, reason: Reason, now: Moment) {
   // An appeal that's in time is never turned away.
   claim succeeds
-    == (old @status is :ruled
+    == ((old self).is_appealable(now)
       and number == (old self).current_number()
-      and now < old @current.at + 24h * @policy.appeal_days
       and @claimants.has(by)
       and not (old @appellants).has(by)
       and not (old @current.accepted_by).has(by))
@@ -332,6 +342,21 @@ pub fn Dispute.appeal(edit self, by: Str, number: Int, reason: Reason, now: Mome
 
 fn Dispute.may_appeal(self, person: Str) -> Bool {
   not @appellants.has(person) and not @current.accepted_by.has(person)
+}
+
+// Whether the days to appeal a ruling have run out, and it hasn't yet taken effect.
+pub fn Dispute.has_lapsed(self, now: Moment) -> Bool {
+  claim result == (@status is :ruled and not @is_appealable(now))
+
+  @status is :ruled and @is_overdue(now)
+}
+
+// Gives the claimants their full days to appeal again. Acceptances and used appeals stand.
+pub fn Dispute.restart_appeal_days(edit self, now: Moment) {
+  require @has_lapsed(now)
+  claim identical(self, Dispute { ..old self, appeal_restarted_at: now })
+
+  @appeal_restarted_at = now
 }
 
 // Finance's answer to a change in a closed quarter. The caller has to check that `by` is in
@@ -403,7 +428,7 @@ pub fn Dispute.split_of(self, shares: Map<Text, Amount>) -> Split {
 pub fn Dispute.deadline(self) -> Moment? {
   match @status {
     :negotiating => @opened_at + 24h * @policy.negotiation_days
-    :ruled => @current.at + 24h * @policy.appeal_days
+    :ruled => (@appeal_restarted_at else @current.at) + 24h * @policy.appeal_days
     :escalated | :awaiting_finance | :settled | :rejected => none
   }
 }

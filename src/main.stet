@@ -47,6 +47,10 @@ pub fn main() {
   http_config.validate(host)
   with saved_state.Store = database.open() {
     sessions.replace_admin_from_env()
+
+    // Take the port first, so that a start which can't serve begins nobody's days to appeal.
+    config.reserve_port(host, port)
+    disputes.restart_lapsed_appeals()
     cores.each(config.core_count(port), _ => {
       http.serve(
         host,

@@ -241,6 +241,21 @@ pub fn times_are_true(before: State, after: State, tx: Tx) -> Bool {
   })
 }
 
+// A ruling's days to appeal count from when it was made. They begin again only once they've run
+// out, from the true time, and never at a user's request.
+pub fn appeal_days_are_true(before: State, after: State, tx: Tx) -> Bool {
+  after.disputes.all_changes(before.disputes, (_, earlier, changed) => {
+    dispute = changed else return true
+    was = earlier else return dispute.appeal_restarted_at is none
+    if has_new_ruling(was, dispute) { return dispute.appeal_restarted_at is none }
+    dispute.appeal_restarted_at == was.appeal_restarted_at
+      or (tx.user_id == ""
+        and was.status is :ruled
+        and tx.now >= (was.appeal_restarted_at else was.current.at) + 24h * was.policy.appeal_days
+        and dispute.appeal_restarted_at == tx.now)
+  })
+}
+
 fn adds_events_at(now: Moment, was: [Event], history: [Event]) -> Bool {
   was.size <= history.size
     and history[..was.size] == was

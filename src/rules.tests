@@ -421,6 +421,15 @@ test "a deadline can't be passed early by making up the time" {
   })
 }
 
+test "days to appeal begin again only once they've run out, at the true time and for no user" {
+  deadline = Moment.epoch() + 24h * 7
+  (user, now, restarted) =
+    (each("", "bo", "admin"), deadline - each(0ms, 1ms), deadline + each(0ms, 1ms))
+  expect (user == "" and now == restarted) == is_allowed(ruled(), user, now, state => {
+    act(edit state, dispute => dispute.restart_appeal_days(restarted))
+  })
+}
+
 test "a settlement moves the credit, and can't be undone" {
   var open = disputed()
   accept_as(edit open, ["ann"])

@@ -167,6 +167,12 @@ pub fn State.judges(self, dispute: Dispute) -> List<Text> {
   @chart.judges(dispute.claimants, dispute.ruled_by, @interested_in(@disputed_order(dispute)))
 }
 
+// Returns the disputes whose ruling is past its time to appeal, and hasn't yet taken effect.
+pub fn State.lapsed_rulings(self, now: Moment) -> List<Text> {
+  due = @disputes.all_by(it => it.deadline.index).through(now).keys()
+  due.filter(id => @disputes.get(id) is some(dispute) and dispute.has_lapsed(now))
+}
+
 pub fn State.has_final_ruling(self, person: Str, order: Str) -> Bool {
   // Any of the order's disputes counts, but not one that was agreed, or that finance rejected.
   claim result == any id: Text {
@@ -316,6 +322,11 @@ pub State is saved_state.Stored {
     is_on_time =
       tx.keeps_rule("a dispute's times are true", rules.times_are_true(before, after, tx))
     proved require is_on_time
+    keeps_days = tx.keeps_rule(
+      "days to appeal begin again only once they've run out",
+      rules.appeal_days_are_true(before, after, tx),
+    )
+    proved require keeps_days
     has_answers =
       tx.keeps_rule("every claimant gets to answer", rules.everyone_is_heard(before, after, tx))
     proved require has_answers

@@ -1,6 +1,8 @@
 // An outage doesn't make a ruling take effect.
 import json
-import server/scenarios { day, kill, power_loss, send_sigterm, start, wait }
+import server/scenarios {
+  close, day, kill, listen_at, power_loss, run_command, send_sigterm, start, wait,
+}
 import ./acme { Team, contested, open_team, open_team_with, restart }
 import ./company { Employee, judges, refusal, shares_json, with_server }
 
@@ -79,6 +81,34 @@ test "acceptances and used appeals stand, and the next ruling has days of its ow
     outage(8 * day)
     expect refusal(bo.appeal(path, 4)) == "409 no_appeal_left"
     expect ann.accept(path, 4).text_at("status") == "settled"
+  })
+}
+
+test "whatever fails in the start after an outage, the appeal is heard" {
+  set_time_limit(5m)
+  with_server(() => {
+    team = open_team()
+    path = team.rule_for_ann()
+    kill()
+    wait(8 * day)
+    simulate(() => start([]))
+    restart()
+    expect team.bo.appeal(path, 3).status() == 200
+  })
+}
+
+test "a start that can't have its port begins nobody's days" {
+  with_server(() => {
+    team = open_team()
+    path = team.rule_for_ann()
+    kill()
+    wait(8 * day)
+    listen_at("squatter", scenarios.port)
+    expect run_command("").stderr.contains("in use")
+    close("squatter")
+    wait(6 * day)
+    start([])
+    expect team.bo.api.get(path).is_time_near("deadline", 7 * day)
   })
 }
 
