@@ -1,11 +1,7 @@
 # Notes
 
 ## Open questions
-- **Should finance be able to approve a correction of dates in a closed quarter?** The ticket on
-  correcting dates doesn't mention closed quarters, and the admin alone can't move their credit
-  (rule 5). So a correction that would change anyone's credit or commission for one is refused, and
-  an order that was booked in the wrong quarter stays there once either quarter is closed. Other
-  corrections go through, even one that reorders a closed quarter's statement.
+None.
 
 ## Rules that must always hold
 1. The credited shares of an order add up to exactly its value.
@@ -45,6 +41,9 @@
   than a day ahead of UTC, and needs a holder and a plan. Those refusals come before `quarter_closed`.
 - A correction gets 409 `quarter_closed` if it would take a share into or out of a closed quarter, or
   change anyone's commission for one. A new closing day in the same quarter can do that by rounding.
+- Finance can't approve such a correction, so an order that was booked in the wrong quarter stays
+  there once either is closed. Other corrections go through, even one that reorders a closed
+  quarter's statement.
 - Sending the dates that an order already has succeeds and lists nothing, even in a closed quarter.
 - After a correction, statements, effects that weren't kept, new claims and new disputes go by the new
   dates. Whoever held the account on the new closing day gets no share by it, but can claim.
