@@ -269,11 +269,10 @@ their answer and refuses nothing more is only tested.
 can work out a colleague's. A dispute's effects show each claimant's changes in commission to the
 others, even one who has left. No proof of privacy covers how long a reply takes.
 
-**Also only tested:** who is first credited with an order, that it's someone who has left only if the
-admin asks, that each share is on just the statement
-for its closing day's quarter, which corrections are refused, that the org chart and acquisitions
-have no loops, that someone's leaving changes nobody's managers, that only staff read the books,
-that a new admin shuts out the earlier ones,
-that a claim from someone with no part doesn't tell them whether there's a dispute, that the
+**Also only tested:** who is first credited with an order, that it's someone who has left only if
+the admin asks, that each share is on just the statement for its closing day's quarter, which
+corrections are refused, that the org chart and acquisitions have no loops, that someone's leaving
+changes nobody's managers, that only staff read the books, that a new admin shuts out the earlier
+ones, that a claim from someone with no part doesn't tell them whether there's a dispute, that the
 background job runs at each deadline, requests that race, and recovery from crashes and a failing
 disk.
