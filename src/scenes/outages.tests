@@ -120,6 +120,7 @@ type Spell = up | killed | stopped | powerless
 test "a ruling takes effect just when its deadline passes while the service is up" (
   spells: [(Spell, Length); 5],
 ) {
+  set_time_limit(5m)
   with_server(() => {
     team = open_team_with([contested("SO-1", "60000"), contested("SO-2", "60000")])
     Team { admin, bo, .. } = team
