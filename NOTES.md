@@ -46,7 +46,8 @@ None.
   quarter's statement.
 - Sending the dates that an order already has succeeds and lists nothing, even in a closed quarter.
 - After a correction, statements, effects that weren't kept, new claims and new disputes go by the new
-  dates. Whoever held the account on the new closing day gets no share by it, but can claim.
+  dates. Whoever held the account on the new closing day gets no share by it. They can claim, but a
+  final ruling that they've had on the order still bars them from opening a dispute.
 - A history entry holds until the next one, and a second entry for the same day replaces the first.
   An entry is refused if it leads to nobody, or makes a loop of acquisitions.
 - The policy gives a percentage for each of three stages (lead, proposal and close) to whoever held
