@@ -1,6 +1,6 @@
 // The company that the scenes about corrections and payouts start from.
-import server/scenarios { Reply, kill, start }
-import ./company { Employee, assign, enroll, hire, log_in, order_json }
+import server/scenarios
+import ./api { Employee, assign, enroll, hire, log_in, order_json }
 
 // Ann, Bo and Dee report to Mia, and Fay is in finance.
 pub data Team {
@@ -31,7 +31,7 @@ pub fn open_team_with(orders: [Booking]) -> Team {
   (ann, bo) = (hire(admin, "ann", "sales", mia), hire(admin, "bo", "sales", mia))
   dee = hire(admin, "dee", "sales", mia)
   plan = `{"tiers":[{"from":0,"rate":0.05},{"from":50000,"rate":0.10}]}`
-  expect fay.api.put("/quarters/2026-Q1/plan", plan).status() == 204
+  expect fay.set_plan("2026-Q1", plan).status() == 204
   expect assign(admin, "/accounts/acme", "2026-01-01", "owner", ann.id).status() == 204
   expect assign(admin, "/accounts/acme", "2026-07-15", "owner", bo.id).status() == 204
   for order in orders {
@@ -89,43 +89,4 @@ pub fn Team.agree(self, id: Str) {
 
 pub fn Team.review(self, id: Str, approve: Bool) {
   expect @fay.review("/disputes/{id}", approve).status() == 200
-}
-
-pub fn restart() {
-  kill()
-  start([])
-}
-
-fn money(reply: Reply, path: Str) -> Text { reply.json_at(path).trim_suffix(".00") }
-
-// Lists each sale on a person's statement, with its commission.
-pub fn sales(person: Employee, quarter: Str) -> List<Text> {
-  statement = person.statement(quarter)
-  List.filled_by(statement.int_at("sales.size"), at => {
-    "{statement.text_at("sales.{at}.order")} {money(statement, "sales.{at}.commission")}"
-  })
-}
-
-// Describes a person's line in a payout, but for its entries.
-pub fn balance(payout: Reply, person: Employee) -> Text {
-  ["owed_before", "pay", "owes"]
-    .map(field => "{field} {money(payout, "lines.{person.id}.{field}")}")
-    .join(", ")
-}
-
-// Describes each entry of a person's line in a payout.
-pub fn entries(payout: Reply, person: Employee) -> List<Text> {
-  List.filled_by(payout.int_at("lines.{person.id}.quarters.size"), at => {
-    entry = "lines.{person.id}.quarters.{at}"
-    figures = ["earned", "earlier", "held", "amount"].map(
-      field => "{field} {money(payout, "{entry}.{field}")}"
-    )
-    "{payout.text_at("{entry}.quarter")}: {figures.join(", ")}"
-  })
-}
-
-// The disputes that one of a person's entries names.
-pub fn named(payout: Reply, person: Employee, entry: Int = 0) -> List<Text> {
-  path = "lines.{person.id}.quarters.{entry}.disputes"
-  List.filled_by(payout.int_at("{path}.size"), at => payout.text_at("{path}.{at}"))
 }

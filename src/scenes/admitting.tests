@@ -1,9 +1,8 @@
 import json
 import tasks
 import server/scenarios { kill, start }
-import ./company {
-  Company, book, book_contested, enroll, found_company, refusal, shares_json, sign_up, with_server,
-}
+import ./api { book, enroll, refusal, restart, shares_json, sign_up, with_server }
+import ./company { Company, book_contested, found_company }
 
 with scenarios
 
@@ -22,8 +21,7 @@ test "an order lists those who were admitted, once each and oldest first, wherev
     both = json.encode([cy.id, mia.id])
     for person in [mia, cy] { expect admin.admit(person).json_at("admitted") == both }
 
-    kill()
-    start([])
+    restart()
     expect ann.api.get("/orders/SO-1").body == admin.admit(cy).body
     listed = ann.api.get("/accounts/acme/orders")
     expect listed.json_at("items.0.admitted") == both and listed.json_at("items.1.admitted") == "[]"

@@ -1,9 +1,8 @@
 import json
 import tasks
 import server/scenarios { kill, start }
-import ./company {
-  Company, assign, book, book_contested, enroll, found_company, hire, refusal, with_server,
-}
+import ./api { assign, book, dispute_path, enroll, hire, refusal, restart, with_server }
+import ./company { Company, book_contested, found_company }
 
 with scenarios
 
@@ -40,7 +39,7 @@ test "a second claim joins the dispute, which other salespeople can't see" {
     expect cy.api.get(path).status() == 404
     expect cy.api.get("/disputes").int_at("items.size") == 0
 
-    expect "/disputes/{cy.claim_order().text_at("id")}" == path
+    expect dispute_path(cy.claim_order()) == path
     expect cy.api.get("/disputes?order=SO-1&status=negotiating").int_at("items.size") == 1
     expect cy.api.get("/disputes?order=SO-2").int_at("items.size") == 0
     expect refusal(bo.claim_order()) == "409 is_claimant"
@@ -86,8 +85,7 @@ test "an admission lets someone claim just that order, and doesn't claim it for 
     expect ann.api.get(path).json_at("claimants") == json.encode([bo.id, ann.id])
     expect dee.api.get(path).status() == 404
 
-    kill()
-    start([])
+    restart()
     reply = dee.claim_order()
     expect reply.status() == 200
     expect reply.json_at("claimants") == json.encode([bo.id, ann.id, dee.id])
@@ -129,8 +127,7 @@ test "a claimant who has no part in the sale today is still one after a restart,
     expect dee.claim_order().status() == 200
     _ = assign(admin, "/accounts/acme", "2027-01-01", "owner", ann.id)
 
-    kill()
-    start([])
+    restart()
     expect dee.counter(path, [(dee, "1000")]).text_at("claimants.2") == dee.id
     expect dee.api.get("/orders/SO-1").json_at("admitted") == "[]"
   })
@@ -139,10 +136,7 @@ test "a claimant who has no part in the sale today is still one after a restart,
 test "holding the account at a stage that earns nothing is still a part in the sale" {
   with_server(() => {
     Company { admin, ann, .. } = found_company()
-    _ = admin.api.put(
-      "/policy",
-      `{"weights":{"lead":0,"proposal":0,"close":100},"negotiation_days":1,"appeal_days":1}`,
-    )
+    _ = admin.set_policy([0, 0, 100], negotiation_days: 1, appeal_days: 1)
     book_contested(admin)
     expect ann.claim_order().status() == 201
   })

@@ -1,10 +1,8 @@
 import tasks
 import time
 import server/scenarios { day, wait }
-import ./company {
-  Company, book, enroll, found_company, log_in, order_json, refusal, shares_json, usual_plan,
-  with_server,
-}
+import ./api { book, dispute_path, enroll, log_in, order_json, refusal, shares_json, with_server }
+import ./company { Company, found_company, usual_plan }
 
 with scenarios
 
@@ -12,7 +10,7 @@ with scenarios
 fn dispute_last_year(company: Company) -> Text {
   expect book(company.admin, "SO-1", "acme", "1000", "2026-12-31").status() == 201
   _ = company.admin.admit(company.bo)
-  path = "/disputes/{company.bo.claim_order().text_at("id")}"
+  path = dispute_path(company.bo.claim_order())
   expect company.bo.counter(path, [(company.ann, "600"), (company.bo, "400")]).status() == 200
   path
 }
@@ -25,7 +23,7 @@ test "finance closes a quarter once it has ended, which fixes its orders and its
     for quarter in ["2026-Q4", "2026-Q1"] { expect fay.close(quarter).status() == 204 }
     expect ann.api.get("/quarters/2026-Q4").json_at("is_closed") == "true"
     expect refusal(book(admin, "SO-1", "acme", "5", "2026-07-01")) == "409 quarter_closed"
-    expect refusal(fay.api.put("/quarters/2026-Q4/plan", usual_plan)) == "409 quarter_closed"
+    expect refusal(fay.set_plan("2026-Q4", usual_plan)) == "409 quarter_closed"
     expect book(admin, "SO-1", "acme", "5", "2027-01-01").status() == 201
   })
 }
@@ -81,7 +79,7 @@ test "a ruling waits for finance too, whose rejection leaves the credit and allo
     expect reply.status() == 201
 
     // The rejected ruling doesn't limit the next one.
-    again = "/disputes/{reply.text_at("id")}"
+    again = dispute_path(reply)
     _ = ann.counter(again, [(ann, "1000")])
     _ = bo.escalate(again)
     expect mia.rule(again, [(bo, "1000")]).status() == 200
@@ -94,7 +92,7 @@ test "an order belongs to the quarter that it closed in, whenever the sale began
     _ = fay.close("2026-Q4")
     order = order_json("SO-1", "acme", "1000", "2026-12-01", "2026-12-31", "2027-02-10")
     expect admin.api.post("/orders", order).status() == 201
-    path = "/disputes/{ann.claim_order().text_at("id")}"
+    path = dispute_path(ann.claim_order())
     _ = ann.accept(path, 1)
     expect bo.accept(path, 1).text_at("status") == "settled"
   })

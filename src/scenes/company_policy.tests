@@ -1,20 +1,20 @@
 import server/scenarios { day, wait }
-import ./company { Company, found_company, refusal, shares_json, with_server }
+import ./api { refusal, shares_json, with_server }
+import ./company { Company, found_company }
 
 with scenarios
-
-const policy =
-  `{"weights":{"lead":10,"proposal":20,"close":70},"negotiation_days":3,"appeal_days":2}`
 
 test "the admin sets the policy, whose weights have to add up" {
   with_server(() => {
     Company { admin, ann, .. } = found_company()
     expect ann.api.get("/policy").int_at("weights.close") == 50
-    expect refusal(ann.api.put("/policy", policy)) == "403 not_allowed"
-    expect admin.api.put("/policy", policy.replace("70", "69")).status() == 400
-    expect admin.api.put("/policy", policy.replace(":2}", ":0}")).status() == 400
-    expect admin.api.put("/policy", policy).status() == 204
-    expect ann.api.get("/policy").body == policy
+    expect refusal(ann.set_policy([10, 20, 70], negotiation_days: 3, appeal_days: 2))
+      == "403 not_allowed"
+    expect admin.set_policy([10, 20, 69], negotiation_days: 3, appeal_days: 2).status() == 400
+    expect admin.set_policy([10, 20, 70], negotiation_days: 3, appeal_days: 0).status() == 400
+    expect admin.set_policy([10, 20, 70], negotiation_days: 3, appeal_days: 2).status() == 204
+    expect ann.api.get("/policy").body
+      == `{"weights":{"lead":10,"proposal":20,"close":70},"negotiation_days":3,"appeal_days":2}`
   })
 }
 
@@ -23,7 +23,7 @@ test "a dispute follows the policy that was in force when it began" {
     company = found_company()
     Company { admin, mia, ann, bo, .. } = company
     earlier = company.open_dispute("SO-1")
-    expect admin.api.put("/policy", policy).status() == 204
+    expect admin.set_policy([10, 20, 70], negotiation_days: 3, appeal_days: 2).status() == 204
     later = company.open_dispute("SO-2")
 
     for (path, anns, bos, negotiation_days, appeal_days) in [

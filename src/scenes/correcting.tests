@@ -1,7 +1,9 @@
 import time
 import server/scenarios { wait }
-import ./acme { Team, open_team, restart, sales }
-import ./company { assign, book, dates_json, refusal, shares_json, sign_up, with_server }
+import ./acme { Team, open_team }
+import ./api {
+  assign, book, dates_json, refusal, restart, sales, shares_json, sign_up, with_server,
+}
 
 with scenarios
 

@@ -1,15 +1,15 @@
 // Corrections of dates that touch a closed quarter.
 import tasks
 import server/scenarios
-import ./acme { Team, balance, open_team, open_team_with, same_day, sales, team_with, usual_team }
-import ./company { assign, refusal, with_server }
+import ./acme { Team, open_team, open_team_with, same_day, team_with, usual_team }
+import ./api { assign, balance, refusal, sales, with_server }
 
 with scenarios
 
 test "no correction takes a share into or out of a closed quarter, paid or not" {
   with_server(() => {
     Team { admin, bo, fay, .. } = usual_team()
-    if each(false, true) { _ = fay.pay() }
+    if each(false, true) { _ = fay.pay("2026-Q3") }
     before = admin.api.get("/accounts/acme/orders").body
     for (order, day) in [("SO-2", "2026-10-01"), ("SO-2", "2026-06-30"), ("SO-3", "2026-09-30")] {
       expect refusal(admin.move_order(order, day)) == "409 quarter_closed"
@@ -24,12 +24,12 @@ test "no correction takes a share into or out of a closed quarter, paid or not" 
 test "a closed quarter's order can be corrected within it, which changes no pay" {
   with_server(() => {
     Team { admin, bo, fay, .. } = usual_team()
-    expect balance(fay.pay(), bo) == "owed_before 0, pay 6500, owes 0"
+    expect balance(fay.pay("2026-Q3"), bo) == "owed_before 0, pay 6500, owes 0"
     expect admin.move_order("SO-2", "2026-09-01").json_at("corrections") == "[]"
     expect admin.correct("SO-2", "2026-01-01", "2026-02-01", "2026-09-01").status() == 200
     expect admin.move_order("SO-2", "2026-07-20").status() == 200
     expect sales(bo, "2026-Q3") == ["SO-2 1500", "SO-1 5000"]
-    expect fay.pay().json_at("lines") == "\{}"
+    expect fay.pay("2026-Q3").json_at("lines") == "\{}"
   })
 }
 
@@ -47,12 +47,12 @@ test "a correction that would change a closed quarter's commission by rounding i
     }
 
     _ = fay.close("2026-Q3")
-    _ = fay.pay()
+    _ = fay.pay("2026-Q3")
     before = admin.api.get("/accounts/acme/orders").body
     expect refusal(admin.move_order("SO-2", "2026-07-20")) == "409 quarter_closed"
     expect admin.api.get("/accounts/acme/orders").body == before
     expect admin.move_order("SO-2", "2026-08-02").status() == 200
-    expect fay.pay().json_at("lines") == "\{}"
+    expect fay.pay("2026-Q3").json_at("lines") == "\{}"
   })
 }
 

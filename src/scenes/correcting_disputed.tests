@@ -1,8 +1,8 @@
 // What a correction of dates does to claims and disputes.
 import tasks
 import server/scenarios { Reply }
-import ./acme { Team, open_team, sales }
-import ./company { Employee, refusal, shares_json, with_server }
+import ./acme { Team, open_team }
+import ./api { Employee, refusal, sales, shares_json, with_server }
 
 with scenarios
 

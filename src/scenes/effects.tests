@@ -1,6 +1,7 @@
 import server/scenarios { day, wait }
-import ./acme { Team, contested, restart, team_with }
-import ./company { Company, assign, book, found_company, refusal, shares_json, with_server }
+import ./acme { Team, contested, team_with }
+import ./api { assign, book, refusal, restart, with_server }
+import ./company { Company, found_company }
 
 with scenarios
 
@@ -27,11 +28,11 @@ test "a proposal shows its effect on each claimant's later sales in the quarter"
       == `[{"order":"BO-1","closed":"2027-02-11","change":-25.00}]`
     expect dispute.json_at("effects.{bo.id}.total") == "-50.00"
 
-    expect ann.statement().json_at("commission") == "35.00"
-    expect bo.statement().json_at("commission") == "140.00"
+    expect ann.statement("2027-Q1").json_at("commission") == "35.00"
+    expect bo.statement("2027-Q1").json_at("commission") == "140.00"
     for claimant in [ann, bo] { _ = claimant.accept(path, 1) }
-    expect ann.statement().json_at("commission") == "70.00"
-    expect bo.statement().json_at("commission") == "90.00"
+    expect ann.statement("2027-Q1").json_at("commission") == "70.00"
+    expect bo.statement("2027-Q1").json_at("commission") == "90.00"
   })
 }
 
@@ -40,11 +41,10 @@ test "a split can be previewed, and an earlier proposal still shows its effects"
     company = found_company()
     Company { ann, bo, cy, .. } = company
     path = company.open_dispute()
-    draft = "\{\"shares\":{shares_json([(ann, "200"), (bo, "800")])}}"
-    expect bo.api.post("{path}/preview", draft).json_at("effects.{bo.id}.total") == "-10.00"
-    expect refusal(bo.api.post("{path}/preview", draft.replace(":800", ":801")))
-      == "400 wrong_total"
-    expect cy.api.post("{path}/preview", draft).status() == 404
+    draft = [(ann, "200"), (bo, "800")]
+    expect bo.preview(path, draft).json_at("effects.{bo.id}.total") == "-10.00"
+    expect refusal(bo.preview(path, [(ann, "200"), (bo, "801")])) == "400 wrong_total"
+    expect cy.preview(path, draft).status() == 404
     expect bo.api.get(path).int_at("proposal") == 1
 
     _ = bo.counter(path, [(ann, "200"), (bo, "800")])
@@ -93,8 +93,7 @@ test "only a settled outcome keeps its effects, and not a preview, another propo
     }
 
     expect bo.api.get("/disputes/{g}/proposals/1").json_at(total) == "-1500.00"
-    draft = "\{\"shares\":{shares_json(halves)}}"
-    expect bo.api.post("/disputes/{g}/preview", draft).json_at(total) == "-1500.00"
+    expect bo.preview("/disputes/{g}", halves).json_at(total) == "-1500.00"
   })
 }
 

@@ -1,5 +1,6 @@
 import server/scenarios { day, kill, start, wait }
-import ./company { Company, enroll, found_company, hire, judges, refusal, shares_json, with_server }
+import ./api { enroll, hire, judges, refusal, shares_json, with_server }
+import ./company { Company, found_company }
 
 with scenarios
 

@@ -2,7 +2,8 @@
 import server/access_test { Customer }
 import server/request_search
 import server/scenarios
-import ./company { assign, book, hire, log_in, shares_json, sign_up, usual_plan, with_server }
+import ./api { assign, book, dispute_path, hire, log_in, sign_up, with_server }
+import ./company { usual_plan }
 
 // The server holds one company, so a "customer" here is a team in it.
 fn set_up_team(name: Str) -> Customer {
@@ -24,11 +25,8 @@ fn set_up_team(name: Str) -> Customer {
     ("2026-Q4", "2026-12-31")
   }
 
-  _ = admin.api.put(
-    "/policy",
-    `{"weights":{"lead":10,"proposal":20,"close":70},"negotiation_days":9,"appeal_days":2}`,
-  )
-  _ = fay.api.put("/quarters/{quarter}/plan", usual_plan)
+  _ = admin.set_policy([10, 20, 70], negotiation_days: 9, appeal_days: 2)
+  _ = fay.set_plan(quarter, usual_plan)
   _ = assign(admin, "/territories/{name}", "2026-01-01", "owner", ann.id)
   _ = assign(admin, "/accounts/{name}", "2026-01-01", "territory", name)
   _ = assign(admin, "/accounts/{name}-sub", "2026-01-01", "owner", bo.id)
@@ -39,7 +37,7 @@ fn set_up_team(name: Str) -> Customer {
   _ = fay.close(quarter)
 
   // Each step leaves a dispute behind, so that the search starts with one in every status.
-  paths = List.filled_by(6, at => "/disputes/{bo.claim_order("{name}-{at}").text_at("id")}")
+  paths = List.filled_by(6, at => dispute_path(bo.claim_order("{name}-{at}")))
   for path in paths { _ = bo.counter(path, [(bo, "1000")]) }
   for path in paths[1..] { _ = ann.escalate(path) }
   for path in paths[2..] { _ = mia.rule(path, [(ann, "1000")]) }
@@ -52,11 +50,11 @@ fn set_up_team(name: Str) -> Customer {
   expect fay.review(paths[4], true).text_at("status") == "settled"
   expect fay.review(paths[5], false).text_at("status") == "rejected"
 
-  for path in ["/payouts/preview", "/payouts"] { _ = fay.pay(quarter, path) }
+  for path in ["/payouts/preview", "/payouts"] { _ = fay.post_payout(path, quarter) }
 
   open = paths[0]
-  _ = bo.api.post("{open}/preview", "\{\"shares\":{shares_json([(bo, "1000")])}}")
-  _ = bo.api.post("{open}/preview", "\{\"shares\":{shares_json([(ann, "400"), (bo, "600")])}}")
+  _ = bo.preview(open, [(bo, "1000")])
+  _ = bo.preview(open, [(ann, "400"), (bo, "600")])
   for read in ["{open}/proposals/1", "/accounts/{name}/holder/{day}"] { _ = bo.api.get(read) }
   _ = ann.statement(quarter)
   _ = ann.api.get("/people/{ann.id}/payouts")

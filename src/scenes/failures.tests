@@ -1,6 +1,7 @@
 import server/scenarios { power_loss, start }
-import ./acme { Team, balance, open_team, sales, usual_team }
-import ./company { Company, Employee, found_company, shares_json, with_server }
+import ./acme { Team, open_team, usual_team }
+import ./api { Employee, balance, sales, shares_json, with_server }
+import ./company { Company, found_company }
 
 // This runs many times, with a crash, a power loss, a full disk or a failed sync at each write.
 test "whatever fails, a dispute is settled just when its credit has moved" with scenarios {
@@ -32,13 +33,13 @@ test "whatever fails, a payout is saved whole or not at all, and a retry pays on
   with_server(() => {
     Team { bo, fay, .. } = usual_team()
     retrying = Employee { ..fay, api: fay.api.with_header("idempotency-key", "k") }
-    reply = simulate(() => retrying.pay())
+    reply = simulate(() => retrying.pay("2026-Q3"))
 
     saved = fay.api.get("/payouts").int_at("items.size")
     if reply.end is :status(201) { expect saved == 1 }
     expect bo.api.get("/people/{bo.id}/payouts").int_at("items.size") == saved
 
-    expect retrying.pay().int_at("number") == 1
+    expect retrying.pay("2026-Q3").int_at("number") == 1
     power_loss()
     start([])
     expect fay.api.get("/payouts").int_at("items.size") == 1

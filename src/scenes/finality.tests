@@ -1,6 +1,7 @@
 // What a final ruling means for later disputes over the same order.
 import server/scenarios
-import ./company { Company, Employee, found_company, hire, refusal, shares_json, with_server }
+import ./api { Employee, dispute_path, hire, refusal, shares_json, with_server }
+import ./company { Company, found_company }
 
 with scenarios
 
@@ -19,7 +20,7 @@ fn Company.reopen_after_appeal(self) -> (Employee, Text) {
   _ = admin.admit(dee)
   opened = dee.claim_order()
   expect opened.status() == 201
-  (dee, "/disputes/{opened.text_at("id")}")
+  (dee, dispute_path(opened))
 }
 
 test "a later ruling gives nothing more to those who had a final one, but may take from them" {
@@ -60,7 +61,7 @@ test "those who had a final ruling can still agree on any split, which is then t
     expect dee.accept(agreed, 1).text_at("status") == "settled"
     expect company.credit() == shares_json([(ann, "500.00"), (bo, "500.00")])
 
-    path = "/disputes/{dee.claim_order().text_at("id")}"
+    path = dispute_path(dee.claim_order())
     expect ann.counter(path, [(ann, "1000")]).status() == 200
     expect bo.counter(path, [(bo, "1000")]).status() == 200
     _ = dee.escalate(path)
@@ -78,7 +79,7 @@ test "someone whom a final ruling left with nothing gets nothing from a later on
     for claimant in [ann, bo] { _ = claimant.accept(first, 3) }
 
     _ = admin.admit(cy)
-    path = "/disputes/{cy.claim_order().text_at("id")}"
+    path = dispute_path(cy.claim_order())
     _ = ann.counter(path, [(ann, "1000")])
     _ = bo.counter(path, [(bo, "1000")])
     _ = cy.escalate(path)

@@ -1,7 +1,8 @@
 // No claimant can shut the others out of a negotiation.
 import tasks
 import server/scenarios { day, wait }
-import ./company { Company, found_company, hire, refusal, with_server }
+import ./api { hire, refusal, with_server }
+import ./company { Company, found_company }
 
 with scenarios
 

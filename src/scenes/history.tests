@@ -1,5 +1,5 @@
 import server/scenarios
-import ./company { assign, hire, log_in, refusal, with_server }
+import ./api { assign, hire, log_in, refusal, with_server }
 
 with scenarios
 

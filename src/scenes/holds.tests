@@ -1,7 +1,7 @@
 import tasks
 import server/scenarios
-import ./acme { Team, balance, contested, entries, named, team_with, usual_team }
-import ./company { with_server }
+import ./acme { Team, contested, team_with, usual_team }
+import ./api { balance, entries, named, with_server }
 
 with scenarios
 
@@ -10,7 +10,7 @@ test "what a dispute puts at risk is held, and paid out once it has ended" {
     team = usual_team()
     Team { ann, bo, fay, .. } = team
     id = team.dispute()
-    first = fay.pay()
+    first = fay.pay("2026-Q3")
     expect entries(first, bo) == ["2026-Q3: earned 6500, earlier 0, held 5000, amount 1500"]
     expect balance(first, bo) == "owed_before 0, pay 1500, owes 0" and named(first, bo) == [id]
     expect not first.contains(ann.id)
@@ -19,7 +19,7 @@ test "what a dispute puts at risk is held, and paid out once it has ended" {
     team.agree(id)
     is_approved = each(true, false)
     team.review(id, is_approved)
-    second = fay.pay()
+    second = fay.pay("2026-Q3")
     expect named(second, bo) == [id]
     if is_approved {
       expect entries(second, bo) == ["2026-Q3: earned 3500, earlier 1500, held 0, amount 2000"]
@@ -37,10 +37,10 @@ test "a second claim holds no more than is unpaid, and both disputes are named" 
     team = usual_team()
     Team { admin, bo, dee, fay, .. } = team
     anns = team.dispute()
-    _ = fay.pay()
+    _ = fay.pay("2026-Q3")
     _ = admin.admit(dee, "SO-2")
     dees = dee.claim_order("SO-2").text_at("id")
-    second = fay.pay()
+    second = fay.pay("2026-Q3")
     expect entries(second, bo) == ["2026-Q3: earned 6500, earlier 1500, held 5000, amount 0"]
     expect balance(second, bo) == "owed_before 0, pay 0, owes 0"
     expect named(second, bo) == [anns, dees]
@@ -51,19 +51,19 @@ test "two corrections are recovered together, and a dispute that was accounted f
   with_server(() => {
     team = team_with([contested("G", "40000"), contested("H", "40000")])
     Team { ann, bo, fay, .. } = team
-    expect balance(fay.pay(), bo) == "owed_before 0, pay 5500, owes 0"
+    expect balance(fay.pay("2026-Q3"), bo) == "owed_before 0, pay 5500, owes 0"
     (g, h) = (team.dispute("G"), team.dispute("H"))
     for id in [g, h] { team.agree(id) }
     team.review(g, true)
     if each(false, true) {
-      expect named(fay.pay(), bo) == [g, h]
+      expect named(fay.pay("2026-Q3"), bo) == [g, h]
       team.review(h, true)
-      third = fay.pay()
+      third = fay.pay("2026-Q3")
       expect named(third, bo) == [h]
       expect balance(third, bo) == "owed_before 2000, pay 0, owes 3500"
     } else {
       team.review(h, true)
-      second = fay.pay()
+      second = fay.pay("2026-Q3")
       expect entries(second, bo) == ["2026-Q3: earned 2000, earlier 5500, held 0, amount -3500"]
       expect balance(second, ann) == "owed_before 0, pay 2000, owes 0"
     }
@@ -77,7 +77,7 @@ test "a dispute is named when its quarter is first covered, though it ended befo
     _ = admin.admit(ann, "SO-3")
     id = team.dispute("SO-3")
     for claimant in [ann, bo] { _ = claimant.accept("/disputes/{id}", 1) }
-    expect named(fay.pay(), bo).is_empty()
+    expect named(fay.pay("2026-Q3"), bo).is_empty()
     _ = fay.close("2026-Q4")
     expect named(fay.pay("2026-Q4"), bo) == [id]
   })
@@ -90,10 +90,10 @@ test "a payout that races an approval sees all of it or none, and the next one m
     id = team.dispute()
     team.agree(id)
     replies = simulate(only: [], () => tasks.map_index(2, at => {
-      if at == 0 { fay.pay() } else { fay.review("/disputes/{id}", true) }
+      if at == 0 { fay.pay("2026-Q3") } else { fay.review("/disputes/{id}", true) }
     }))
 
-    (first, second) = (replies[0], fay.pay())
+    (first, second) = (replies[0], fay.pay("2026-Q3"))
     if first.contains(ann.id) {
       expect first.json_at("total") == "5000.00" and second.json_at("lines") == "\{}"
     } else {

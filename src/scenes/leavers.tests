@@ -2,7 +2,7 @@
 import server/scenarios { Reply }
 import /src/people { Role }
 import ./acme { Team, open_team, usual_team }
-import ./company { Employee, assign, book, enroll, order_json, refusal, shares_json, with_server }
+import ./api { Employee, assign, book, enroll, order_json, refusal, shares_json, with_server }
 
 with scenarios
 

@@ -1,6 +1,7 @@
 import tasks
 import server/scenarios { day, wait }
-import ./company { Company, found_company, refusal, shares_json, with_server }
+import ./api { dispute_path, refusal, shares_json, with_server }
+import ./company { Company, found_company }
 
 with scenarios
 
@@ -21,7 +22,7 @@ test "credit moves once every claimant has accepted, and not before" {
 
     expect cy.accept(path, 1).text_at("status") == "settled"
     expect company.credit() == shares_json([(ann, "500.00"), (bo, "500.00")])
-    expect ann.statement().json_at("commission") == "25.00"
+    expect ann.statement("2027-Q1").json_at("commission") == "25.00"
     expect refusal(bo.counter(path, [(bo, "1000")])) == "409 wrong_status"
   })
 }
@@ -37,7 +38,7 @@ test "a counter replaces the proposal, and acceptances don't carry over" {
 
     expect bo.accept(path, 2).text_at("status") == "settled"
     expect company.credit() == shares_json([(ann, "1000.00")])
-    expect bo.statement().int_at("sales.size") == 0
+    expect bo.statement("2027-Q1").int_at("sales.size") == 0
     expect ann.api.get(path).text_at("history.2.step") == "countered"
   })
 }
@@ -105,12 +106,12 @@ test "an agreement bars no new claim, which starts from the agreed split" {
 
     reply = each(ann, bo).claim_order()
     expect reply.status() == 201
-    second = ann.api.get("/disputes/{reply.text_at("id")}")
+    second = ann.api.get(dispute_path(reply))
     expect second.json_at("original_shares") == shares_json([(ann, "200.00"), (bo, "800.00")])
     expect second.json_at("effects.{ann.id}.total") == "15.00"
 
     // Nor does it limit a ruling.
-    path = "/disputes/{reply.text_at("id")}"
+    path = dispute_path(reply)
     _ = bo.counter(path, [(bo, "1000")])
     _ = ann.escalate(path)
     expect company.mia.rule(path, [(ann, "1000")]).status() == 200

@@ -1,5 +1,6 @@
 import server/scenarios
-import ./company { Company, assign, book, found_company, order_json, refusal, with_server }
+import ./api { assign, book, order_json, refusal, with_server }
+import ./company { Company, found_company }
 
 with scenarios
 

@@ -3,8 +3,8 @@ import json
 import server/scenarios {
   close, day, kill, listen_at, power_loss, run_command, send_sigterm, start, wait,
 }
-import ./acme { Team, contested, open_team, open_team_with, restart }
-import ./company { Employee, judges, refusal, shares_json, with_server }
+import ./acme { Team, contested, open_team, open_team_with }
+import ./api { Employee, judges, refusal, restart, shares_json, with_server }
 
 with scenarios
 
@@ -124,9 +124,9 @@ test "a ruling takes effect just when its deadline passes while the service is u
   with_server(() => {
     team = open_team_with([contested("SO-1", "60000"), contested("SO-2", "60000")])
     Team { admin, bo, .. } = team
-    set_appeal_days(admin, 3)
+    expect admin.set_policy([25, 25, 50], negotiation_days: 14, appeal_days: 3).status() == 204
     paths = ["SO-1", "SO-2"].map(order => team.deadlock(order))
-    set_appeal_days(admin, 1)
+    expect admin.set_policy([25, 25, 50], negotiation_days: 14, appeal_days: 1).status() == 204
     for path in paths {
       _ = team.mia.rule(path, [(team.ann, "60000")])
       wait(day)
@@ -164,11 +164,4 @@ test "a ruling takes effect just when its deadline passes while the service is u
       }
     }
   })
-}
-
-fn set_appeal_days(admin: Employee, days: Int) {
-  weights = json.object().put("lead", 25).put("proposal", 25).put("close", 50)
-  policy =
-    json.object().object("weights", weights).put("negotiation_days", 14).put("appeal_days", days)
-  expect admin.api.put("/policy", policy.finish()).status() == 204
 }

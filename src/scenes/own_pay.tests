@@ -1,37 +1,33 @@
 // Nobody in finance sets, closes or pays their own commission.
 import tasks
 import server/scenarios { Reply }
-import ./acme { Team, balance, open_team, usual_team }
-import ./company { Employee, assign, book, enroll, hire, refusal, with_server }
+import ./acme { Team, open_team, usual_team }
+import ./api { assign, balance, book, enroll, hire, refusal, with_server }
 
 with scenarios
 
 const everything = `{"tiers":[{"from":0,"rate":1}]}`
-
-fn Employee.set_plan(self, quarter: Str, plan: Str = everything) -> Reply {
-  @api.put("/quarters/{quarter}/plan", plan)
-}
 
 test "someone who moves to finance needs a colleague for the quarters of their own sales" {
   with_server(() => {
     Team { admin, bo, fay, .. } = open_team()
     _ = enroll(admin, bo, "finance")
     for quarter in ["2026-Q2", "2026-Q3", "2026-Q4"] {
-      expect refusal(bo.set_plan(quarter)) == "403 own_pay"
+      expect refusal(bo.set_plan(quarter, everything)) == "403 own_pay"
     }
 
-    expect bo.set_plan("2027-Q1").status() == 204
+    expect bo.set_plan("2027-Q1", everything).status() == 204
     expect bo.close("2026-Q2").status() == 204
     expect refusal(bo.close("2026-Q3")) == "403 own_pay"
     expect bo.api.get("/quarters/2026-Q3").json_at("is_closed") == "false"
     expect fay.close("2026-Q3").status() == 204
 
     paid = "owed_before 0, pay 6500, owes 0"
-    expect balance(bo.pay("2026-Q3", "/payouts/preview"), bo) == paid
-    expect refusal(bo.pay()) == "403 own_pay"
-    first = fay.pay()
+    expect balance(bo.preview_payout("2026-Q3"), bo) == paid
+    expect refusal(bo.pay("2026-Q3")) == "403 own_pay"
+    first = fay.pay("2026-Q3")
     expect first.int_at("number") == 1 and balance(first, bo) == paid
-    second = bo.pay()
+    second = bo.pay("2026-Q3")
     expect second.status() == 201 and second.json_at("lines") == "\{}"
   })
 }
@@ -40,7 +36,7 @@ test "a plan that was set before its author had a share stands, but they can't c
   with_server(() => {
     Team { admin, bo, fay, .. } = open_team()
     gus = hire(admin, "gus", "finance")
-    expect fay.set_plan("2026-Q4").status() == 204
+    expect fay.set_plan("2026-Q4", everything).status() == 204
     _ = assign(admin, "/accounts/globex", "2026-01-01", "owner", fay.id)
     expect book(admin, "SO-4", "globex", "10000", "2026-09-15").status() == 201
     expect refusal(fay.close("2026-Q4")) == "403 own_pay"
@@ -61,12 +57,12 @@ test "the other refusals come first, and closing a closed quarter is still no er
     expect refusal(bo.close("2026-Q4")) == "403 not_allowed"
     _ = enroll(admin, bo, "finance")
     expect bo.set_plan("2026-Q4", `{"tiers":[]}`).status() == 400
-    expect refusal(bo.set_plan("2026-Q3")) == "409 quarter_closed"
+    expect refusal(bo.set_plan("2026-Q3", everything)) == "409 quarter_closed"
     expect refusal(bo.close("2027-Q1")) == "409 not_ended"
     expect refusal(bo.pay("2026-Q4")) == "409 quarter_open"
     expect bo.close("2026-Q3").status() == 204
 
-    _ = fay.pay()
+    _ = fay.pay("2026-Q3")
     expect refusal(bo.pay("2026-Q2")) == "409 out_of_order"
     expect refusal(bo.close("2026-Q4")) == "403 own_pay"
   })
@@ -80,15 +76,15 @@ test "a line that only has a hold or a debt is a line too" {
     if each(false, true) {
       _ = team.dispute()
     } else {
-      _ = fay.pay()
+      _ = fay.pay("2026-Q3")
       id = team.dispute()
       team.agree(id)
       team.review(id, true)
     }
 
-    _ = fay.pay()
-    expect bo.pay("2026-Q3", "/payouts/preview").json_at("lines.{bo.id}.pay") == "0.00"
-    expect refusal(bo.pay()) == "403 own_pay"
+    _ = fay.pay("2026-Q3")
+    expect bo.preview_payout("2026-Q3").json_at("lines.{bo.id}.pay") == "0.00"
+    expect refusal(bo.pay("2026-Q3")) == "403 own_pay"
   })
 }
 

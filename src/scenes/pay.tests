@@ -1,5 +1,6 @@
 import server/scenarios
-import ./company { Company, assign, book, enroll, found_company, refusal, with_server }
+import ./api { assign, book, enroll, refusal, with_server }
+import ./company { Company, found_company }
 
 with scenarios
 
@@ -15,7 +16,7 @@ test "a statement pays a quarter's sales in order of day, and then of order numb
       expect book(admin, id, "acme", value, day).status() == 201
     }
 
-    statement = ann.statement()
+    statement = ann.statement("2027-Q1")
     expect statement.json_at("credited") == "1400.00" and statement.json_at("commission") == "90.00"
     for at, (order, commission) in [("D", "10.00"), ("B", "30.00"), ("C", "50.00")] {
       expect statement.text_at("sales.{at}.order") == order
@@ -30,15 +31,15 @@ test "finance sets a plan, which holds until the next one" {
   with_server(() => {
     Company { admin, ann, fay, .. } = found_company()
     flat = `{"tiers":[{"from":0,"rate":0.2}]}`
-    expect refusal(each(admin, ann).api.put("/quarters/2027-Q1/plan", flat)) == "403 not_allowed"
-    expect fay.api.put("/quarters/2027-Q1/plan", flat).status() == 204
+    expect refusal(each(admin, ann).set_plan("2027-Q1", flat)) == "403 not_allowed"
+    expect fay.set_plan("2027-Q1", flat).status() == 204
     expect ann.api.get("/quarters/2026-Q4").int_at("plan.tiers.size") == 2
     expect ann.api.get("/quarters/2028-Q3").int_at("plan.tiers.size") == 1
 
     falling = `[{"from":0,"rate":0.2},{"from":5,"rate":0.1}]`
     tied = `[{"from":0,"rate":0.1},{"from":0,"rate":0.2}]`
     for tiers in ["[]", `[{"from":1,"rate":0.1}]`, `[{"from":0,"rate":1.01}]`, falling, tied] {
-      expect fay.api.put("/quarters/2027-Q1/plan", "\{\"tiers\":{tiers}}").status() == 400
+      expect fay.set_plan("2027-Q1", "\{\"tiers\":{tiers}}").status() == 400
     }
 
     _ = assign(admin, "/accounts/acme", "2025-01-01", "owner", ann.id)
@@ -55,6 +56,6 @@ test "a statement is for its owner, their managers, finance and the admin" {
     expect fay.api.get("/people/nobody/statements/2027-Q1").status() == 404
 
     _ = enroll(admin, mia, "former", vic)
-    expect mia.api.get(path).status() == 403 and mia.statement().status() == 200
+    expect mia.api.get(path).status() == 403 and mia.statement("2027-Q1").status() == 200
   })
 }

@@ -1,20 +1,19 @@
 import server/scenarios
 import server/two_worlds
-import ./company {
-  Company, Employee, assign, book, hire, log_in, enroll, found_company, refusal, shares_json,
-  sign_up, with_server,
+import ./api {
+  Employee, assign, book, dispute_path, enroll, hire, log_in, refusal, sign_up, with_server,
 }
+import ./company { Company, found_company }
 
 with scenarios
 
 // Tries each route that shows the company's only dispute, and expects them all to agree.
 fn Company.is_shown_to(self, reader: Employee, path: Str) -> Bool {
   is_listed = reader.api.get("/disputes").int_at("items.size") == 1
-  draft = "\{\"shares\":{shares_json([(@ann, "1000")])}}"
   for reply in [
     reader.api.get(path),
     reader.api.get("{path}/proposals/1"),
-    reader.api.post("{path}/preview", draft),
+    reader.preview(path, [(@ann, "1000")]),
   ] {
     expect reply.status() == if is_listed { 200 } else { 404 }
   }
@@ -59,7 +58,7 @@ fn small_team() -> (Employee, Employee, Employee, Employee) {
   admin = log_in("admin")
   mia = hire(admin, "mia", "sales")
   (ann, bo) = (hire(admin, "ann", "sales", mia), hire(admin, "bo", "finance", mia))
-  _ = bo.api.put("/quarters/2027-Q1/plan", `{"tiers":[{"from":0,"rate":1}]}`)
+  _ = bo.set_plan("2027-Q1", `{"tiers":[{"from":0,"rate":1}]}`)
   _ = assign(admin, "/accounts/a", "2027-01-01", "owner", bo.id)
   expect book(admin, "a", "a", "1", "2027-01-01").status() == 201
   _ = admin.admit(ann, "a")
@@ -71,13 +70,10 @@ test "not even their manager can tell that an order is disputed, though they try
   two_worlds.run(with_server, worlds => {
     (_, mia, ann, _) = small_team()
     opened = worlds.secretly(owner: ann.api, outsiders: [mia.api], () => ann.claim_order("a"))
-    path = "/disputes/{opened.text_at("id")}"
+    path = dispute_path(opened)
     _ = mia.accept(path, 1)
     _ = mia.appeal(path, 1)
-    _ = mia.api.put(
-      "/policy",
-      `{"weights":{"lead":0,"proposal":0,"close":100},"negotiation_days":1,"appeal_days":1}`,
-    )
+    _ = mia.set_policy([0, 0, 100], negotiation_days: 1, appeal_days: 1)
   })
 }
 

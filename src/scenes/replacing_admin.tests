@@ -5,7 +5,7 @@ import server/scenarios { Reply, anonymous, power_loss, start }
 import /src/main as service
 import /src/state { admin_role, database }
 import ./acme { Team, open_team }
-import ./company { Employee, enroll, hire, log_in, refusal, with_server }
+import ./api { Employee, enroll, hire, log_in, refusal, with_server }
 
 with scenarios
 

@@ -1,7 +1,6 @@
 import server/scenarios { day, wait }
-import ./company {
-  Company, book_contested, found_company, hire, judges, refusal, shares_json, with_server,
-}
+import ./api { dispute_path, hire, judges, refusal, shares_json, with_server }
+import ./company { Company, book_contested, found_company }
 
 with scenarios
 
@@ -93,7 +92,7 @@ test "a final ruling still binds after someone else's dispute over the order" {
     for claimant in [ann, bo] { _ = claimant.accept(ruled, 3) }
 
     _ = admin.admit(cy)
-    agreed = "/disputes/{cy.claim_order().text_at("id")}"
+    agreed = dispute_path(cy.claim_order())
     for claimant in [ann, bo] { _ = claimant.accept(agreed, 1) }
     expect cy.accept(agreed, 1).text_at("status") == "settled"
 

@@ -1,5 +1,5 @@
 import server/scenarios { anonymous, kill, start }
-import ./company { enroll, hire, log_in, refusal, sign_up, with_server }
+import ./api { enroll, hire, log_in, refusal, restart, sign_up, with_server }
 
 with scenarios
 
@@ -11,8 +11,7 @@ test "someone who signs up sees nothing until the admin enrolls them" {
     expect refusal(enroll(ann, ann, "finance")) == "403 not_enrolled"
 
     expect enroll(admin, ann, "sales").status() == 200
-    kill()
-    start([])
+    restart()
     expect ann.api.get("/people").text_at("items.0.name") == "ann"
     expect refusal(enroll(ann, ann, "finance")) == "403 not_allowed"
 

@@ -1,7 +1,7 @@
 // Nobody rules on an order that they could claim.
 import server/scenarios { day, wait }
 import ./acme { Team, open_team }
-import ./company { Employee, assign, enroll, hire, judges, shares_json, with_server }
+import ./api { assign, enroll, hire, judges, shares_json, with_server }
 
 with scenarios
 
