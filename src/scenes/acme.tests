@@ -1,6 +1,7 @@
 // The company that the scenes about corrections and payouts start from.
 import server/scenarios
 import ./api { Employee, assign, enroll, hire, log_in, order_json }
+import ./company { Booking, contested }
 
 // Ann, Bo and Dee report to Mia, and Fay is in finance.
 pub data Team {
@@ -10,13 +11,6 @@ pub data Team {
   bo: Employee,
   dee: Employee,
   fay: Employee,
-}
-
-pub data Booking { id: Text, value: Text, lead: Text, proposal: Text, close: Text }
-
-// Bo is credited with this order, and the policy would give Ann half.
-pub fn contested(id: Str, value: Str) -> Booking {
-  Booking { id, value, lead: "2026-05-01", proposal: "2026-07-01", close: "2026-08-01" }
 }
 
 pub fn same_day(id: Str, value: Str, day: Str) -> Booking {

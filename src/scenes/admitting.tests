@@ -1,14 +1,14 @@
 import json
 import tasks
-import server/scenarios { kill, start }
+import server/scenarios
 import ./api { book, enroll, refusal, restart, shares_json, sign_up, with_server }
-import ./company { Company, book_contested, found_company }
+import ./company { Company, contested, found_company }
 
 with scenarios
 
 test "an order lists those who were admitted, once each and oldest first, wherever it's shown" {
   with_server(() => {
-    Company { admin, mia, ann, cy, .. } = found_company()
+    Company { admin, mia, ann, cy, .. } = found_company([])
     for id in ["SO-1", "SO-2"] {
       expect book(admin, id, "acme", "10", "2027-02-10").json_at("admitted") == "[]"
     }
@@ -30,8 +30,7 @@ test "an order lists those who were admitted, once each and oldest first, wherev
 
 test "only the admin admits, to an order that exists, someone who is enrolled" {
   with_server(() => {
-    Company { admin, mia, cy, fay, .. } = found_company()
-    book_contested(admin)
+    Company { admin, mia, cy, fay, .. } = found_company([contested("SO-1", "1000")])
     for other in [mia, cy, fay] {
       for order in ["SO-1", "SO-2"] { expect refusal(other.admit(cy, order)) == "403 not_allowed" }
     }
@@ -45,7 +44,7 @@ test "only the admin admits, to an order that exists, someone who is enrolled" {
 
 test "someone who has left can be admitted, and to an order in a closed quarter" {
   with_server(() => {
-    Company { admin, cy, fay, .. } = found_company()
+    Company { admin, cy, fay, .. } = found_company([])
     _ = book(admin, "SO-1", "acme", "1000", "2026-12-31")
     expect fay.close("2026-Q4").status() == 204
     _ = enroll(admin, cy, "former")
@@ -55,7 +54,7 @@ test "someone who has left can be admitted, and to an order in a closed quarter"
 
 test "an admission that races a settlement loses neither" {
   with_server(() => {
-    company = found_company()
+    company = found_company([contested("SO-1", "1000")])
     Company { admin, ann, bo, cy, .. } = company
     path = company.open_dispute()
     _ = ann.accept(path, 1)

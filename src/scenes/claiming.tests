@@ -1,22 +1,22 @@
 import json
 import tasks
-import server/scenarios { kill, start }
-import ./api { assign, book, dispute_path, enroll, hire, refusal, restart, with_server }
-import ./company { Company, book_contested, found_company }
+import server/scenarios
+import ./api { assign, book, dispute_path, enroll, refusal, restart, with_server }
+import ./company { Company, contested, found_company }
 
 with scenarios
 
 test "a claim shows who held the account at each stage, and proposes the policy's split" {
   with_server(() => {
-    company = found_company()
+    company = found_company([contested("SO-1", "1000")])
     Company { admin, ann, bo, cy, .. } = company
     _ = assign(admin, "/territories/west", "2026-01-01", "owner", cy.id)
     _ = assign(admin, "/accounts/globex", "2026-01-01", "territory", "west")
-    _ = assign(admin, "/accounts/acme", "2027-01-05", "acquired_by", "globex")
+    _ = assign(admin, "/accounts/acme", "2026-06-25", "acquired_by", "globex")
     path = company.open_dispute()
 
     // The dispute keeps the history that it began with.
-    _ = assign(admin, "/accounts/acme", "2027-01-05", "owner", ann.id)
+    _ = assign(admin, "/accounts/acme", "2026-06-25", "owner", ann.id)
     dispute = cy.api.get(path)
     expect dispute.text_at("status") == "negotiating" and dispute.int_at("claimants.size") == 3
     expect dispute.text_at("stages.1.holder.trail.0.acquired_by") == "globex"
@@ -31,7 +31,7 @@ test "a claim shows who held the account at each stage, and proposes the policy'
 
 test "a second claim joins the dispute, which other salespeople can't see" {
   with_server(() => {
-    company = found_company()
+    company = found_company([contested("SO-1", "1000")])
     Company { admin, bo, cy, fay, .. } = company
     path = company.open_dispute()
     _ = admin.admit(cy)
@@ -49,7 +49,7 @@ test "a second claim joins the dispute, which other salespeople can't see" {
 
 test "an order that nobody else has a claim to can't be disputed" {
   with_server(() => {
-    Company { admin, bo, .. } = found_company()
+    Company { admin, bo, .. } = found_company([])
     _ = book(admin, "SO-1", "acme", "10", "2027-02-10")
     expect refusal(bo.claim_order()) == "409 uncontested"
     expect bo.claim_order("SO-2").status() == 404
@@ -58,11 +58,9 @@ test "an order that nobody else has a claim to can't be disputed" {
 
 test "someone with no part in the sale can't claim it, see its dispute or block an agreement" {
   with_server(() => {
-    company = found_company()
-    Company { admin, mia, ann, bo, fay, .. } = company
-    dee = hire(admin, "dee", "sales", mia)
+    company = found_company([contested("SO-1", "1000"), contested("SO-2", "1000")])
+    Company { mia, ann, bo, dee, fay, .. } = company
     path = company.open_dispute()
-    book_contested(admin, "SO-2")
     for outsider in [dee, mia, fay] {
       expect refusal(outsider.claim_order()) == "403 no_part"
       expect outsider.claim_order("SO-2").body == outsider.claim_order().body
@@ -76,9 +74,8 @@ test "someone with no part in the sale can't claim it, see its dispute or block 
 
 test "an admission lets someone claim just that order, and doesn't claim it for them" {
   with_server(() => {
-    company = found_company()
-    Company { admin, mia, ann, bo, .. } = company
-    dee = hire(admin, "dee", "sales", mia)
+    company = found_company([contested("SO-1", "1000"), contested("SO-2", "1000")])
+    Company { admin, ann, bo, dee, .. } = company
     path = company.open_dispute()
     _ = company.open_dispute("SO-2")
     expect admin.admit(dee).status() == 200
@@ -95,20 +92,19 @@ test "an admission lets someone claim just that order, and doesn't claim it for 
 
 test "a part in the sale goes by today's history, on the days of its stages" {
   with_server(() => {
-    company = found_company()
-    Company { admin, mia, ann, .. } = company
-    dee = hire(admin, "dee", "sales", mia)
+    company = found_company([contested("SO-1", "1000")])
+    Company { admin, ann, dee, .. } = company
     path = company.open_dispute()
 
     // This is from the day after the lead to the day before the proposal.
-    _ = assign(admin, "/accounts/acme", "2026-12-02", "owner", dee.id)
-    _ = assign(admin, "/accounts/acme", "2027-01-10", "owner", ann.id)
+    _ = assign(admin, "/accounts/acme", "2026-05-02", "owner", dee.id)
+    _ = assign(admin, "/accounts/acme", "2026-07-01", "owner", ann.id)
     expect refusal(dee.claim_order()) == "403 no_part"
 
     _ = assign(
       admin,
       "/accounts/acme",
-      each("2026-11-01", "2027-01-10", "2027-02-10"),
+      each("2026-04-01", "2026-07-01", "2026-08-01"),
       "owner",
       dee.id,
     )
@@ -119,13 +115,12 @@ test "a part in the sale goes by today's history, on the days of its stages" {
 
 test "a claimant who has no part in the sale today is still one after a restart, and can counter" {
   with_server(() => {
-    company = found_company()
-    Company { admin, mia, ann, .. } = company
-    dee = hire(admin, "dee", "sales", mia)
+    company = found_company([contested("SO-1", "1000")])
+    Company { admin, ann, dee, .. } = company
     path = company.open_dispute()
-    _ = assign(admin, "/accounts/acme", "2027-01-01", "owner", dee.id)
+    _ = assign(admin, "/accounts/acme", "2026-06-20", "owner", dee.id)
     expect dee.claim_order().status() == 200
-    _ = assign(admin, "/accounts/acme", "2027-01-01", "owner", ann.id)
+    _ = assign(admin, "/accounts/acme", "2026-06-20", "owner", ann.id)
 
     restart()
     expect dee.counter(path, [(dee, "1000")]).text_at("claimants.2") == dee.id
@@ -135,17 +130,15 @@ test "a claimant who has no part in the sale today is still one after a restart,
 
 test "holding the account at a stage that earns nothing is still a part in the sale" {
   with_server(() => {
-    Company { admin, ann, .. } = found_company()
+    Company { admin, ann, .. } = found_company([contested("SO-1", "1000")])
     _ = admin.set_policy([0, 0, 100], negotiation_days: 1, appeal_days: 1)
-    book_contested(admin)
     expect ann.claim_order().status() == 201
   })
 }
 
 test "someone who has left can claim only the orders that they had a part in, or are admitted to" {
   with_server(() => {
-    Company { admin, ann, cy, .. } = found_company()
-    book_contested(admin)
+    Company { admin, ann, cy, .. } = found_company([contested("SO-1", "1000")])
     for leaver in [ann, cy] { _ = enroll(admin, leaver, "former") }
     expect cy.claim_order().status() == 404
     expect ann.claim_order().status() == 201
@@ -157,9 +150,8 @@ test "someone who has left can claim only the orders that they had a part in, or
 
 test "someone who has left can claim an order that they have a share of, whatever its history" {
   with_server(() => {
-    Company { admin, ann, bo, .. } = found_company()
-    book_contested(admin)
-    _ = assign(admin, "/accounts/acme", "2027-02-01", "owner", ann.id)
+    Company { admin, ann, bo, .. } = found_company([contested("SO-1", "1000")])
+    _ = assign(admin, "/accounts/acme", "2026-07-15", "owner", ann.id)
     _ = enroll(admin, bo, "former")
     expect bo.claim_order().status() == 201
   })
@@ -167,8 +159,7 @@ test "someone who has left can claim an order that they have a share of, whateve
 
 test "a reason has 1 to 2,000 characters" {
   with_server(() => {
-    Company { admin, ann, .. } = found_company()
-    book_contested(admin)
+    Company { admin, ann, .. } = found_company([contested("SO-1", "1000")])
     for (length, status) in [(0, 400), (2_001, 400), (2_000, 201)] {
       body = json.object().put("reason", "é".repeat(length)).finish()
       expect ann.api.post("/orders/SO-1/claims", body).status() == status
@@ -178,8 +169,7 @@ test "a reason has 1 to 2,000 characters" {
 
 test "two claims at once make one dispute, which has them both" {
   with_server(() => {
-    Company { admin, mia, cy, .. } = found_company()
-    book_contested(admin)
+    Company { admin, mia, cy, .. } = found_company([contested("SO-1", "1000")])
     for person in [mia, cy] { _ = admin.admit(person) }
     replies = simulate(only: [], () => tasks.map([mia, cy], claimant => claimant.claim_order()))
     expect replies.map(reply => reply.status()).sorted() == [200, 201]
@@ -190,7 +180,11 @@ test "two claims at once make one dispute, which has them both" {
 
 test "disputes are listed newest first, by status and a page at a time" {
   with_server(() => {
-    company = found_company()
+    company = found_company([
+      contested("SO-1", "1000"),
+      contested("SO-2", "1000"),
+      contested("SO-3", "1000"),
+    ])
     _ = company.open_dispute("SO-1")
     _ = company.deadlock("SO-2")
     _ = company.open_dispute("SO-3")

@@ -1,14 +1,16 @@
 import tasks
 import time
 import server/scenarios { day, wait }
-import ./api { book, dispute_path, enroll, log_in, order_json, refusal, shares_json, with_server }
+import ./api {
+  assign, book, dispute_path, enroll, log_in, order_json, refusal, shares_json, with_server,
+}
 import ./company { Company, found_company, usual_plan }
 
 with scenarios
 
-// Books an order that closed in 2026, all of which is Ann's, and has Bo ask for 400 of it.
-fn dispute_last_year(company: Company) -> Text {
-  expect book(company.admin, "SO-1", "acme", "1000", "2026-12-31").status() == 201
+// Books an order that closed in 2026-Q2, all of which is Ann's, and has Bo ask for 400 of it.
+fn dispute_second_quarter(company: Company) -> Text {
+  expect book(company.admin, "SO-1", "acme", "1000", "2026-06-30").status() == 201
   _ = company.admin.admit(company.bo)
   path = dispute_path(company.bo.claim_order())
   expect company.bo.counter(path, [(company.ann, "600"), (company.bo, "400")]).status() == 200
@@ -17,7 +19,7 @@ fn dispute_last_year(company: Company) -> Text {
 
 test "finance closes a quarter once it has ended, which fixes its orders and its plan" {
   with_server(() => {
-    Company { admin, ann, fay, .. } = found_company()
+    Company { admin, ann, fay, .. } = found_company([])
     expect refusal(admin.close("2026-Q4")) == "403 not_allowed"
     expect refusal(fay.close("2027-Q1")) == "409 not_ended"
     for quarter in ["2026-Q4", "2026-Q1"] { expect fay.close(quarter).status() == 204 }
@@ -30,7 +32,7 @@ test "finance closes a quarter once it has ended, which fixes its orders and its
 
 test "a quarter can't be closed until its last day is over, in UTC" {
   with_server(() => {
-    _ = found_company()
+    _ = found_company([])
     april = time.parse("2027-04-01T00:00:00Z") else panic("that's a time")
     wait(april - 1m - Clock.now())
     fay = log_in("fay")
@@ -42,10 +44,10 @@ test "a quarter can't be closed until its last day is over, in UTC" {
 
 test "a quarter that closes during a dispute needs approval from a neutral person in finance" {
   with_server(() => {
-    company = found_company()
+    company = found_company([])
     Company { admin, mia, ann, bo, fay, .. } = company
-    path = dispute_last_year(company)
-    _ = fay.close("2026-Q4")
+    path = dispute_second_quarter(company)
+    _ = fay.close("2026-Q2")
     expect refusal(fay.review(path, true)) == "409 wrong_status"
     expect ann.accept(path, 2).text_at("status") == "awaiting_finance"
 
@@ -65,12 +67,12 @@ test "a quarter that closes during a dispute needs approval from a neutral perso
 
 test "a ruling waits for finance too, whose rejection leaves the credit and allows a new claim" {
   with_server(() => {
-    company = found_company()
+    company = found_company([])
     Company { mia, ann, bo, fay, .. } = company
-    path = dispute_last_year(company)
+    path = dispute_second_quarter(company)
     _ = ann.escalate(path)
     _ = mia.rule(path, [(bo, "1000")])
-    _ = fay.close("2026-Q4")
+    _ = fay.close("2026-Q2")
     wait(8 * day)
     expect fay.api.get("/disputes?status=awaiting_finance").int_at("items.size") == 1
     expect fay.review(path, false).text_at("status") == "rejected"
@@ -88,7 +90,9 @@ test "a ruling waits for finance too, whose rejection leaves the credit and allo
 
 test "an order belongs to the quarter that it closed in, whenever the sale began" {
   with_server(() => {
-    Company { admin, ann, bo, fay, .. } = found_company()
+    Company { admin, ann, bo, fay, .. } = found_company([])
+    _ = assign(admin, "/accounts/acme", "2026-12-01", "owner", ann.id)
+    _ = assign(admin, "/accounts/acme", "2027-02-01", "owner", bo.id)
     _ = fay.close("2026-Q4")
     order = order_json("SO-1", "acme", "1000", "2026-12-01", "2026-12-31", "2027-02-10")
     expect admin.api.post("/orders", order).status() == 201
@@ -100,10 +104,10 @@ test "an order belongs to the quarter that it closed in, whenever the sale began
 
 test "an outcome that changes nothing needs no approval" {
   with_server(() => {
-    company = found_company()
+    company = found_company([])
     Company { ann, bo, fay, .. } = company
-    path = dispute_last_year(company)
-    _ = fay.close("2026-Q4")
+    path = dispute_second_quarter(company)
+    _ = fay.close("2026-Q2")
     _ = bo.counter(path, [(ann, "1000"), (bo, "0")])
     expect ann.accept(path, 3).text_at("status") == "settled"
   })
@@ -111,11 +115,11 @@ test "an outcome that changes nothing needs no approval" {
 
 test "a closing that races the last acceptance never lets credit move after it" {
   with_server(() => {
-    company = found_company()
+    company = found_company([])
     Company { ann, fay, .. } = company
-    path = dispute_last_year(company)
+    path = dispute_second_quarter(company)
     seen = simulate(only: [], () => tasks.map_index(2, i => {
-      _ = if i == 0 { fay.close("2026-Q4") } else { ann.accept(path, 2) }
+      _ = if i == 0 { fay.close("2026-Q2") } else { ann.accept(path, 2) }
       company.credit()
     }))
 
@@ -125,12 +129,12 @@ test "a closing that races the last acceptance never lets credit move after it" 
 
 test "an order of no value has no shares to dispute, so finance is never asked about it" {
   with_server(() => {
-    Company { admin, ann, bo, fay, .. } = found_company()
-    expect book(admin, "SO-1", "acme", "0", "2026-12-31").status() == 201
-    _ = fay.close("2026-Q4")
+    Company { admin, ann, bo, fay, .. } = found_company([])
+    expect book(admin, "SO-1", "acme", "0", "2026-06-30").status() == 201
+    _ = fay.close("2026-Q2")
     _ = admin.admit(bo)
     expect refusal(bo.claim_order()) == "409 uncontested"
     expect fay.api.get("/disputes?status=awaiting_finance").int_at("items.size") == 0
-    expect ann.statement("2026-Q4").int_at("sales.size") == 0
+    expect ann.statement("2026-Q2").int_at("sales.size") == 0
   })
 }

@@ -1,12 +1,12 @@
-import server/scenarios { day, wait }
+import server/scenarios { day }
 import ./api { refusal, shares_json, with_server }
-import ./company { Company, found_company }
+import ./company { Company, contested, found_company }
 
 with scenarios
 
 test "the admin sets the policy, whose weights have to add up" {
   with_server(() => {
-    Company { admin, ann, .. } = found_company()
+    Company { admin, ann, .. } = found_company([])
     expect ann.api.get("/policy").int_at("weights.close") == 50
     expect refusal(ann.set_policy([10, 20, 70], negotiation_days: 3, appeal_days: 2))
       == "403 not_allowed"
@@ -20,7 +20,7 @@ test "the admin sets the policy, whose weights have to add up" {
 
 test "a dispute follows the policy that was in force when it began" {
   with_server(() => {
-    company = found_company()
+    company = found_company([contested("SO-1", "1000"), contested("SO-2", "1000")])
     Company { admin, mia, ann, bo, .. } = company
     earlier = company.open_dispute("SO-1")
     expect admin.set_policy([10, 20, 70], negotiation_days: 3, appeal_days: 2).status() == 204

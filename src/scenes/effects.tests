@@ -1,44 +1,44 @@
 import server/scenarios { day, wait }
-import ./acme { Team, contested, team_with }
+import ./acme { Team, team_with }
 import ./api { assign, book, refusal, restart, with_server }
-import ./company { Company, found_company }
+import ./company { Company, contested, found_company }
 
 with scenarios
 
 test "a proposal shows its effect on each claimant's later sales in the quarter" {
   with_server(() => {
-    company = found_company()
+    company = found_company([contested("SO-1", "50000")])
     Company { admin, ann, bo, .. } = company
     _ = assign(admin, "/accounts/globex", "2026-01-01", "owner", ann.id)
-    _ = book(admin, "ANN-1", "globex", "400", "2027-01-05")
-    _ = book(admin, "ANN-2", "globex", "300", "2027-02-20")
-    _ = book(admin, "BO-1", "acme", "800", "2027-02-11")
-    _ = book(admin, "BO-2", "acme", "100", "2027-02-12")
+    _ = book(admin, "ANN-1", "globex", "20000", "2026-07-05")
+    _ = book(admin, "ANN-2", "globex", "15000", "2026-08-20")
+    _ = book(admin, "BO-1", "acme", "40000", "2026-08-02")
+    _ = book(admin, "BO-2", "acme", "5000", "2026-08-03")
     path = company.open_dispute()
     dispute = ann.api.get(path)
 
-    // Ann gains 5% of 500, and 200 of her later sale moves up to 10%.
-    expect dispute.json_at("effects.{ann.id}.this_order") == "25.00"
+    // Ann gains 5% of 25,000, and 10,000 of her later sale moves up to 10%.
+    expect dispute.json_at("effects.{ann.id}.this_order") == "1250.00"
     expect dispute.json_at("effects.{ann.id}.later_sales")
-      == `[{"order":"ANN-2","closed":"2027-02-20","change":10.00}]`
-    expect dispute.json_at("effects.{ann.id}.total") == "35.00"
+      == `[{"order":"ANN-2","closed":"2026-08-20","change":500.00}]`
+    expect dispute.json_at("effects.{ann.id}.total") == "1750.00"
 
-    // 500 of Bo's next sale drops to 5%, and the one after it stays at 10%.
+    // 25,000 of Bo's next sale drops to 5%, and the one after it stays at 10%.
     expect dispute.json_at("effects.{bo.id}.later_sales")
-      == `[{"order":"BO-1","closed":"2027-02-11","change":-25.00}]`
-    expect dispute.json_at("effects.{bo.id}.total") == "-50.00"
+      == `[{"order":"BO-1","closed":"2026-08-02","change":-1250.00}]`
+    expect dispute.json_at("effects.{bo.id}.total") == "-2500.00"
 
-    expect ann.statement("2027-Q1").json_at("commission") == "35.00"
-    expect bo.statement("2027-Q1").json_at("commission") == "140.00"
+    expect ann.statement("2026-Q3").json_at("commission") == "1750.00"
+    expect bo.statement("2026-Q3").json_at("commission") == "7000.00"
     for claimant in [ann, bo] { _ = claimant.accept(path, 1) }
-    expect ann.statement("2027-Q1").json_at("commission") == "70.00"
-    expect bo.statement("2027-Q1").json_at("commission") == "90.00"
+    expect ann.statement("2026-Q3").json_at("commission") == "3500.00"
+    expect bo.statement("2026-Q3").json_at("commission") == "4500.00"
   })
 }
 
 test "a split can be previewed, and an earlier proposal still shows its effects" {
   with_server(() => {
-    company = found_company()
+    company = found_company([contested("SO-1", "1000")])
     Company { ann, bo, cy, .. } = company
     path = company.open_dispute()
     draft = [(ann, "200"), (bo, "800")]
@@ -99,14 +99,14 @@ test "only a settled outcome keeps its effects, and not a preview, another propo
 
 test "a ruling that settles at its deadline keeps its effects as more orders are booked" {
   with_server(() => {
-    company = found_company()
+    company = found_company([contested("SO-1", "50000")])
     Company { admin, mia, ann, bo, .. } = company
     path = company.deadlock()
-    _ = mia.rule(path, [(ann, "1000")])
-    _ = book(admin, "BO-1", "acme", "100", "2027-02-11")
+    _ = mia.rule(path, [(ann, "50000")])
+    _ = book(admin, "BO-1", "acme", "5000", "2026-08-02")
     wait(8 * day)
-    expect book(admin, "BO-2", "acme", "100", "2027-02-12").status() == 201
+    expect book(admin, "BO-2", "acme", "5000", "2026-08-03").status() == 201
     expect bo.api.get(path).json_at("effects.{bo.id}.later_sales")
-      == `[{"order":"BO-1","closed":"2027-02-11","change":-5.00}]`
+      == `[{"order":"BO-1","closed":"2026-08-02","change":-250.00}]`
   })
 }

@@ -1,12 +1,12 @@
 import server/scenarios { day, kill, start, wait }
 import ./api { enroll, hire, judges, refusal, shares_json, with_server }
-import ./company { Company, found_company }
+import ./company { Company, contested, found_company }
 
 with scenarios
 
 test "a deadlock rises to the lowest shared manager, who can then see the dispute" {
   with_server(() => {
-    company = found_company()
+    company = found_company([contested("SO-1", "1000")])
     Company { admin, vic, mia, ann, bo, cy, .. } = company
     path = company.open_dispute()
     expect mia.api.get(path).status() == 404
@@ -24,7 +24,7 @@ test "a deadlock rises to the lowest shared manager, who can then see the disput
 
 test "silence isn't agreement: at the deadline the dispute rises, even after a restart" {
   with_server(() => {
-    company = found_company()
+    company = found_company([contested("SO-1", "1000")])
     Company { mia, ann, bo, .. } = company
     path = company.open_dispute()
     _ = ann.accept(path, 1)
@@ -43,7 +43,7 @@ test "silence isn't agreement: at the deadline the dispute rises, even after a r
 
 test "a manager who is a claimant is passed over" {
   with_server(() => {
-    company = found_company()
+    company = found_company([contested("SO-1", "1000")])
     Company { admin, vic, mia, ann, bo, .. } = company
     path = company.open_dispute()
     _ = admin.admit(mia)
@@ -56,7 +56,7 @@ test "a manager who is a claimant is passed over" {
 
 test "a dispute moves on when its manager leaves, and waits for an arbiter if nobody is left" {
   with_server(() => {
-    company = found_company()
+    company = found_company([contested("SO-1", "1000")])
     Company { admin, vic, mia, ann, .. } = company
     path = company.deadlock()
     _ = enroll(admin, mia, "former", vic)
@@ -71,7 +71,7 @@ test "a dispute moves on when its manager leaves, and waits for an arbiter if no
 
 test "a dispute still rises through someone who was marked as having left, with no manager named" {
   with_server(() => {
-    company = found_company()
+    company = found_company([contested("SO-1", "1000")])
     Company { admin, vic, mia, ann, bo, .. } = company
     path = company.deadlock()
     expect admin.api.put("/people/{ann.id}", `{"role":"former"}`).status() == 200

@@ -3,7 +3,9 @@ import server/access_test { Customer }
 import server/request_search
 import server/scenarios
 import ./api { assign, book, dispute_path, hire, log_in, sign_up, with_server }
-import ./company { usual_plan }
+
+// The second tier is low, so that these orders reach it.
+const plan = `{"tiers":[{"from":0,"rate":0.05},{"from":1000,"rate":0.10}]}`
 
 // The server holds one company, so a "customer" here is a team in it.
 fn set_up_team(name: Str) -> Customer {
@@ -26,7 +28,7 @@ fn set_up_team(name: Str) -> Customer {
   }
 
   _ = admin.set_policy([10, 20, 70], negotiation_days: 9, appeal_days: 2)
-  _ = fay.set_plan(quarter, usual_plan)
+  _ = fay.set_plan(quarter, plan)
   _ = assign(admin, "/territories/{name}", "2026-01-01", "owner", ann.id)
   _ = assign(admin, "/accounts/{name}", "2026-01-01", "territory", name)
   _ = assign(admin, "/accounts/{name}-sub", "2026-01-01", "owner", bo.id)

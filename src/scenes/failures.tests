@@ -1,13 +1,13 @@
 import server/scenarios { power_loss, start }
 import ./acme { Team, open_team, usual_team }
 import ./api { Employee, balance, sales, shares_json, with_server }
-import ./company { Company, found_company }
+import ./company { Company, contested, found_company }
 
 // This runs many times, with a crash, a power loss, a full disk or a failed sync at each write.
 test "whatever fails, a dispute is settled just when its credit has moved" with scenarios {
   set_time_limit(5m)
   with_server(() => {
-    company = found_company()
+    company = found_company([contested("SO-1", "1000")])
     Company { ann, bo, .. } = company
     path = company.open_dispute()
     _ = ann.accept(path, 1)

@@ -1,13 +1,13 @@
 // What a final ruling means for later disputes over the same order.
 import server/scenarios
-import ./api { Employee, dispute_path, hire, refusal, shares_json, with_server }
-import ./company { Company, found_company }
+import ./api { dispute_path, refusal, shares_json, with_server }
+import ./company { Company, contested, found_company }
 
 with scenarios
 
-// Bo wins 800 on appeal, for good, and then Dee opens a new dispute. Returns her, and its path.
-fn Company.reopen_after_appeal(self) -> (Employee, Text) {
-  Company { admin, vic, mia, ann, bo, .. } = self
+// Bo wins 800 on appeal, for good, and then Dee opens a new dispute. Returns its path.
+fn Company.reopen_after_appeal(self) -> Text {
+  Company { admin, vic, mia, ann, bo, dee, .. } = self
   first = @open_dispute()
   _ = bo.counter(first, [(bo, "1000")])
   _ = ann.escalate(first)
@@ -16,18 +16,17 @@ fn Company.reopen_after_appeal(self) -> (Employee, Text) {
   _ = vic.rule(first, [(ann, "200"), (bo, "800")])
   expect ann.accept(first, 4).text_at("status") == "settled"
 
-  dee = hire(admin, "dee", "sales", mia)
   _ = admin.admit(dee)
   opened = dee.claim_order()
   expect opened.status() == 201
-  (dee, dispute_path(opened))
+  dispute_path(opened)
 }
 
 test "a later ruling gives nothing more to those who had a final one, but may take from them" {
   with_server(() => {
-    company = found_company()
-    Company { vic, mia, ann, bo, .. } = company
-    (dee, path) = company.reopen_after_appeal()
+    company = found_company([contested("SO-1", "1000")])
+    Company { vic, mia, ann, bo, dee, .. } = company
+    path = company.reopen_after_appeal()
     _ = bo.counter(path, [(ann, "200"), (bo, "800")])
     _ = ann.accept(path, 2)
     expect dee.escalate(path).text_at("status") == "escalated"
@@ -54,9 +53,9 @@ test "a later ruling gives nothing more to those who had a final one, but may ta
 
 test "those who had a final ruling can still agree on any split, which is then their limit" {
   with_server(() => {
-    company = found_company()
-    Company { mia, ann, bo, .. } = company
-    (dee, agreed) = company.reopen_after_appeal()
+    company = found_company([contested("SO-1", "1000")])
+    Company { mia, ann, bo, dee, .. } = company
+    agreed = company.reopen_after_appeal()
     for claimant in [ann, bo] { _ = claimant.accept(agreed, 1) }
     expect dee.accept(agreed, 1).text_at("status") == "settled"
     expect company.credit() == shares_json([(ann, "500.00"), (bo, "500.00")])
@@ -72,7 +71,7 @@ test "those who had a final ruling can still agree on any split, which is then t
 
 test "someone whom a final ruling left with nothing gets nothing from a later one" {
   with_server(() => {
-    company = found_company()
+    company = found_company([contested("SO-1", "1000"), contested("SO-2", "1000")])
     Company { admin, vic, mia, ann, bo, cy, .. } = company
     first = company.deadlock()
     _ = mia.rule(first, [(bo, "1000")])

@@ -1,14 +1,14 @@
 // No claimant can shut the others out of a negotiation.
 import tasks
 import server/scenarios { day, wait }
-import ./api { hire, refusal, with_server }
-import ./company { Company, found_company }
+import ./api { refusal, with_server }
+import ./company { Company, contested, found_company }
 
 with scenarios
 
 test "a claimant can't escalate until the other has answered, and claiming isn't an answer" {
   with_server(() => {
-    company = found_company()
+    company = found_company([contested("SO-1", "1000")])
     Company { ann, bo, .. } = company
     path = company.open_dispute()
     _ = bo.counter(path, [(bo, "1000")])
@@ -20,7 +20,7 @@ test "a claimant can't escalate until the other has answered, and claiming isn't
 
 test "accepting a proposal is an answer even once it's replaced, but a deadlock takes a counter" {
   with_server(() => {
-    company = found_company()
+    company = found_company([contested("SO-1", "1000")])
     Company { ann, bo, .. } = company
     path = company.open_dispute()
     _ = ann.accept(path, 1)
@@ -32,7 +32,7 @@ test "accepting a proposal is an answer even once it's replaced, but a deadlock 
 
 test "a claimant who never answers holds a dispute up only until its deadline" {
   with_server(() => {
-    company = found_company()
+    company = found_company([contested("SO-1", "1000")])
     Company { bo, .. } = company
     path = company.open_dispute()
     _ = bo.counter(path, [(bo, "1000")])
@@ -45,9 +45,8 @@ test "a claimant who never answers holds a dispute up only until its deadline" {
 
 test "escalating waits for each other claimant, including one who joined" {
   with_server(() => {
-    company = found_company()
-    Company { admin, mia, ann, bo, .. } = company
-    dee = hire(admin, "dee", "sales", mia)
+    company = found_company([contested("SO-1", "1000")])
+    Company { admin, ann, bo, dee, .. } = company
     path = company.open_dispute()
     _ = admin.admit(dee)
     _ = dee.claim_order()
@@ -61,7 +60,7 @@ test "escalating waits for each other claimant, including one who joined" {
 
 test "each claimant has 25 counters of their own" {
   with_server(() => {
-    company = found_company()
+    company = found_company([contested("SO-1", "1000")])
     Company { ann, bo, .. } = company
     path = company.open_dispute()
     for (claimant, first) in [(bo, 2), (ann, 27)] {
@@ -79,7 +78,7 @@ test "each claimant has 25 counters of their own" {
 
 test "counters that race take only their own author's last one" {
   with_server(() => {
-    company = found_company()
+    company = found_company([contested("SO-1", "1000")])
     Company { ann, bo, .. } = company
     path = company.open_dispute()
     for _ in 0..24 { _ = bo.counter(path, [(bo, "1000")]) }
@@ -94,7 +93,7 @@ test "counters that race take only their own author's last one" {
 
 test "an escalation that races a new claim never leaves the newcomer in it unheard" {
   with_server(() => {
-    company = found_company()
+    company = found_company([contested("SO-1", "1000")])
     Company { admin, ann, bo, cy, .. } = company
     path = company.open_dispute()
     _ = admin.admit(cy)

@@ -1,7 +1,8 @@
 import tasks
 import server/scenarios
-import ./acme { Team, contested, team_with, usual_team }
+import ./acme { Team, team_with, usual_team }
 import ./api { balance, entries, named, with_server }
+import ./company { contested }
 
 with scenarios
 

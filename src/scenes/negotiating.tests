@@ -1,13 +1,13 @@
 import tasks
 import server/scenarios { day, wait }
 import ./api { dispute_path, refusal, shares_json, with_server }
-import ./company { Company, found_company }
+import ./company { Company, contested, found_company }
 
 with scenarios
 
 test "credit moves once every claimant has accepted, and not before" {
   with_server(() => {
-    company = found_company()
+    company = found_company([contested("SO-1", "1000")])
     Company { admin, ann, bo, cy, fay, .. } = company
     path = company.open_dispute()
     for _ in 0..2 {
@@ -22,14 +22,14 @@ test "credit moves once every claimant has accepted, and not before" {
 
     expect cy.accept(path, 1).text_at("status") == "settled"
     expect company.credit() == shares_json([(ann, "500.00"), (bo, "500.00")])
-    expect ann.statement("2027-Q1").json_at("commission") == "25.00"
+    expect ann.statement("2026-Q3").json_at("commission") == "25.00"
     expect refusal(bo.counter(path, [(bo, "1000")])) == "409 wrong_status"
   })
 }
 
 test "a counter replaces the proposal, and acceptances don't carry over" {
   with_server(() => {
-    company = found_company()
+    company = found_company([contested("SO-1", "1000")])
     Company { ann, bo, .. } = company
     path = company.open_dispute()
     _ = bo.accept(path, 1)
@@ -38,14 +38,14 @@ test "a counter replaces the proposal, and acceptances don't carry over" {
 
     expect bo.accept(path, 2).text_at("status") == "settled"
     expect company.credit() == shares_json([(ann, "1000.00")])
-    expect bo.statement("2027-Q1").int_at("sales.size") == 0
+    expect bo.statement("2026-Q3").int_at("sales.size") == 0
     expect ann.api.get(path).text_at("history.2.step") == "countered"
   })
 }
 
 test "a counter has to divide exactly the order's value among the claimants" {
   with_server(() => {
-    company = found_company()
+    company = found_company([contested("SO-1", "1000")])
     Company { ann, bo, cy, .. } = company
     path = company.open_dispute()
     for share in ["499.99", "500.01"] {
@@ -64,7 +64,7 @@ test "a counter has to divide exactly the order's value among the claimants" {
 
 test "an acceptance that races a counter never settles the counter" {
   with_server(() => {
-    company = found_company()
+    company = found_company([contested("SO-1", "1000")])
     Company { ann, bo, .. } = company
     path = company.open_dispute()
     _ = ann.accept(path, 1)
@@ -84,7 +84,7 @@ test "an acceptance that races a counter never settles the counter" {
 
 test "every step of a negotiation can be taken until its last second" {
   with_server(() => {
-    company = found_company()
+    company = found_company([contested("SO-1", "1000")])
     Company { admin, ann, bo, cy, .. } = company
     path = company.open_dispute()
     _ = admin.admit(cy)
@@ -98,7 +98,7 @@ test "every step of a negotiation can be taken until its last second" {
 
 test "an agreement bars no new claim, which starts from the agreed split" {
   with_server(() => {
-    company = found_company()
+    company = found_company([contested("SO-1", "1000")])
     Company { ann, bo, .. } = company
     first = company.open_dispute()
     _ = bo.counter(first, [(ann, "200"), (bo, "800")])

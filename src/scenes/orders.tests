@@ -6,12 +6,12 @@ with scenarios
 
 test "an order is credited to whoever held the account at the close, and stays so" {
   with_server(() => {
-    Company { admin, ann, bo, .. } = found_company()
-    order = order_json("SO-1", "acme", "1000.5", "2026-12-01", "2027-01-10", "2027-02-01")
+    Company { admin, ann, bo, .. } = found_company([])
+    order = order_json("SO-1", "acme", "1000.5", "2026-05-01", "2026-07-01", "2026-07-15")
     expect admin.api.post("/orders", order).status() == 201
 
     // Rewriting history moves no credit. That takes a dispute.
-    expect assign(admin, "/accounts/acme", "2027-02-01", "owner", ann.id).status() == 204
+    expect assign(admin, "/accounts/acme", "2026-07-15", "owner", ann.id).status() == 204
     expect ann.api.get("/orders/SO-1").json_at("shares") == "\{\"{bo.id}\":1000.50}"
     expect ann.api.get("/accounts/acme/orders").text_at("items.0.id") == "SO-1"
     expect ann.api.get("/accounts/globex/orders").int_at("items.size") == 0
@@ -20,7 +20,7 @@ test "an order is credited to whoever held the account at the close, and stays s
 
 test "a bad order is refused" {
   with_server(() => {
-    Company { admin, ann, .. } = found_company()
+    Company { admin, ann, .. } = found_company([])
     expect refusal(book(ann, "SO-1", "acme", "5", "2027-03-01")) == "403 not_allowed"
     expect refusal(book(admin, "SO-1", "acme", "5", "2025-12-31")) == "409 not_held"
     expect refusal(book(admin, "SO-1", "acme", "5", "2027-03-03")) == "400 not_closed_yet"

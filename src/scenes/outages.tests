@@ -3,8 +3,9 @@ import json
 import server/scenarios {
   close, day, kill, listen_at, power_loss, run_command, send_sigterm, start, wait,
 }
-import ./acme { Team, contested, open_team, open_team_with }
+import ./acme { Team, open_team, open_team_with }
 import ./api { Employee, judges, refusal, restart, shares_json, with_server }
+import ./company { contested }
 
 with scenarios
 

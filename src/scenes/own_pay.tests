@@ -1,6 +1,6 @@
 // Nobody in finance sets, closes or pays their own commission.
 import tasks
-import server/scenarios { Reply }
+import server/scenarios
 import ./acme { Team, open_team, usual_team }
 import ./api { assign, balance, book, enroll, hire, refusal, with_server }
 

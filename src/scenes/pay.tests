@@ -6,30 +6,31 @@ with scenarios
 
 test "a statement pays a quarter's sales in order of day, and then of order number" {
   with_server(() => {
-    Company { admin, ann, .. } = found_company()
+    Company { admin, bo, .. } = found_company([])
     for (id, value, day) in [
-      ("C", "600", "2027-01-20"),
-      ("B", "600", "2027-01-20"),
-      ("D", "200", "2027-01-01"),
-      ("A", "9000", "2026-12-31"),
+      ("C", "30000", "2027-01-20"),
+      ("B", "30000", "2027-01-20"),
+      ("D", "10000", "2027-01-01"),
+      ("A", "450000", "2026-12-31"),
     ] {
       expect book(admin, id, "acme", value, day).status() == 201
     }
 
-    statement = ann.statement("2027-Q1")
-    expect statement.json_at("credited") == "1400.00" and statement.json_at("commission") == "90.00"
-    for at, (order, commission) in [("D", "10.00"), ("B", "30.00"), ("C", "50.00")] {
+    statement = bo.statement("2027-Q1")
+    expect statement.json_at("credited") == "70000.00"
+      and statement.json_at("commission") == "4500.00"
+    for at, (order, commission) in [("D", "500.00"), ("B", "1500.00"), ("C", "2500.00")] {
       expect statement.text_at("sales.{at}.order") == order
       expect statement.json_at("sales.{at}.commission") == commission
     }
 
-    expect ann.statement("2026-Q4").json_at("commission") == "850.00"
+    expect bo.statement("2026-Q4").json_at("commission") == "42500.00"
   })
 }
 
 test "finance sets a plan, which holds until the next one" {
   with_server(() => {
-    Company { admin, ann, fay, .. } = found_company()
+    Company { admin, ann, fay, .. } = found_company([])
     flat = `{"tiers":[{"from":0,"rate":0.2}]}`
     expect refusal(each(admin, ann).set_plan("2027-Q1", flat)) == "403 not_allowed"
     expect fay.set_plan("2027-Q1", flat).status() == 204
@@ -49,7 +50,7 @@ test "finance sets a plan, which holds until the next one" {
 
 test "a statement is for its owner, their managers, finance and the admin" {
   with_server(() => {
-    Company { admin, vic, mia, ann, bo, cy, fay } = found_company()
+    Company { admin, vic, mia, ann, bo, cy, fay, .. } = found_company([])
     path = "/people/{ann.id}/statements/2027-Q1"
     for reader in [ann, mia, vic, fay, admin] { expect reader.api.get(path).status() == 200 }
     for reader in [bo, cy] { expect reader.api.get(path).status() == 403 }

@@ -3,7 +3,7 @@ import server/two_worlds
 import ./api {
   Employee, assign, book, dispute_path, enroll, hire, log_in, refusal, sign_up, with_server,
 }
-import ./company { Company, found_company }
+import ./company { Company, contested, found_company }
 
 with scenarios
 
@@ -23,7 +23,7 @@ fn Company.is_shown_to(self, reader: Employee, path: Str) -> Bool {
 
 test "a judge or someone in finance loses sight of a dispute on leaving, but a claimant doesn't" {
   with_server(() => {
-    company = found_company()
+    company = found_company([contested("SO-1", "1000")])
     Company { admin, vic, mia, ann, bo, fay, .. } = company
     path = company.deadlock()
     _ = mia.rule(path, [(ann, "1000")])
@@ -42,7 +42,7 @@ test "a judge or someone in finance loses sight of a dispute on leaving, but a c
 
 test "an arbiter sees a dispute only when it's theirs to rule on" {
   with_server(() => {
-    company = found_company()
+    company = found_company([contested("SO-1", "1000")])
     art = hire(company.admin, "art", "arbiter")
     path = company.deadlock()
     expect not company.is_shown_to(art, path)
@@ -79,7 +79,7 @@ test "not even their manager can tell that an order is disputed, though they try
 
 test "someone who has left can't tell from a statement's refusal who is enrolled" {
   with_server(() => {
-    Company { admin, ann, cy, .. } = found_company()
+    Company { admin, ann, cy, .. } = found_company([])
     _ = enroll(admin, cy, "former")
     for id in [ann.id, sign_up("eve").id, "nobody"] {
       expect refusal(cy.api.get("/people/{id}/statements/2027-Q1")) == "403 not_allowed"

@@ -1,13 +1,13 @@
 import server/scenarios { day, wait }
 import ./api { dispute_path, hire, judges, refusal, shares_json, with_server }
-import ./company { Company, book_contested, found_company }
+import ./company { Company, contested, found_company }
 
 with scenarios
 
 test "a ruling moves no credit until the time to appeal has passed, and is then final" {
   with_server(() => {
-    company = found_company()
-    Company { admin, vic, mia, ann, bo, cy, fay } = company
+    company = found_company([contested("SO-1", "1000")])
+    Company { admin, vic, mia, ann, bo, cy, fay, .. } = company
     path = company.deadlock()
     for other in [ann, fay, admin] { expect other.rule(path, [(ann, "1000")]).status() == 403 }
     expect vic.rule(path, [(ann, "1000")]).status() == 404
@@ -33,7 +33,7 @@ test "a ruling moves no credit until the time to appeal has passed, and is then 
 
 test "each claimant can appeal once, each time to someone new" {
   with_server(() => {
-    company = found_company()
+    company = found_company([contested("SO-1", "1000")])
     Company { admin, vic, mia, ann, bo, .. } = company
     art = hire(admin, "art", "arbiter")
     path = company.deadlock()
@@ -57,7 +57,7 @@ test "each claimant can appeal once, each time to someone new" {
 
 test "a ruling that everyone accepts takes effect at once" {
   with_server(() => {
-    company = found_company()
+    company = found_company([contested("SO-1", "1000")])
     Company { mia, ann, bo, .. } = company
     path = company.deadlock()
     _ = mia.rule(path, [(ann, "1000")])
@@ -68,7 +68,7 @@ test "a ruling that everyone accepts takes effect at once" {
 
 test "an appeal is heard until the last second of its days" {
   with_server(() => {
-    company = found_company()
+    company = found_company([contested("SO-1", "1000")])
     Company { vic, mia, ann, bo, .. } = company
     path = company.deadlock()
 
@@ -85,7 +85,7 @@ test "an appeal is heard until the last second of its days" {
 
 test "a final ruling still binds after someone else's dispute over the order" {
   with_server(() => {
-    company = found_company()
+    company = found_company([contested("SO-1", "1000"), contested("SO-2", "1000")])
     Company { admin, mia, ann, bo, cy, .. } = company
     ruled = company.deadlock()
     _ = mia.rule(ruled, [(ann, "700"), (bo, "300")])
@@ -100,14 +100,13 @@ test "a final ruling still binds after someone else's dispute over the order" {
     expect cy.claim_order().status() == 201
 
     // It's only about that order.
-    book_contested(admin, "SO-2")
     expect ann.claim_order("SO-2").status() == 201
   })
 }
 
 test "a dispute shows who took each step, and on which proposal" {
   with_server(() => {
-    company = found_company()
+    company = found_company([contested("SO-1", "1000")])
     Company { mia, ann, bo, .. } = company
     path = company.deadlock()
     _ = mia.rule(path, [(ann, "1000")])

@@ -1,4 +1,4 @@
-import server/scenarios { anonymous, kill, start }
+import server/scenarios { anonymous }
 import ./api { enroll, hire, log_in, refusal, restart, sign_up, with_server }
 
 with scenarios
