@@ -191,8 +191,8 @@ pub fn entries(payout: Reply, person: Employee) -> List<Text> {
   })
 }
 
-// The disputes that one of a person's entries names.
+// The paths of the disputes that one of a person's entries names.
 pub fn named(payout: Reply, person: Employee, entry: Int = 0) -> List<Text> {
   path = "lines.{person.id}.quarters.{entry}.disputes"
-  List.filled_by(payout.int_at("{path}.size"), at => payout.text_at("{path}.{at}"))
+  List.filled_by(payout.int_at("{path}.size"), at => "/disputes/{payout.text_at("{path}.{at}")}")
 }

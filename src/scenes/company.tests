@@ -25,6 +25,17 @@ pub fn contested(id: Str, value: Str) -> Booking {
   Booking { id, value, lead: "2026-05-01", proposal: "2026-07-01", close: "2026-08-01" }
 }
 
+pub fn same_day(id: Str, value: Str, day: Str) -> Booking {
+  Booking { id, value, lead: day, proposal: day, close: day }
+}
+
+// Bo earns 3,500 and 3,000 on these in 2026-Q3, and 1,000 in 2026-Q4.
+pub const usual_orders: List<Booking> = [
+  contested("SO-1", "60000"),
+  same_day("SO-2", "30000", "2026-09-01"),
+  same_day("SO-3", "20000", "2026-11-01"),
+]
+
 // Starts a company that has the usual plan from 2026-Q1, these orders and no closed quarter. Ann
 // holds acme until Bo takes it on 2026-07-15.
 pub fn found_company(orders: [Booking]) -> Company {
@@ -45,6 +56,11 @@ pub fn found_company(orders: [Booking]) -> Company {
   Company { admin, vic, mia, ann, bo, cy, dee, fay }
 }
 
+pub fn Company.with_closed(take self, quarter: Str) -> Company {
+  expect @fay.close(quarter).status() == 204
+  self
+}
+
 // Has Ann claim the order, and returns the dispute's path.
 pub fn Company.open_dispute(self, order: Str = "SO-1") -> Text {
   dispute_path(@ann.claim_order(order))
@@ -57,6 +73,16 @@ pub fn Company.deadlock(self, order: Str = "SO-1") -> Text {
   _ = @ann.counter(path, [(@ann, value)])
   expect @bo.escalate(path).text_at("status") == "escalated"
   path
+}
+
+// Has Ann and Bo accept the policy's split of an order in a closed quarter.
+pub fn Company.agree(self, dispute: Str) {
+  _ = @ann.accept(dispute, 1)
+  expect @bo.accept(dispute, 1).text_at("status") == "awaiting_finance"
+}
+
+pub fn Company.review(self, dispute: Str, approve: Bool) {
+  expect @fay.review(dispute, approve).status() == 200
 }
 
 // The shares that an order is credited with now, in the form that `shares_json` gives.

@@ -1,9 +1,9 @@
 import time
 import server/scenarios { wait }
-import ./acme { Team, open_team }
 import ./api {
   assign, book, dates_json, refusal, restart, sales, shares_json, sign_up, with_server,
 }
+import ./company { Company, found_company, usual_orders }
 
 with scenarios
 
@@ -11,7 +11,7 @@ const september = "2026-09-01"
 
 test "a new closing day moves a sale on its statement, and is listed once" {
   with_server(() => {
-    Team { admin, bo, .. } = open_team()
+    Company { admin, bo, .. } = found_company(usual_orders)
     wait(1m)
     sent_at = Clock.now().ms()  // Saved times are in whole milliseconds.
     reply = admin.move_order("SO-2", "2026-07-20")
@@ -35,7 +35,7 @@ test "a new closing day moves a sale on its statement, and is listed once" {
 
 test "a sale moves to another quarter and back, and both corrections outlast a restart" {
   with_server(() => {
-    Team { admin, bo, .. } = open_team()
+    Company { admin, bo, .. } = found_company(usual_orders)
     _ = admin.correct("SO-2", september, september, "2026-10-01")
     expect sales(bo, "2026-Q3") == ["SO-1 3500"]
     expect sales(bo, "2026-Q4") == ["SO-2 1500", "SO-3 1000"]
@@ -54,7 +54,7 @@ test "a sale moves to another quarter and back, and both corrections outlast a r
 
 test "only the admin corrects an order, whatever is sent" {
   with_server(() => {
-    Team { admin, bo, fay, .. } = open_team()
+    Company { admin, bo, fay, .. } = found_company(usual_orders)
     for other in [bo, fay, sign_up("eve")] {
       for day in ["2026-07-20", september, "someday"] {
         for order in ["SO-2", "SO-9"] { expect other.move_order(order, day).status() == 403 }
@@ -68,7 +68,7 @@ test "only the admin corrects an order, whatever is sent" {
 
 test "a bad correction is refused, and changes nothing" {
   with_server(() => {
-    Team { admin, ann, .. } = open_team()
+    Company { admin, ann, .. } = found_company(usual_orders)
     before = admin.api.get("/orders/SO-2").body
     expect admin.correct("SO-2", "2026-09-02", september, september).status() == 400
     no_close = `{"lead":"2026-09-01","proposal":"2026-09-01"}`

@@ -1,14 +1,14 @@
 // Corrections of dates that touch a closed quarter.
 import tasks
 import server/scenarios
-import ./acme { Team, open_team, open_team_with, same_day, team_with, usual_team }
 import ./api { assign, balance, refusal, sales, with_server }
+import ./company { Company, found_company, same_day, usual_orders }
 
 with scenarios
 
 test "no correction takes a share into or out of a closed quarter, paid or not" {
   with_server(() => {
-    Team { admin, bo, fay, .. } = usual_team()
+    Company { admin, bo, fay, .. } = found_company(usual_orders).with_closed("2026-Q3")
     if each(false, true) { _ = fay.pay("2026-Q3") }
     before = admin.api.get("/accounts/acme/orders").body
     for (order, day) in [("SO-2", "2026-10-01"), ("SO-2", "2026-06-30"), ("SO-3", "2026-09-30")] {
@@ -23,7 +23,7 @@ test "no correction takes a share into or out of a closed quarter, paid or not" 
 
 test "a closed quarter's order can be corrected within it, which changes no pay" {
   with_server(() => {
-    Team { admin, bo, fay, .. } = usual_team()
+    Company { admin, bo, fay, .. } = found_company(usual_orders).with_closed("2026-Q3")
     expect balance(fay.pay("2026-Q3"), bo) == "owed_before 0, pay 6500, owes 0"
     expect admin.move_order("SO-2", "2026-09-01").json_at("corrections") == "[]"
     expect admin.correct("SO-2", "2026-01-01", "2026-02-01", "2026-09-01").status() == 200
@@ -35,7 +35,7 @@ test "a closed quarter's order can be corrected within it, which changes no pay"
 
 test "a correction that would change a closed quarter's commission by rounding is refused" {
   with_server(() => {
-    Team { admin, bo, fay, .. } = open_team_with([
+    Company { admin, bo, fay, .. } = found_company([
       same_day("SO-1", "50000", "2026-08-01"),
       same_day("SO-2", "100.05", "2026-09-01"),
     ])
@@ -58,14 +58,15 @@ test "a correction that would change a closed quarter's commission by rounding i
 
 test "an order of no value has no share to move, so it can leave a closed quarter and come back" {
   with_server(() => {
-    Team { admin, .. } = team_with([same_day("SO-1", "0", "2026-09-01")])
+    Company { admin, .. } =
+      found_company([same_day("SO-1", "0", "2026-09-01")]).with_closed("2026-Q3")
     for day in ["2026-10-01", "2026-09-30"] { expect admin.move_order("SO-1", day).status() == 200 }
   })
 }
 
 test "a missing holder or plan is reported before a closed quarter" {
   with_server(() => {
-    Team { admin, ann, .. } = usual_team()
+    Company { admin, ann, .. } = found_company(usual_orders).with_closed("2026-Q3")
     expect refusal(admin.move_order("SO-2", "2025-12-01")) == "409 not_held"
     _ = assign(admin, "/accounts/acme", "2025-01-01", "owner", ann.id)
     expect refusal(admin.move_order("SO-2", "2025-12-01")) == "409 no_plan"
@@ -74,7 +75,7 @@ test "a missing holder or plan is reported before a closed quarter" {
 
 test "a correction that races a closing never moves a sale after it" {
   with_server(() => {
-    Team { admin, bo, fay, .. } = open_team()
+    Company { admin, bo, fay, .. } = found_company(usual_orders)
     (order, day) = each(("SO-2", "2026-10-01"), ("SO-3", "2026-09-30"))
     seen = simulate(only: [], () => tasks.map_index(2, at => {
       _ = if at == 0 { fay.close("2026-Q3") } else { admin.move_order(order, day) }

@@ -1,8 +1,8 @@
 // What a correction of dates does to claims and disputes.
 import tasks
 import server/scenarios { Reply }
-import ./acme { Team, open_team }
 import ./api { Employee, refusal, sales, shares_json, with_server }
+import ./company { Company, found_company, usual_orders }
 
 with scenarios
 
@@ -21,18 +21,18 @@ fn effect_on(person: Employee, dispute: Reply) -> List<Text> {
 
 test "a new lead lets in whoever held the account then" {
   with_server(() => {
-    team = open_team()
-    Team { admin, ann, bo, .. } = team
+    company = found_company(usual_orders)
+    Company { admin, ann, bo, .. } = company
     expect refusal(ann.claim_order("SO-2")) == "403 no_part"
     _ = admin.correct("SO-2", "2026-07-01", september, september)
-    expect ann.api.get("/disputes/{team.dispute("SO-2")}").json_at("proposals.0.shares")
+    expect ann.api.get(company.open_dispute("SO-2")).json_at("proposals.0.shares")
       == shares_json([(ann, "7500.00"), (bo, "22500.00")])
   })
 }
 
 test "new dates shut out someone who held the account only on the old ones" {
   with_server(() => {
-    Team { admin, ann, .. } = open_team()
+    Company { admin, ann, .. } = found_company(usual_orders)
     _ = admin.move_order("SO-1", "2026-08-01")
     expect refusal(ann.claim_order()) == "403 no_part"
   })
@@ -40,21 +40,21 @@ test "new dates shut out someone who held the account only on the old ones" {
 
 test "whoever held the account on a new closing day gets no share, but can claim" {
   with_server(() => {
-    team = open_team()
-    Team { admin, ann, bo, .. } = team
+    company = found_company(usual_orders)
+    Company { admin, ann, bo, .. } = company
     expect admin.move_order("SO-2", "2026-07-01").json_at("shares")
       == shares_json([(bo, "30000.00")])
     expect sales(ann, "2026-Q3").is_empty()
-    expect ann.api.get("/disputes/{team.dispute("SO-2")}").json_at("proposals.0.shares")
+    expect ann.api.get(company.open_dispute("SO-2")).json_at("proposals.0.shares")
       == shares_json([(ann, "30000.00")])
   })
 }
 
 test "an open dispute keeps its terms, while its effects and its outcome go by the new dates" {
   with_server(() => {
-    team = open_team()
-    Team { admin, ann, bo, .. } = team
-    path = "/disputes/{team.dispute()}"
+    company = found_company(usual_orders)
+    Company { admin, ann, bo, .. } = company
+    path = company.open_dispute()
     before = bo.api.get(path)
     expect effect_on(bo, before) == ["this_order -2000.00", "SO-2 -1000.00"]
 
@@ -75,9 +75,9 @@ test "an open dispute keeps its terms, while its effects and its outcome go by t
 
 test "a settled order's shares move together, and its dispute keeps its effects" {
   with_server(() => {
-    team = open_team()
-    Team { admin, ann, bo, .. } = team
-    path = "/disputes/{team.dispute()}"
+    company = found_company(usual_orders)
+    Company { admin, ann, bo, .. } = company
+    path = company.open_dispute()
     for claimant in [ann, bo] { _ = claimant.accept(path, 1) }
     reply = admin.correct("SO-1", "2026-05-01", "2026-07-01", "2026-12-01")
     expect reply.json_at("shares") == shares_json([(ann, "30000.00"), (bo, "30000.00")])
@@ -92,20 +92,20 @@ test "a settled order's shares move together, and its dispute keeps its effects"
 
 test "a dispute can't be moved out of finance's reach" {
   with_server(() => {
-    team = open_team()
-    id = team.dispute()
-    _ = team.fay.close("2026-Q3")
-    expect refusal(team.admin.move_order("SO-1", "2026-12-01")) == "409 quarter_closed"
-    team.agree(id)
-    expect refusal(team.admin.move_order("SO-1", "2026-12-01")) == "409 quarter_closed"
+    company = found_company(usual_orders)
+    path = company.open_dispute()
+    _ = company.fay.close("2026-Q3")
+    expect refusal(company.admin.move_order("SO-1", "2026-12-01")) == "409 quarter_closed"
+    company.agree(path)
+    expect refusal(company.admin.move_order("SO-1", "2026-12-01")) == "409 quarter_closed"
   })
 }
 
 test "corrections that race each other and a settlement lose nothing" {
   with_server(() => {
-    team = open_team()
-    Team { admin, ann, bo, .. } = team
-    path = "/disputes/{team.dispute()}"
+    company = found_company(usual_orders)
+    Company { admin, ann, bo, .. } = company
+    path = company.open_dispute()
     _ = ann.accept(path, 1)
     days: List<Text> = ["2026-10-01", "2026-12-01"]
     _ = simulate(only: [], () => tasks.map_index(3, at => {

@@ -1,5 +1,4 @@
 import server/scenarios { day, wait }
-import ./acme { Team, team_with }
 import ./api { assign, book, refusal, restart, with_server }
 import ./company { Company, contested, found_company }
 
@@ -60,14 +59,15 @@ test "a split can be previewed, and an earlier proposal still shows its effects"
 
 test "two settled disputes keep the effects that each had, which add up to what they cost" {
   with_server(() => {
-    team = team_with([contested("G", "40000"), contested("H", "40000")])
-    Team { bo, .. } = team
-    (g, h) = (team.dispute("G"), team.dispute("H"))
-    for id in [g, h] { team.agree(id) }
-    for id in [g, h] { team.review(id, true) }
+    company =
+      found_company([contested("G", "40000"), contested("H", "40000")]).with_closed("2026-Q3")
+    Company { bo, .. } = company
+    (g, h) = (company.open_dispute("G"), company.open_dispute("H"))
+    for path in [g, h] { company.agree(path) }
+    for path in [g, h] { company.review(path, true) }
     if each(false, true) { restart() }
-    for (id, total) in [(g, "-2000.00"), (h, "-1500.00")] {
-      for path in ["/disputes/{id}", "/disputes/{id}/proposals/1"] {
+    for (dispute, total) in [(g, "-2000.00"), (h, "-1500.00")] {
+      for path in [dispute, "{dispute}/proposals/1"] {
         expect bo.api.get(path).json_at("effects.{bo.id}.total") == total
       }
     }
@@ -76,24 +76,25 @@ test "two settled disputes keep the effects that each had, which add up to what 
 
 test "only a settled outcome keeps its effects, and not a preview, another proposal or a rejection" {
   with_server(() => {
-    team = team_with([contested("G", "40000"), contested("H", "40000")])
-    Team { ann, bo, .. } = team
-    (g, h) = (team.dispute("G"), team.dispute("H"))
+    company =
+      found_company([contested("G", "40000"), contested("H", "40000")]).with_closed("2026-Q3")
+    Company { ann, bo, .. } = company
+    (g, h) = (company.open_dispute("G"), company.open_dispute("H"))
     halves = [(ann, "20000"), (bo, "20000")]
-    _ = ann.counter("/disputes/{g}", halves)
-    _ = bo.accept("/disputes/{g}", 2)
+    _ = ann.counter(g, halves)
+    _ = bo.accept(g, 2)
     is_approved = each(true, false)
-    team.review(g, is_approved)
-    team.agree(h)
-    team.review(h, true)
+    company.review(g, is_approved)
+    company.agree(h)
+    company.review(h, true)
 
     total = "effects.{bo.id}.total"
-    for path in ["/disputes/{g}", "/disputes/{g}/proposals/2"] {
+    for path in [g, "{g}/proposals/2"] {
       expect bo.api.get(path).json_at(total) == if is_approved { "-2000.00" } else { "-1500.00" }
     }
 
-    expect bo.api.get("/disputes/{g}/proposals/1").json_at(total) == "-1500.00"
-    expect bo.preview("/disputes/{g}", halves).json_at(total) == "-1500.00"
+    expect bo.api.get("{g}/proposals/1").json_at(total) == "-1500.00"
+    expect bo.preview(g, halves).json_at(total) == "-1500.00"
   })
 }
 

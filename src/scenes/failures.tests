@@ -1,7 +1,6 @@
 import server/scenarios { power_loss, start }
-import ./acme { Team, open_team, usual_team }
 import ./api { Employee, balance, sales, shares_json, with_server }
-import ./company { Company, contested, found_company }
+import ./company { Company, contested, found_company, usual_orders }
 
 // This runs many times, with a crash, a power loss, a full disk or a failed sync at each write.
 test "whatever fails, a dispute is settled just when its credit has moved" with scenarios {
@@ -31,7 +30,7 @@ test "whatever fails, a dispute is settled just when its credit has moved" with 
 test "whatever fails, a payout is saved whole or not at all, and a retry pays once" with scenarios {
   set_time_limit(5m)
   with_server(() => {
-    Team { bo, fay, .. } = usual_team()
+    Company { bo, fay, .. } = found_company(usual_orders).with_closed("2026-Q3")
     retrying = Employee { ..fay, api: fay.api.with_header("idempotency-key", "k") }
     reply = simulate(() => retrying.pay("2026-Q3"))
 
@@ -51,7 +50,7 @@ test "whatever fails, a sale is on one statement, and moves just when that's lis
     with scenarios {
   set_time_limit(5m)
   with_server(() => {
-    Team { admin, bo, .. } = open_team()
+    Company { admin, bo, .. } = found_company(usual_orders)
     reply = simulate(() => admin.move_order("SO-2", "2026-10-01"))
 
     is_listed = bo.api.get("/orders/SO-2").int_at("corrections.size") == 1

@@ -1,8 +1,8 @@
 // Someone who has left gets a new order only if the admin says so.
 import server/scenarios { Reply }
 import /src/people { Role }
-import ./acme { Team, open_team, usual_team }
 import ./api { Employee, assign, book, enroll, order_json, refusal, shares_json, with_server }
+import ./company { Company, found_company, usual_orders }
 
 with scenarios
 
@@ -15,7 +15,7 @@ fn book_with(admin: Employee, id: Str, account: Str, value: Str, day: Str, flag:
 
 test "an order isn't booked to a holder who has left, unless the body asks for that" {
   with_server(() => {
-    Team { admin, ann, bo, .. } = open_team()
+    Company { admin, ann, bo, .. } = found_company(usual_orders)
     _ = enroll(admin, bo, "former")
     expect refusal(book(admin, "SO-4", "acme", "100000", "2026-12-01")) == "409 holder_left"
     expect admin.api.get("/orders/SO-4").status() == 404
@@ -36,7 +36,7 @@ test "an order isn't booked to a holder who has left, unless the body asks for t
 
 test "the other refusals come first, and `credit_former` lifts none of them" {
   with_server(() => {
-    Team { admin, fay, bo, .. } = open_team()
+    Company { admin, fay, bo, .. } = found_company(usual_orders)
     _ = assign(admin, "/accounts/acme", "2025-01-01", "owner", bo.id)
     _ = enroll(admin, bo, "former")
     flag = each("false", "true")
@@ -54,7 +54,7 @@ test "the other refusals come first, and `credit_former` lifts none of them" {
 
 test "an order's dates can still be corrected to a day whose holder has left" {
   with_server(() => {
-    Team { admin, bo, .. } = usual_team()
+    Company { admin, bo, .. } = found_company(usual_orders).with_closed("2026-Q3")
     _ = enroll(admin, bo, "former")
     expect admin.move_order("SO-3", "2026-12-01").status() == 200
   })
@@ -71,7 +71,7 @@ test "however an account is held, a leaver is credited just when the admin asks"
   is_worthless: Bool,
 ) {
   with_server(() => {
-    Team { admin, ann, dee, .. } = open_team()
+    Company { admin, ann, dee, .. } = found_company(usual_orders)
     _ = assign(admin, "/territories/west", "2026-01-01", "owner", dee.id)
     _ = assign(admin, "/accounts/west", "2026-01-01", "territory", "west")
     target = if way is :owner { dee.id } else { "west" }

@@ -3,9 +3,8 @@ import json
 import server/scenarios {
   close, day, kill, listen_at, power_loss, run_command, send_sigterm, start, wait,
 }
-import ./acme { Team, open_team, open_team_with }
 import ./api { Employee, judges, refusal, restart, shares_json, with_server }
-import ./company { contested }
+import ./company { Company, contested, found_company, usual_orders }
 
 with scenarios
 
@@ -16,24 +15,24 @@ fn outage(time: Duration) {
 }
 
 // Has Mia rule all of SO-1 to Ann after the deadlock, and returns the dispute's path.
-fn Team.rule_for_ann(self) -> Text {
+fn Company.rule_for_ann(self) -> Text {
   path = @deadlock()
   expect @mia.rule(path, [(@ann, "60000")]).text_at("status") == "ruled"
   path
 }
 
-fn Team.is_all_credited_to(self, person: Employee) -> Bool {
-  @admin.api.get("/orders/SO-1").json_at("shares") == shares_json([(person, "60000.00")])
+fn Company.is_all_credited_to(self, person: Employee) -> Bool {
+  @credit() == shares_json([(person, "60000.00")])
 }
 
 test "days to appeal that ran out in an outage begin again, once" {
   with_server(() => {
-    team = open_team()
-    Team { ann, bo, .. } = team
-    (vic, path) = (team.hire_vic(), team.rule_for_ann())
+    company = found_company(usual_orders)
+    Company { vic, ann, bo, .. } = company
+    path = company.rule_for_ann()
     outage(8 * day)
     back = bo.api.get(path)
-    expect back.text_at("status") == "ruled" and team.is_all_credited_to(bo)
+    expect back.text_at("status") == "ruled" and company.is_all_credited_to(bo)
     expect back.is_time_near("deadline", 7 * day)
 
     wait(day)
@@ -45,33 +44,33 @@ test "days to appeal that ran out in an outage begin again, once" {
       expect judges(bo.appeal(path, 3)) == [vic.id]
     } else {
       wait(6 * day - 1m)
-      expect team.is_all_credited_to(bo)
+      expect company.is_all_credited_to(bo)
       wait(2m)
-      expect bo.api.get(path).text_at("status") == "settled" and team.is_all_credited_to(ann)
+      expect bo.api.get(path).text_at("status") == "settled" and company.is_all_credited_to(ann)
     }
   })
 }
 
 test "an outage that ends before the deadline leaves it as it is" {
   with_server(() => {
-    team = open_team()
-    Team { ann, bo, .. } = team
-    path = team.rule_for_ann()
+    company = found_company(usual_orders)
+    Company { ann, bo, .. } = company
+    path = company.rule_for_ann()
     wait(day)
     outage(2 * day)
     expect bo.api.get(path).is_time_near("deadline", 4 * day)
     wait(4 * day - 1m)
-    expect team.is_all_credited_to(bo)
+    expect company.is_all_credited_to(bo)
     wait(2m)
-    expect team.is_all_credited_to(ann)
+    expect company.is_all_credited_to(ann)
   })
 }
 
 test "acceptances and used appeals stand, and the next ruling has days of its own" {
   with_server(() => {
-    team = open_team()
-    Team { ann, bo, .. } = team
-    (vic, path) = (team.hire_vic(), team.rule_for_ann())
+    company = found_company(usual_orders)
+    Company { vic, ann, bo, .. } = company
+    path = company.rule_for_ann()
     _ = ann.accept(path, 3)
     outage(8 * day)
     expect refusal(ann.appeal(path, 3)) == "409 no_appeal_left"
@@ -88,20 +87,20 @@ test "acceptances and used appeals stand, and the next ruling has days of its ow
 test "whatever fails in the start after an outage, the appeal is heard" {
   set_time_limit(5m)
   with_server(() => {
-    team = open_team()
-    path = team.rule_for_ann()
+    company = found_company(usual_orders)
+    path = company.rule_for_ann()
     kill()
     wait(8 * day)
     simulate(() => start([]))
     restart()
-    expect team.bo.appeal(path, 3).status() == 200
+    expect company.bo.appeal(path, 3).status() == 200
   })
 }
 
 test "a start that can't have its port begins nobody's days" {
   with_server(() => {
-    team = open_team()
-    path = team.rule_for_ann()
+    company = found_company(usual_orders)
+    path = company.rule_for_ann()
     kill()
     wait(8 * day)
     listen_at("squatter", scenarios.port)
@@ -109,7 +108,7 @@ test "a start that can't have its port begins nobody's days" {
     close("squatter")
     wait(6 * day)
     start([])
-    expect team.bo.api.get(path).is_time_near("deadline", 7 * day)
+    expect company.bo.api.get(path).is_time_near("deadline", 7 * day)
   })
 }
 
@@ -123,13 +122,13 @@ test "a ruling takes effect just when its deadline passes while the service is u
 ) {
   set_time_limit(5m)
   with_server(() => {
-    team = open_team_with([contested("SO-1", "60000"), contested("SO-2", "60000")])
-    Team { admin, bo, .. } = team
+    company = found_company([contested("SO-1", "60000"), contested("SO-2", "60000")])
+    Company { admin, bo, .. } = company
     expect admin.set_policy([25, 25, 50], negotiation_days: 14, appeal_days: 3).status() == 204
-    paths = ["SO-1", "SO-2"].map(order => team.deadlock(order))
+    paths = ["SO-1", "SO-2"].map(order => company.deadlock(order))
     expect admin.set_policy([25, 25, 50], negotiation_days: 14, appeal_days: 1).status() == 204
     for path in paths {
-      _ = team.mia.rule(path, [(team.ann, "60000")])
+      _ = company.mia.rule(path, [(company.ann, "60000")])
       wait(day)
     }
 

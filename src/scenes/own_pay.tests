@@ -1,8 +1,8 @@
 // Nobody in finance sets, closes or pays their own commission.
 import tasks
 import server/scenarios
-import ./acme { Team, open_team, usual_team }
 import ./api { assign, balance, book, enroll, hire, refusal, with_server }
+import ./company { Company, found_company, usual_orders, usual_plan }
 
 with scenarios
 
@@ -10,7 +10,7 @@ const everything = `{"tiers":[{"from":0,"rate":1}]}`
 
 test "someone who moves to finance needs a colleague for the quarters of their own sales" {
   with_server(() => {
-    Team { admin, bo, fay, .. } = open_team()
+    Company { admin, bo, fay, .. } = found_company(usual_orders)
     _ = enroll(admin, bo, "finance")
     for quarter in ["2026-Q2", "2026-Q3", "2026-Q4"] {
       expect refusal(bo.set_plan(quarter, everything)) == "403 own_pay"
@@ -34,7 +34,7 @@ test "someone who moves to finance needs a colleague for the quarters of their o
 
 test "a plan that was set before its author had a share stands, but they can't close under it" {
   with_server(() => {
-    Team { admin, bo, fay, .. } = open_team()
+    Company { admin, bo, fay, .. } = found_company(usual_orders)
     gus = hire(admin, "gus", "finance")
     expect fay.set_plan("2026-Q4", everything).status() == 204
     _ = assign(admin, "/accounts/globex", "2026-01-01", "owner", fay.id)
@@ -42,8 +42,7 @@ test "a plan that was set before its author had a share stands, but they can't c
     expect refusal(fay.close("2026-Q4")) == "403 own_pay"
     expect bo.statement("2026-Q4").json_at("commission") == "20000.00"
 
-    usual = `{"tiers":[{"from":0,"rate":0.05},{"from":50000,"rate":0.10}]}`
-    expect gus.set_plan("2026-Q4", usual).status() == 204
+    expect gus.set_plan("2026-Q4", usual_plan).status() == 204
     expect gus.close("2026-Q4").status() == 204
     payout = gus.pay("2026-Q4")
     expect balance(payout, fay) == "owed_before 0, pay 500, owes 0"
@@ -53,7 +52,7 @@ test "a plan that was set before its author had a share stands, but they can't c
 
 test "the other refusals come first, and closing a closed quarter is still no error" {
   with_server(() => {
-    Team { admin, bo, fay, .. } = usual_team()
+    Company { admin, bo, fay, .. } = found_company(usual_orders).with_closed("2026-Q3")
     expect refusal(bo.close("2026-Q4")) == "403 not_allowed"
     _ = enroll(admin, bo, "finance")
     expect bo.set_plan("2026-Q4", `{"tiers":[]}`).status() == 400
@@ -70,16 +69,16 @@ test "the other refusals come first, and closing a closed quarter is still no er
 
 test "a line that only has a hold or a debt is a line too" {
   with_server(() => {
-    team = usual_team()
-    Team { admin, bo, fay, .. } = team
+    company = found_company(usual_orders).with_closed("2026-Q3")
+    Company { admin, bo, fay, .. } = company
     _ = enroll(admin, bo, "finance")
     if each(false, true) {
-      _ = team.dispute()
+      _ = company.open_dispute()
     } else {
       _ = fay.pay("2026-Q3")
-      id = team.dispute()
-      team.agree(id)
-      team.review(id, true)
+      path = company.open_dispute()
+      company.agree(path)
+      company.review(path, true)
     }
 
     _ = fay.pay("2026-Q3")
@@ -90,7 +89,7 @@ test "a line that only has a hold or a debt is a line too" {
 
 test "a closing that races its maker's first order never takes that order in" {
   with_server(() => {
-    Team { admin, fay, .. } = open_team()
+    Company { admin, fay, .. } = found_company(usual_orders)
     _ = assign(admin, "/accounts/globex", "2026-01-01", "owner", fay.id)
     replies = simulate(only: [], () => tasks.map_index(2, i => {
       if i == 0 { book(admin, "SO-4", "globex", "10", "2026-09-15") } else { fay.close("2026-Q3") }

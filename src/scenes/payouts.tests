@@ -1,15 +1,15 @@
 import tasks
 import server/scenarios { Reply }
-import ./acme { Team, usual_team }
 import ./api {
   Employee, balance, enroll, entries, hire, named, refusal, restart, sign_up, with_server,
 }
+import ./company { Company, found_company, usual_orders }
 
 with scenarios
 
 test "a payout pays a closed quarter once, as its preview showed" {
   with_server(() => {
-    Team { bo, fay, .. } = usual_team()
+    Company { bo, fay, .. } = found_company(usual_orders).with_closed("2026-Q3")
     preview = fay.preview_payout("2026-Q3")
     expect preview.status() == 200 and preview.json_at("total") == "6500.00"
     expect preview.text_at("through") == "2026-Q3"
@@ -34,7 +34,7 @@ test "a payout pays a closed quarter once, as its preview showed" {
 
 test "only finance makes or previews a payout, for a closed quarter that's not before the last" {
   with_server(() => {
-    Team { admin, mia, bo, fay, .. } = usual_team()
+    Company { admin, mia, bo, fay, .. } = found_company(usual_orders).with_closed("2026-Q3")
     _ = fay.pay("2026-Q3")
     path = each("/payouts", "/payouts/preview")
     expect refusal(fay.post_payout(path, "2026-Q4")) == "409 quarter_open"
@@ -50,7 +50,7 @@ test "only finance makes or previews a payout, for a closed quarter that's not b
 
 test "the first payout covers every quarter up to its own, and no later one" {
   with_server(() => {
-    Team { bo, fay, .. } = usual_team()
+    Company { bo, fay, .. } = found_company(usual_orders).with_closed("2026-Q3")
     _ = fay.close("2026-Q4")
     expect fay.pay("2025-Q4").json_at("lines") == "\{}"  // There was no plan yet.
     expect fay.preview_payout("2026-Q3").json_at("total") == "6500.00"
@@ -63,7 +63,7 @@ test "the first payout covers every quarter up to its own, and no later one" {
 
 test "a repeated payout gets its first reply, but only while its maker is in finance" {
   with_server(() => {
-    Team { admin, fay, .. } = usual_team()
+    Company { admin, fay, .. } = found_company(usual_orders).with_closed("2026-Q3")
     retrying = Employee { ..fay, api: fay.api.with_header("idempotency-key", "k") }
     first = retrying.pay("2026-Q3")
     expect retrying.pay("2026-Q3").body == first.body
@@ -74,7 +74,7 @@ test "a repeated payout gets its first reply, but only while its maker is in fin
 
 test "two payouts at once pay nobody twice" {
   with_server(() => {
-    Team { admin, bo, fay, .. } = usual_team()
+    Company { admin, bo, fay, .. } = found_company(usual_orders).with_closed("2026-Q3")
     payers = [fay, hire(admin, "flo", "finance")]
     replies = simulate(only: [], () => tasks.map_index(2, at => payers[at].pay("2026-Q3")))
     in_order = replies.sorted_by(reply => reply.int_at("number"))
@@ -85,13 +85,13 @@ test "two payouts at once pay nobody twice" {
 }
 
 // Bo is paid for SO-1 and then loses half of it, and leaves in debt. Returns the five payouts.
-fn overpay_bo(team: Team) -> List<Reply> {
-  Team { admin, bo, fay, .. } = team
+fn overpay_bo(company: Company) -> List<Reply> {
+  Company { admin, bo, fay, .. } = company
   first = fay.pay("2026-Q3")
-  id = team.dispute()
-  team.agree(id)
+  path = company.open_dispute()
+  company.agree(path)
   second = fay.pay("2026-Q3")
-  team.review(id, true)
+  company.review(path, true)
   third = fay.pay("2026-Q3")
   _ = enroll(admin, bo, "former")
   _ = fay.close("2026-Q4")
@@ -100,9 +100,9 @@ fn overpay_bo(team: Team) -> List<Reply> {
 
 test "what was overpaid is recovered from later pay, even after leaving, and no payout changes" {
   with_server(() => {
-    team = usual_team()
-    Team { admin, ann, bo, fay, .. } = team
-    payouts = overpay_bo(team)
+    company = found_company(usual_orders).with_closed("2026-Q3")
+    Company { admin, ann, bo, fay, .. } = company
+    payouts = overpay_bo(company)
     [_, second, third, fourth, fifth] = payouts else panic("there are five")
     expect second.json_at("lines") == "\{}"
 
@@ -110,8 +110,8 @@ test "what was overpaid is recovered from later pay, even after leaving, and no 
     expect balance(third, ann) == "owed_before 0, pay 1500, owes 0"
     expect entries(third, bo) == ["2026-Q3: earned 3500, earlier 6500, held 0, amount -3000"]
     expect balance(third, bo) == "owed_before 0, pay 0, owes 3000"
-    id = fay.api.get("/disputes").text_at("items.0.id")
-    expect named(third, ann) == [id] and named(third, bo) == [id]
+    path = "/disputes/{fay.api.get("/disputes").text_at("items.0.id")}"
+    expect named(third, ann) == [path] and named(third, bo) == [path]
 
     expect not fourth.contains(ann.id)
     expect entries(fourth, bo) == ["2026-Q4: earned 1000, earlier 0, held 0, amount 1000"]
@@ -141,9 +141,9 @@ fn numbers_in(reader: Employee, path: Str) -> List<Int> {
 
 test "finance and the admin read payouts, and a person reads their own lines, newest first" {
   with_server(() => {
-    team = usual_team()
-    Team { admin, ann, bo, dee, fay, .. } = team
-    fifth = overpay_bo(team)[4]
+    company = found_company(usual_orders).with_closed("2026-Q3")
+    Company { admin, ann, bo, dee, fay, .. } = company
+    fifth = overpay_bo(company)[4]
     for reader in [fay, admin] {
       expect numbers_in(reader, "/payouts") == [5, 4, 3, 2, 1]
       expect reader.api.get("/payouts").json_at("items.0") == "{fifth.body.cut_text(`,"lines"`).0}}"
@@ -168,9 +168,9 @@ test "finance and the admin read payouts, and a person reads their own lines, ne
 
 test "anyone else gets 403, even a manager, and whether or not the payout or the person exists" {
   with_server(() => {
-    team = usual_team()
-    Team { admin, mia, ann, bo, fay, .. } = team
-    _ = overpay_bo(team)
+    company = found_company(usual_orders).with_closed("2026-Q3")
+    Company { admin, mia, ann, bo, fay, .. } = company
+    _ = overpay_bo(company)
     _ = enroll(admin, fay, "former")
     for reader in [mia, ann, bo, fay, sign_up("eve")] {
       for path in [

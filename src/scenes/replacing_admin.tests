@@ -4,8 +4,8 @@ import server/saved_state
 import server/scenarios { Reply, anonymous, power_loss, start }
 import /src/main as service
 import /src/state { admin_role, database }
-import ./acme { Team, open_team }
 import ./api { Employee, enroll, hire, log_in, refusal, with_server }
+import ./company { Company, found_company, usual_orders }
 
 with scenarios
 
@@ -19,7 +19,7 @@ fn try_login(name: Str) -> Reply {
 
 test "a new admin shuts out the old one, whose name doesn't bring them back" {
   with_server(() => {
-    Team { admin, ann, bo, .. } = open_team()
+    Company { admin, ann, bo, .. } = found_company(usual_orders)
     start_as("ada")
     ada = log_in("ada")
     for name in ["ada", "admin", "bo"] {

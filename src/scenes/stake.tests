@@ -1,15 +1,15 @@
 // Nobody rules on an order that they could claim.
 import server/scenarios { day, wait }
-import ./acme { Team, open_team }
 import ./api { assign, enroll, hire, judges, shares_json, with_server }
+import ./company { Company, found_company, usual_orders }
 
 with scenarios
 
 test "a manager whom corrections give a part in the sale is passed over" {
   with_server(() => {
-    team = open_team()
-    Team { admin, mia, ann, bo, .. } = team
-    (vic, path) = (team.hire_vic(), team.deadlock())
+    company = found_company(usual_orders)
+    Company { admin, vic, mia, ann, bo, .. } = company
+    path = company.deadlock()
     _ = assign(admin, "/accounts/acme", "2026-08-10", "owner", mia.id)
     expect judges(ann.api.get(path)) == [mia.id]
 
@@ -24,11 +24,10 @@ test "a manager whom corrections give a part in the sale is passed over" {
 
 test "managers and arbiters who are admitted to the order are passed over" {
   with_server(() => {
-    team = open_team()
-    Team { admin, mia, ann, .. } = team
-    (cy, dee) = (hire(admin, "cy", "arbiter"), team.dee)
-    _ = enroll(admin, dee, "arbiter")
-    (vic, path) = (team.hire_vic(), team.deadlock())
+    company = found_company(usual_orders)
+    Company { admin, vic, mia, ann, cy, dee, .. } = company
+    for person in [cy, dee] { _ = enroll(admin, person, "arbiter") }
+    path = company.deadlock()
     _ = admin.admit(mia)
     expect judges(ann.api.get(path)) == [vic.id]
     _ = admin.admit(vic)
@@ -40,9 +39,9 @@ test "managers and arbiters who are admitted to the order are passed over" {
 
 test "an appeal passes over whoever held the account at any stage, and over nobody below them" {
   with_server(() => {
-    team = open_team()
-    Team { admin, mia, ann, bo, .. } = team
-    (vic, art, path) = (team.hire_vic(), hire(admin, "art", "arbiter"), team.deadlock())
+    company = found_company(usual_orders)
+    Company { admin, vic, mia, ann, bo, .. } = company
+    (art, path) = (hire(admin, "art", "arbiter"), company.deadlock())
     _ = assign(admin, "/territories/west", "2026-01-01", "owner", vic.id)
     stage = each("2026-05-01", "2026-07-01", "2026-08-01")
     _ = assign(admin, "/accounts/acme", stage, "territory", "west")
@@ -57,9 +56,9 @@ test "an appeal passes over whoever held the account at any stage, and over nobo
 
 test "a ruling stands, even if its judge gets a part later" {
   with_server(() => {
-    team = open_team()
-    Team { admin, mia, ann, .. } = team
-    path = team.deadlock()
+    company = found_company(usual_orders)
+    Company { admin, mia, ann, .. } = company
+    path = company.deadlock()
     _ = mia.rule(path, [(ann, "60000")])
     _ = admin.admit(mia)
     wait(7 * day + 1m)
