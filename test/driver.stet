@@ -25,7 +25,7 @@ pub fn start() -> exec.Child {
   server
 }
 
-pub fn enter(path: Url, name: Str) -> Employee {
+fn enter(path: Url, name: Str) -> Employee {
   url = settings.url("URL") else panic("URL isn't set")
   var api = web.Client { site: web.site(url) }
   login = api.post_json<Login>(
@@ -36,9 +36,37 @@ pub fn enter(path: Url, name: Str) -> Employee {
   Employee { id: login.id, api }
 }
 
+// Ann and Bo are in sales, and Fay is in finance.
+pub data Company { admin: Employee, ann: Employee, bo: Employee, fay: Employee }
+
+// Starts a company that has this plan from that quarter on.
+pub fn found_company(quarter: Str, plan: Str) -> Company {
+  admin = enter("/login", "admin")
+  (ann, bo, fay) = (enter("/join", "ann"), enter("/join", "bo"), enter("/join", "fay"))
+  for (id, role) in [(ann.id, "sales"), (bo.id, "sales"), (fay.id, "finance")] {
+    _ = admin.send("PUT", "/people/{id}", json.object().put("role", role).finish())
+  }
+
+  _ = fay.send("PUT", "/quarters/{quarter}/plan", plan)
+  Company { admin, ann, bo, fay }
+}
+
 // Fails unless the reply is a 2xx.
 pub fn Employee.send(self, method: Str, path: Url, body: Str) -> List<u8> {
   @api.request(path, web.Request { method, body: :bytes("application/json", body) }).body
+}
+
+pub fn Employee.assign_acme(self, owner: Employee, since: Str) {
+  holding = json.object().object("holding", json.object().put("owner", owner.id))
+  _ = @send("PUT", "/accounts/acme/history/{since}", holding.finish())
+}
+
+// Books an order with acme. The days are those of its lead, its proposal and its close.
+pub fn Employee.book(self, id: Str, value: Int, days: [Str; 3]) {
+  dates = json.object().put("lead", days[0]).put("proposal", days[1]).put("close", days[2])
+  order =
+    json.object().put("id", id).put("account", "acme").put("value", value).object("dates", dates)
+  _ = @send("POST", "/orders", order.finish())
 }
 
 pub fn Employee.pay(self, through: Str) -> json.Doc {

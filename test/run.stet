@@ -4,7 +4,7 @@
 import exec
 import json
 import tasks
-import ./driver { Employee, Money, enter, start }
+import ./driver { Company, Employee, Money, found_company, start }
 
 const later_sales = 20_000
 const tiers = 1_900  // about as many as fit in a request
@@ -14,33 +14,16 @@ fn commission(person: Employee) -> Money {
     .at("commission").decode<Money>()
 }
 
-fn book(admin: Employee, id: Str, value: Int, day: Str) {
-  dates = json.object().put("lead", day).put("proposal", day).put("close", day)
-  order =
-    json.object().put("id", id).put("account", "acme").put("value", value).object("dates", dates)
-  _ = admin.send("POST", "/orders", order.finish())
-}
-
 fn main() {
   var server = start()
-  admin = enter("/login", "admin")
-  (ann, bo, fay) = (enter("/join", "ann"), enter("/join", "bo"), enter("/join", "fay"))
-  for (id, role) in [(ann.id, "sales"), (bo.id, "sales"), (fay.id, "finance")] {
-    _ = admin.send("PUT", "/people/{id}", json.object().put("role", role).finish())
-  }
-
   plan = List
     .filled_by(tiers, at => "\{\"from\":{at * 5_000_000},\"rate\":0.{at.zero_pad(4)}}")
     .join(",")
-  _ = fay.send("PUT", "/quarters/2024-Q1/plan", "\{\"tiers\":[{plan}]}")
-  _ = admin.send(
-    "PUT",
-    "/accounts/acme/history/2024-01-01",
-    "\{\"holding\":\{\"owner\":\"{ann.id}\"}}",
-  )
-  book(admin, "big", 10_000_000_000, "2024-01-02")
+  Company { admin, ann, bo, fay } = found_company("2024-Q1", "\{\"tiers\":[{plan}]}")
+  admin.assign_acme(ann, "2024-01-01")
+  admin.book("big", 10_000_000_000, ["2024-01-02"; 3])
   _ = tasks.map_index(20, task => {
-    for at in 0..later_sales / 20 { book(admin, "{task}-{at}", 1_000, "2024-02-01") }
+    for at in 0..later_sales / 20 { admin.book("{task}-{at}", 1_000, ["2024-02-01"; 3]) }
   })
 
   _ = admin.send("POST", "/orders/big/admit", json.object().put("person", bo.id).finish())
