@@ -1,8 +1,10 @@
 import json
 import tasks
 import server/scenarios
-import ./api { assign, book, dispute_path, enroll, refusal, restart, with_server }
-import ./company { Company, contested, found_company }
+import ./api {
+  assign, book, dispute_path, enroll, order_json, refusal, restart, shares_json, with_server,
+}
+import ./company { Company, contested, found_company, usual_orders }
 
 with scenarios
 
@@ -194,5 +196,21 @@ test "disputes are listed newest first, by status and a page at a time" {
     second = company.bo.api.get("{search}&from={first.text_at("next")}")
     expect first.text_at("items.0.order") == "SO-3" and second.text_at("items.0.order") == "SO-1"
     expect second.json_at("next") == "null"
+  })
+}
+
+test "someone whose stage rounds to nothing isn't made a claimant, but can still claim" {
+  with_server(() => {
+    company = found_company(usual_orders)
+    Company { admin, ann, bo, dee, .. } = company
+    _ = assign(admin, "/accounts/acme", "2026-06-01", "owner", dee.id)
+    order = order_json("SO-4", "acme", "0.02", "2026-05-01", "2026-07-01", "2026-08-01")
+    expect admin.api.post("/orders", order).status() == 201
+
+    // The lead wins the tie for the spare cent.
+    dispute = ann.api.get(company.open_dispute("SO-4"))
+    expect dispute.json_at("proposals.0.shares") == shares_json([(ann, "0.01"), (bo, "0.01")])
+    expect dispute.json_at("claimants") == json.encode([bo.id, ann.id])
+    expect dee.claim_order("SO-4").json_at("claimants") == json.encode([bo.id, ann.id, dee.id])
   })
 }

@@ -4,7 +4,7 @@ import server/scenarios { day, wait }
 import ./api {
   assign, book, dispute_path, enroll, log_in, order_json, refusal, shares_json, with_server,
 }
-import ./company { Company, found_company, usual_plan }
+import ./company { Company, found_company, usual_orders, usual_plan }
 
 with scenarios
 
@@ -136,5 +136,43 @@ test "an order of no value has no shares to dispute, so finance is never asked a
     expect refusal(bo.claim_order()) == "409 uncontested"
     expect fay.api.get("/disputes?status=awaiting_finance").int_at("items.size") == 0
     expect ann.statement("2026-Q2").int_at("sales.size") == 0
+  })
+}
+
+test "someone in finance who could claim the order, but hasn't, can approve its outcome" {
+  with_server(() => {
+    company = found_company(usual_orders).with_closed("2026-Q3")
+    Company { admin, ann, bo, fay, .. } = company
+    expect admin.admit(fay).status() == 200
+    path = company.open_dispute()
+    company.agree(path)
+    expect fay.review(path, true).text_at("status") == "settled"
+
+    dispute = fay.api.get(path)
+    expect dispute.int_at("history.size") == 5
+    for at, step in ["claimed", "accepted", "accepted", "sent_to_finance", "settled"] {
+      expect dispute.text_at("history.{at}.step") == step
+    }
+
+    for (at, person) in [(0, ann), (1, ann), (2, bo), (4, fay)] {
+      expect dispute.text_at("history.{at}.by") == person.id
+    }
+
+    expect not dispute.json_at("history.3").contains(`"by"`)
+  })
+}
+
+test "a judge who is in finance can approve their own ruling" {
+  with_server(() => {
+    company = found_company(usual_orders).with_closed("2026-Q3")
+    Company { admin, mia, ann, bo, .. } = company
+    _ = enroll(admin, mia, "finance")
+    path = company.deadlock()
+    _ = mia.rule(path, [(ann, "60000")])
+    _ = ann.accept(path, 3)
+    expect bo.accept(path, 3).text_at("status") == "awaiting_finance"
+    expect mia.review(path, true).text_at("status") == "settled"
+    expect ann.statement("2026-Q3").json_at("commission") == "3500.00"
+    expect bo.statement("2026-Q3").json_at("commission") == "1500.00"
   })
 }

@@ -1,7 +1,7 @@
 // What a final ruling means for later disputes over the same order.
 import server/scenarios
 import ./api { dispute_path, refusal, shares_json, with_server }
-import ./company { Company, contested, found_company }
+import ./company { Company, contested, found_company, usual_orders }
 
 with scenarios
 
@@ -87,5 +87,17 @@ test "someone whom a final ruling left with nothing gets nothing from a later on
 
     // It's only about that order.
     expect mia.rule(company.deadlock("SO-2"), [(ann, "1000")]).status() == 200
+  })
+}
+
+test "a final ruling still bars whoever held the account on a corrected closing day" {
+  with_server(() => {
+    company = found_company(usual_orders)
+    Company { admin, mia, ann, bo, .. } = company
+    path = company.deadlock()
+    _ = mia.rule(path, [(bo, "60000")])
+    for claimant in [ann, bo] { _ = claimant.accept(path, 3) }
+    expect admin.correct("SO-1", "2026-05-01", "2026-07-01", "2026-07-01").status() == 200
+    expect refusal(ann.claim_order()) == "409 already_ruled"
   })
 }

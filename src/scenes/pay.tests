@@ -1,6 +1,6 @@
 import server/scenarios
-import ./api { assign, book, enroll, refusal, with_server }
-import ./company { Company, found_company }
+import ./api { assign, book, enroll, refusal, sales, with_server }
+import ./company { Company, found_company, usual_orders }
 
 with scenarios
 
@@ -58,5 +58,22 @@ test "a statement is for its owner, their managers, finance and the admin" {
 
     _ = enroll(admin, mia, "former", vic)
     expect mia.api.get(path).status() == 403 and mia.statement("2027-Q1").status() == 200
+  })
+}
+
+test "orders of one day are compared by their ids as text, and not as numbers" {
+  with_server(() => {
+    Company { admin, bo, .. } = found_company(usual_orders)
+    _ = book(admin, "SO-9", "acme", "30000", "2026-12-01")
+    _ = book(admin, "SO-10", "acme", "10000", "2026-12-01")
+    expect sales(bo, "2026-Q4") == ["SO-3 1000", "SO-10 500", "SO-9 2000"]
+  })
+}
+
+test "a quarter with no plan has no statement, and one with no sales has an empty one" {
+  with_server(() => {
+    Company { bo, .. } = found_company(usual_orders)
+    expect bo.statement("2025-Q4").status() == 404
+    expect bo.statement("2026-Q1").body == `{"credited":0.00,"commission":0.00,"sales":[]}`
   })
 }

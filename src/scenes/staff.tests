@@ -1,5 +1,6 @@
 import server/scenarios { anonymous }
 import ./api { enroll, hire, log_in, refusal, restart, sign_up, with_server }
+import ./company { found_company, usual_orders }
 
 with scenarios
 
@@ -50,5 +51,14 @@ test "a new password ends the sessions that the old one began" {
     expect ann.api.post("/password", change.replace("ann", "bo")).status() == 403
     renewed = ann.api.with_login(ann.api.post("/password", change))
     expect ann.api.get("/people").status() == 401 and renewed.get("/people").status() == 200
+  })
+}
+
+test "logging out ends just that token, and the health check needs none" {
+  with_server(() => {
+    (first, second) = (found_company(usual_orders).ann, log_in("ann"))
+    expect first.api.post("/logout", "").status() == 204
+    expect first.api.get("/people").status() == 401 and second.api.get("/people").status() == 200
+    expect anonymous().get("/healthz").status() == 200
   })
 }
