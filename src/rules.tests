@@ -28,14 +28,111 @@ fn is_allowed(
   tx.broken_rule is none
 }
 
+const new_year = Date { year: 2027, month: 1, day: 1 }
+const may_day = Date { year: 2027, month: 5, day: 1 }
+const first_quarter = Quarter { year: 2027, number: 1 }
+const flat_plan = Plan { tiers: [Tier { from: 0, rate: 0.1 }] }
+const all_to_bo = Map.of_pairs<Text, Amount>([("bo", 100)])
+
+fn sample_order() -> Order {
+  dates = StageDates { lead: new_year, proposal: new_year, close: new_year }
+  Order { account: "acme", value: 100, dates, credit: Split.whole("ann", 100) }
+}
+
+// Fay is in finance, and the others are in sales.
+fn staffed() -> State {
+  var state = State {}
+  for name in ["ann", "bo", "mia", "fay"] {
+    role: people.Role = if name == "fay" { :finance } else { :sales }
+    state.chart.enroll(name, Person { name, role, manager: none })
+  }
+
+  state
+}
+
+// Order 1 is credited to Ann, though Bo held the account.
+fn booked() -> State {
+  var state = staffed()
+  state.plans.put(first_quarter, flat_plan)
+  state.ownership.assign_account("acme", new_year, :owner("bo"))
+  state.orders.insert("1", sample_order())
+  state
+}
+
+// Bo has claimed order 1, in dispute "d".
+fn disputed() -> State {
+  var state = booked()
+  state.disputes.insert("d", dispute_by_bo(state, sample_order().credit))
+  state
+}
+
+// Ann and Bo are deadlocked, and have no manager. Mia is an arbiter.
+fn deadlocked() -> State {
+  var state = disputed()
+  state.chart.enroll("mia", Person { name: "mia", role: :arbiter, manager: none })
+  act(edit state, dispute => {
+    dispute.counter("bo", all_to_bo, "It's mine.", Moment.epoch())
+    dispute.escalate("ann", "It's mine.", Moment.epoch())
+  })
+
+  state
+}
+
+// Mia has ruled all of the order to Bo, as proposal 3.
+fn ruled() -> State {
+  var state = deadlocked()
+  rule_as(edit state, "mia")
+  state
+}
+
+fn dispute_by_bo(state: State, original: Split) -> Dispute {
+  stages = state.policy.reconstruct(state.ownership, sample_order())
+  Dispute.open("1", original, state.policy, stages, "bo", "It's mine.", Moment.epoch())
+}
+
+fn set_admitted(edit state: State, take admitted: List<Text>) {
+  expect state.orders.update("1", order => { order.admitted = admitted })
+}
+
+fn set_close(edit state: State, close: Date, now: Moment = Moment.epoch()) {
+  dates = StageDates { lead: close, proposal: close, close }
+  expect state.orders.update("1", order => order.correct_dates(dates, now))
+}
+
+fn credit_to(edit state: State, person: Str) {
+  state.orders.put("1", Order {
+    ..sample_order(),
+    credit: Split.whole(person, 100),
+    settled_by: "d",
+  })
+}
+
+// Takes a step in dispute "d", and saves it.
+fn act(edit state: State, step: fn(edit Dispute) fails error.Error) {
+  var dispute = state.disputes.get("d") else panic("the test opened it")
+  step(edit dispute)
+  _ = state.save_dispute("d", dispute, Moment.epoch())
+}
+
+// Has these people accept the policy's proposal, which gives everything to Bo.
+fn accept_as(edit state: State, claimants: [Str]) {
+  act(edit state, dispute => for person in claimants { dispute.accept(person, 1, Moment.epoch()) })
+}
+
+fn rule_as(edit state: State, judge: Str) {
+  act(edit state, dispute => dispute.rule(judge, all_to_bo, "It's Bo's.", Moment.epoch()))
+}
+
+fn pay_as(edit state: State, by: Str, now: Moment = Moment.epoch()) {
+  _ = payroll.pay(edit state, first_quarter, by, now)
+}
+
 test "only the admin changes the org chart, and never joins it" {
   person = Person { name: "Ann", role: :finance, manager: none }
   expect is_allowed(State {}, "admin", state => state.chart.enroll("ann", person))
   expect not is_allowed(State {}, "bo", state => state.chart.enroll("ann", person))
   expect not is_allowed(State {}, "admin", state => state.chart.enroll("admin", person))
 }
-
-const new_year = Date { year: 2027, month: 1, day: 1 }
 
 test "only the admin writes ownership history" {
   user = each("admin", "ann")
@@ -47,11 +144,6 @@ test "only the admin writes ownership history" {
   may_assign_territory =
     is_allowed(State {}, user, state => state.ownership.assign_territory("west", new_year, "ann"))
   expect may_assign_account == (user == "admin") and may_assign_territory == (user == "admin")
-}
-
-fn sample_order() -> Order {
-  dates = StageDates { lead: new_year, proposal: new_year, close: new_year }
-  Order { account: "acme", value: 100, dates, credit: Split.whole("ann", 100) }
 }
 
 test "an order's shares add up to its value" {
@@ -70,10 +162,6 @@ test "only the admin books an order, and its account never changes" {
   expect not is_allowed(booked(), "admin", state => state.orders.remove("1"))
 }
 
-fn set_admitted(edit state: State, take admitted: List<Text>) {
-  expect state.orders.update("1", order => { order.admitted = admitted })
-}
-
 test "only the admin admits someone, once and for good" {
   var state = booked()
   set_admitted(edit state, ["mia"])
@@ -84,13 +172,6 @@ test "only the admin admits someone, once and for good" {
   wrong = each<List<Text>>([], ["fay"], ["fay", "mia"], ["mia", "mia"])
   expect not is_allowed(state, user, after => set_admitted(edit after, wrong))
 }
-
-fn set_close(edit state: State, close: Date, now: Moment = Moment.epoch()) {
-  dates = StageDates { lead: close, proposal: close, close }
-  expect state.orders.update("1", order => order.correct_dates(dates, now))
-}
-
-const may_day = Date { year: 2027, month: 5, day: 1 }
 
 test "only the admin corrects an order's dates, at the true time" {
   (user, now) = (each("admin", "ann", "fay", ""), Moment.epoch() + each(0ms, 1ms))
@@ -134,20 +215,6 @@ test "no share enters or leaves a closed quarter" {
     == is_allowed(state, "admin", after => { set_close(edit after, Date { ..to, day: 15 }) })
 }
 
-// Fay is in finance, and the others are in sales.
-fn staffed() -> State {
-  var state = State {}
-  for name in ["ann", "bo", "mia", "fay"] {
-    role: people.Role = if name == "fay" { :finance } else { :sales }
-    state.chart.enroll(name, Person { name, role, manager: none })
-  }
-
-  state
-}
-
-const first_quarter = Quarter { year: 2027, number: 1 }
-const flat_plan = Plan { tiers: [Tier { from: 0, rate: 0.1 }] }
-
 test "only finance sets a plan, and none is removed" {
   var planned = staffed()
   user = each("fay", "ann", "admin")
@@ -160,26 +227,6 @@ test "only finance sets a plan, and none is removed" {
 test "only the admin sets the policy" {
   user = each("admin", "fay")
   expect is_allowed(staffed(), user, state => state.policy.appeal_days = 1) == (user == "admin")
-}
-
-// Order 1 is credited to Ann, though Bo held the account.
-fn booked() -> State {
-  var state = staffed()
-  state.plans.put(first_quarter, flat_plan)
-  state.ownership.assign_account("acme", new_year, :owner("bo"))
-  state.orders.insert("1", sample_order())
-  state
-}
-
-fn dispute_by_bo(state: State, original: Split) -> Dispute {
-  stages = state.policy.reconstruct(state.ownership, sample_order())
-  Dispute.open("1", original, state.policy, stages, "bo", "It's mine.", Moment.epoch())
-}
-
-fn disputed() -> State {
-  var state = booked()
-  state.disputes.insert("d", dispute_by_bo(state, sample_order().credit))
-  state
 }
 
 test "a dispute starts from its order's credit, and keeps its terms" {
@@ -199,25 +246,6 @@ test "a dispute starts from the policy in force" {
   dispute = Dispute.open("1", sample_order().credit, terms, stages, "bo", "Mine.", Moment.epoch())
   expect is_allowed(state, "bo", after => after.disputes.insert("d", dispute))
     == (terms == state.policy and weighing == state.policy)
-}
-
-// Has these people accept the policy's proposal, which gives everything to Bo.
-fn accept_as(edit state: State, claimants: [Str]) {
-  act(edit state, dispute => for person in claimants { dispute.accept(person, 1, Moment.epoch()) })
-}
-
-fn act(edit state: State, step: fn(edit Dispute) fails error.Error) {
-  var dispute = state.disputes.get("d") else panic("the test opened it")
-  step(edit dispute)
-  _ = state.save_dispute("d", dispute, Moment.epoch())
-}
-
-fn credit_to(edit state: State, person: Str) {
-  state.orders.put("1", Order {
-    ..sample_order(),
-    credit: Split.whole(person, 100),
-    settled_by: "d",
-  })
 }
 
 test "credit moves only as a dispute over it is settled" {
@@ -264,20 +292,6 @@ test "nobody becomes a claimant without a part in the sale or the admin's leave"
     == (admitted == "mia" or holder == "mia")
 }
 
-const all_to_bo = Map.of_pairs<Text, Amount>([("bo", 100)])
-
-// Ann and Bo are deadlocked, and have no manager. Mia is an arbiter.
-fn deadlocked() -> State {
-  var state = disputed()
-  state.chart.enroll("mia", Person { name: "mia", role: :arbiter, manager: none })
-  act(edit state, dispute => {
-    dispute.counter("bo", all_to_bo, "It's mine.", Moment.epoch())
-    dispute.escalate("ann", "It's mine.", Moment.epoch())
-  })
-
-  state
-}
-
 test "nobody ends a negotiation that someone else hasn't answered, before its deadline" {
   var state = disputed()
   act(edit state, dispute => dispute.counter("bo", all_to_bo, "It's mine.", Moment.epoch()))
@@ -306,10 +320,6 @@ test "nobody slips in a counter of someone else's behind their own" {
   })
 }
 
-fn rule_as(edit state: State, judge: Str) {
-  act(edit state, dispute => dispute.rule(judge, all_to_bo, "It's Bo's.", Moment.epoch()))
-}
-
 test "only a dispute's judge rules on it" {
   expect is_allowed(deadlocked(), "mia", state => rule_as(edit state, "mia"))
   expect not is_allowed(deadlocked(), "fay", state => rule_as(edit state, "fay"))
@@ -327,12 +337,6 @@ test "nobody rules on an order that they could claim" {
   rule_as(edit after, "mia")
   expect judges_have_no_part(state, after, saved_state.fake_tx("mia", Moment.epoch()))
     == (admitted != "mia" and holder != "mia")
-}
-
-fn ruled() -> State {
-  var state = deadlocked()
-  rule_as(edit state, "mia")
-  state
 }
 
 test "nobody swaps a ruling for one of their own" {
@@ -545,10 +549,6 @@ fn payable() -> State {
   var state = disputed()
   state.closed_through = first_quarter
   state
-}
-
-fn pay_as(edit state: State, by: Str, now: Moment = Moment.epoch()) {
-  _ = payroll.pay(edit state, first_quarter, by, now)
 }
 
 fn paid() -> State {
