@@ -1,5 +1,7 @@
 // The rules that every change to the stored data has to pass. Each compares the data before and
 // after. The routes refuse a bad request themselves, so these only fail if a route has a bug.
+part rules/books
+
 import time
 import server/saved_state { Tx }
 import ./dispute { Dispute, Event, Proposal }
@@ -7,53 +9,6 @@ import ./order { Correction }
 import ./policy { had_a_stage, split_by_stage }
 import ./quarter { Quarter }
 import ./state { State, admin_role }
-
-// Only the admin edits the org chart, the history and the policy, and books orders. The admin never
-// joins the chart, nobody is removed from it, and an order's account never changes.
-pub fn admin_keeps_books(before: State, after: State, tx: Tx) -> Bool {
-  is_admin = tx.role >= admin_role
-  keeps_chart = after.chart.people.all_changes(before.chart.people, (id, _, person) => {
-    is_admin and id != tx.user_id and person is not none
-  })
-
-  keeps_accounts =
-    after.ownership.accounts.all_changes(before.ownership.accounts, (_, _, _) => is_admin)
-  keeps_territories =
-    after.ownership.territories.all_changes(before.ownership.territories, (_, _, _) => is_admin)
-  keeps_orders = after.orders.all_changes(before.orders, (_, earlier, changed) => {
-    was = earlier else return is_admin
-    changed is some(order) and order.account == was.account
-  })
-
-  keeps_policy = is_admin or after.policy == before.policy
-  keeps_chart and keeps_accounts and keeps_territories and keeps_orders and keeps_policy
-}
-
-// Only the admin admits someone to an order, and nothing drops or reorders those who were admitted.
-pub fn admin_admits(before: State, after: State, tx: Tx) -> Bool {
-  after.orders.all_changes(before.orders, (_, earlier, changed) => {
-    order = changed else return true
-    was = earlier else return order.admitted.is_empty()
-    order.admitted == was.admitted
-      or (tx.role >= admin_role
-        and order.admitted.last() is some(person)
-        and order.admitted == was.admitted + [person]
-        and not was.admitted.has(person))
-  })
-}
-
-// Only the admin changes an order's dates, and that moves no credit. Each change adds the dates
-// that it replaced to the order's corrections, which nothing else edits.
-pub fn admin_corrects_dates(before: State, after: State, tx: Tx) -> Bool {
-  after.orders.all_changes(before.orders, (_, earlier, changed) => {
-    order = changed else return true
-    was = earlier else return order.corrections.is_empty()
-    if order.dates == was.dates { return order.corrections == was.corrections }
-    tx.role >= admin_role
-      and order.credit == was.credit
-      and order.corrections == was.corrections + [Correction { at: tx.now, was: was.dates }]
-  })
-}
 
 // Only finance sets plans and closes quarters. The quarter that today is in can't be closed, and
 // nor can a later one. A closed quarter stays closed, and keeps its plan.

@@ -271,17 +271,9 @@ pub State is saved_state.Stored {
       ended_after_payout: _,
     } = after
 
+    rules.check_books(before, after, edit tx)
+
     // Each is also proved, for every route and job.
-    is_admins =
-      tx.keeps_rule("only the admin keeps the books", rules.admin_keeps_books(before, after, tx))
-    proved require is_admins
-    is_admitted = tx.keeps_rule("only the admin admits", rules.admin_admits(before, after, tx))
-    proved require is_admitted
-    is_listed = tx.keeps_rule(
-      "only the admin corrects dates, and each correction is listed",
-      rules.admin_corrects_dates(before, after, tx),
-    )
-    proved require is_listed
     is_finances = tx.keeps_rule(
       "finance sets pay, and a closing is for good",
       rules.finance_sets_pay(before, after, tx),
