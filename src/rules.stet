@@ -1,6 +1,6 @@
 // The rules that every change to the stored data has to pass. Each compares the data before and
 // after. The routes refuse a bad request themselves, so these only fail if a route has a bug.
-part rules/books
+part rules/books, rules/credit
 
 import time
 import server/saved_state { Tx }
@@ -54,56 +54,6 @@ pub fn terms_are_kept(before: State, after: State) -> Bool {
       and was.original == dispute.original
       and was.policy == dispute.policy
       and was.stages == dispute.stages
-  })
-}
-
-// A Split's shares add up to its total. That starts as the order's value, and neither ever changes.
-pub fn fully_credited(before: State, after: State) -> Bool {
-  after.orders.all_changes(before.orders, (_, earlier, changed) => {
-    order = changed else return false
-    was = earlier else return order.credit.total == order.value
-    order.value == was.value and order.credit.total == was.credit.total
-  })
-}
-
-// Credit moves only as a dispute over that very credit is settled, and only to its outcome.
-// Dispute's own claims say what it takes for one to be settled.
-pub fn credit_follows_disputes(before: State, after: State) -> Bool {
-  after.orders.all_changes(before.orders, (order_id, earlier, changed) => {
-    (some(was), some(order)) = (earlier, changed) else return true
-    if order.credit == was.credit { return true }
-    order.settled_by is some(id)
-      and before.disputes.get(id) is some(open)
-      and open.is_open()
-      and after.disputes.get(id) is some(dispute)
-      and dispute.status is :settled
-      and dispute.order == order_id
-      and dispute.original == was.credit
-      and dispute.current.split == order.credit
-  })
-}
-
-// A dispute that has ended never changes, and one that's settled has moved the credit. So nobody
-// can be left with an outcome that was never paid.
-pub fn outcomes_stand(before: State, after: State) -> Bool {
-  after.disputes.all_changes(before.disputes, (_, earlier, changed) => {
-    if earlier is some(was) and was.status is :settled | :rejected { return false }
-    dispute = changed else return true
-    dispute.status is not :settled
-      or after.orders.get(dispute.order)?.credit == dispute.current.split
-  })
-}
-
-// Effects are saved just when their dispute settles, and never change.
-pub fn effects_are_kept(before: State, after: State) -> Bool {
-  are_saved = after.disputes.all_changes(before.disputes, (id, _, changed) => {
-    changed?.status != :settled or after.settled_effects.has(id)
-  })
-
-  are_saved and after.settled_effects.all_changes(before.settled_effects, (id, earlier, _) => {
-    earlier is none
-      and before.disputes.get(id)?.status != :settled
-      and after.disputes.get(id)?.status == :settled
   })
 }
 

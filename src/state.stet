@@ -272,6 +272,7 @@ pub State is saved_state.Stored {
     } = after
 
     rules.check_books(before, after, edit tx)
+    rules.check_credit(before, after, edit tx)
 
     // Each is also proved, for every route and job.
     is_finances = tx.keeps_rule(
@@ -284,21 +285,8 @@ pub State is saved_state.Stored {
       rules.nobody_pays_themselves(before, after, tx),
     )
     proved require is_others
-    adds_up =
-      tx.keeps_rule("an order's shares add up to its value", rules.fully_credited(before, after))
-    proved require adds_up
     keeps_terms = tx.keeps_rule("a dispute keeps its terms", rules.terms_are_kept(before, after))
     proved require keeps_terms
-    is_settled = tx.keeps_rule(
-      "credit moves only by a settlement",
-      rules.credit_follows_disputes(before, after),
-    )
-    proved require is_settled
-    stands = tx.keeps_rule("an outcome is paid, and stands", rules.outcomes_stand(before, after))
-    proved require stands
-    keeps_effects =
-      tx.keeps_rule("a settled dispute keeps its effects", rules.effects_are_kept(before, after))
-    proved require keeps_effects
     has_part =
       tx.keeps_rule("a claim needs a part in the sale", rules.claimants_have_a_part(before, after))
     proved require has_part
