@@ -273,6 +273,7 @@ pub State is saved_state.Stored {
 
     rules.check_books(before, after, edit tx)
     rules.check_credit(before, after, edit tx)
+    rules.check_disputes(before, after, edit tx)
 
     // Each is also proved, for every route and job.
     is_finances = tx.keeps_rule(
@@ -285,34 +286,17 @@ pub State is saved_state.Stored {
       rules.nobody_pays_themselves(before, after, tx),
     )
     proved require is_others
-    keeps_terms = tx.keeps_rule("a dispute keeps its terms", rules.terms_are_kept(before, after))
-    proved require keeps_terms
-    has_part =
-      tx.keeps_rule("a claim needs a part in the sale", rules.claimants_have_a_part(before, after))
-    proved require has_part
     is_final =
       tx.keeps_rule("a final ruling bars a new dispute", rules.rulings_are_final(before, after, tx))
     proved require is_final
     is_kept =
       tx.keeps_rule("no ruling undoes a final one", rules.rulings_are_not_undone(before, after))
     proved require is_kept
-    is_own =
-      tx.keeps_rule("nobody acts in someone else's name", rules.in_own_name(before, after, tx))
-    proved require is_own
-    is_on_time =
-      tx.keeps_rule("a dispute's times are true", rules.times_are_true(before, after, tx))
-    proved require is_on_time
     keeps_days = tx.keeps_rule(
       "days to appeal begin again only once they've run out",
       rules.appeal_days_are_true(before, after, tx),
     )
     proved require keeps_days
-    has_answers =
-      tx.keeps_rule("every claimant gets to answer", rules.everyone_is_heard(before, after, tx))
-    proved require has_answers
-    keeps_proposals =
-      tx.keeps_rule("a dispute keeps its proposals", rules.proposals_are_kept(before, after, tx))
-    proved require keeps_proposals
     is_judged =
       tx.keeps_rule("only a dispute's judge rules on it", rules.judges_rule(before, after, tx))
     proved require is_judged
