@@ -274,6 +274,7 @@ pub State is saved_state.Stored {
     rules.check_books(before, after, edit tx)
     rules.check_credit(before, after, edit tx)
     rules.check_disputes(before, after, edit tx)
+    rules.check_rulings(before, after, edit tx)
 
     // Each is also proved, for every route and job.
     is_finances = tx.keeps_rule(
@@ -286,27 +287,6 @@ pub State is saved_state.Stored {
       rules.nobody_pays_themselves(before, after, tx),
     )
     proved require is_others
-    is_final =
-      tx.keeps_rule("a final ruling bars a new dispute", rules.rulings_are_final(before, after, tx))
-    proved require is_final
-    is_kept =
-      tx.keeps_rule("no ruling undoes a final one", rules.rulings_are_not_undone(before, after))
-    proved require is_kept
-    keeps_days = tx.keeps_rule(
-      "days to appeal begin again only once they've run out",
-      rules.appeal_days_are_true(before, after, tx),
-    )
-    proved require keeps_days
-    is_judged =
-      tx.keeps_rule("only a dispute's judge rules on it", rules.judges_rule(before, after, tx))
-    proved require is_judged
-    is_neutral = tx.keeps_rule(
-      "nobody rules on an order that they could claim",
-      rules.judges_have_no_part(before, after, tx),
-    )
-    proved require is_neutral
-    is_heard = tx.keeps_rule("an appeal is heard", rules.appeals_are_heard(before, after))
-    proved require is_heard
     is_approved = tx.keeps_rule(
       "a closed quarter needs finance's approval",
       rules.finance_approves(before, after, tx),
