@@ -1,6 +1,6 @@
 // The rules that every change to the stored data has to pass. Each compares the data before and
 // after. The routes refuse a bad request themselves, so these only fail if a route has a bug.
-part rules/books, rules/credit, rules/disputes, rules/rulings
+part rules/books, rules/credit, rules/disputes, rules/rulings, rules/quarters
 
 import time
 import server/saved_state { Tx }
@@ -10,60 +10,9 @@ import ./policy { had_a_stage, split_by_stage }
 import ./quarter { Quarter }
 import ./state { State, admin_role }
 
-// Only finance sets plans and closes quarters. The quarter that today is in can't be closed, and
-// nor can a later one. A closed quarter stays closed, and keeps its plan.
-pub fn finance_sets_pay(before: State, after: State, tx: Tx) -> Bool {
-  sets_plans = after.plans.all_changes(before.plans, (quarter, _, plan) => {
-    is_finance(before, tx) and plan is not none and not before.is_closed(quarter)
-  })
-
-  reopens = before.closed_through is some(last) and not after.is_closed(last)
-  may_close = is_finance(before, tx) and not after.is_closed(Quarter.containing(time.date(tx.now)))
-  sets_plans and not reopens and (may_close or after.closed_through == before.closed_through)
-}
-
-// Nobody sets a plan that could reach a quarter in which they have a share, closes such a quarter,
-// or saves a line of their own in a payout.
-pub fn nobody_pays_themselves(before: State, after: State, tx: Tx) -> Bool {
-  user = tx.user_id
-  plans_for_others = after.plans.all_changes(before.plans, (from, _, _) => {
-    before.credited_quarters(user).all(quarter => quarter < from)
-  })
-
-  closes_for_others = after.closed_through == before.closed_through
-    or before.credited_quarters(user)
-      .all(quarter => after.is_closed(quarter) == before.is_closed(quarter))
-  pays_others = after.lines.all_changes(before.lines, (key, _, _) => key.0 != user)
-  plans_for_others and closes_for_others and pays_others
-}
-
 // Whether they differ only in who has accepted.
 fn is_same_proposal(was: Proposal, proposal: Proposal) -> Bool {
   Proposal { ..proposal, accepted_by: was.accepted_by } == was
-}
-
-// No credit is added or moved in a closed quarter, except by someone in finance who is approving a
-// dispute that they have no claim in.
-pub fn finance_approves(before: State, after: State, tx: Tx) -> Bool {
-  after.orders.all_changes(before.orders, (_, earlier, changed) => {
-    order = changed else return true
-    if not before.is_closed(order.quarter()) or earlier?.credit == order.credit { return true }
-    is_finance(before, tx)
-      and order.settled_by is some(id)
-      and before.disputes.get(id) is some(dispute)
-      and dispute.status is :awaiting_finance
-      and not dispute.claimants.has(tx.user_id)
-  })
-}
-
-// Nor does a new closing day take a share into or out of a closed quarter.
-pub fn closed_quarters_keep_orders(before: State, after: State) -> Bool {
-  after.orders.all_changes(before.orders, (_, earlier, changed) => {
-    (some(was), some(order)) = (earlier, changed) else return true
-    order.quarter() == was.quarter()
-      or was.credit.shares.is_empty()
-      or not (before.is_closed(was.quarter()) or before.is_closed(order.quarter()))
-  })
 }
 
 // Only finance makes a payout, in their own name and with the next number. It's through a closed

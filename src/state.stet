@@ -275,28 +275,9 @@ pub State is saved_state.Stored {
     rules.check_credit(before, after, edit tx)
     rules.check_disputes(before, after, edit tx)
     rules.check_rulings(before, after, edit tx)
+    rules.check_quarters(before, after, edit tx)
 
     // Each is also proved, for every route and job.
-    is_finances = tx.keeps_rule(
-      "finance sets pay, and a closing is for good",
-      rules.finance_sets_pay(before, after, tx),
-    )
-    proved require is_finances
-    is_others = tx.keeps_rule(
-      "nobody sets, closes or pays their own commission",
-      rules.nobody_pays_themselves(before, after, tx),
-    )
-    proved require is_others
-    is_approved = tx.keeps_rule(
-      "a closed quarter needs finance's approval",
-      rules.finance_approves(before, after, tx),
-    )
-    proved require is_approved
-    stays_closed = tx.keeps_rule(
-      "no share enters or leaves a closed quarter",
-      rules.closed_quarters_keep_orders(before, after),
-    )
-    proved require stays_closed
     is_payable =
       tx.keeps_rule("finance pays closed quarters, in order", rules.finance_pays(before, after, tx))
     proved require is_payable
