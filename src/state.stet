@@ -254,7 +254,7 @@ pub State is saved_state.Stored {
   keeps_members = true
 
   // This runs after every change, whichever route or job made it. If a rule is broken, nothing is
-  // saved. Each rule is a function in rules.stet, and has a test in rules.tests.
+  // saved. rules/ has each subject's rules, with their tests beside them.
   fn rules(before: State, after: State, edit tx: Tx) {
     // A new table won't compile until it's listed here. Give it a rule too.
     State {
@@ -276,18 +276,6 @@ pub State is saved_state.Stored {
     rules.check_disputes(before, after, edit tx)
     rules.check_rulings(before, after, edit tx)
     rules.check_quarters(before, after, edit tx)
-
-    // Each is also proved, for every route and job.
-    is_payable =
-      tx.keeps_rule("finance pays closed quarters, in order", rules.finance_pays(before, after, tx))
-    proved require is_payable
-    keeps_payouts = tx.keeps_rule("a payout never changes", rules.payouts_stand(before, after))
-    proved require keeps_payouts
-    keeps_endings =
-      tx.keeps_rule("a dispute's ending is recorded", rules.endings_are_true(before, after))
-    proved require keeps_endings
-
-    // This one is only checked, since a proof can't follow the index that finds a person's sales.
-    tx.guard_rule("pay adds up to commission", rules.payouts_balance(before, after))
+    rules.check_payouts(before, after, edit tx)
   }
 }
