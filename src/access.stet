@@ -73,9 +73,9 @@ pub fn Viewer.permit_lines(self, state: State, owner: Str) {
   _ = error.found(state.chart.people.get(owner))
 }
 
-// A claimant sees the others' pay and can block their agreement, so a claim takes a part in the
-// sale or the admin's leave. This reads no dispute, so that its refusal can't tell whether there is
-// one.
+// A claimant sees the others' pay and can block their agreement, so this refuses anyone who isn't
+// among those who could claim the order. It reads no dispute, so that its refusal can't tell
+// whether there is one.
 pub fn Viewer.order_to_claim(self, state: State, id: Str) -> Order {
   claim succeeds
     == (@standing is not :admin
@@ -86,13 +86,13 @@ pub fn Viewer.order_to_claim(self, state: State, id: Str) -> Order {
 
   if @standing is :admin { fail not_allowed() }
   order = error.found(state.orders.get(id))
-  may_claim = state.interested_in(order).has(@id)
-  if not may_claim and may(@standing, :read_books) {
+  could_claim = state.who_could_claim(order).has(@id)
+  if not could_claim and may(@standing, :read_books) {
     fail error.forbidden("you had no part in this sale, and aren't admitted to it", code: "no_part")
   }
 
   // Someone who has left isn't told which orders there are.
-  error.found(if may_claim { order } else { none })
+  error.found(if could_claim { order } else { none })
 }
 
 // Claimants keep this right after they leave, so that they can still defend their share.

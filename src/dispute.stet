@@ -294,8 +294,8 @@ fn Dispute.has_answered(self, person: Str) -> Bool {
   @current.accepted_by.has(person) or @superseded.any(proposal => proposal.accepted_by.has(person))
 }
 
-// The caller has to check that `by` is one of the dispute's judges, which takes the org chart, and
-// that the ruling undoes no final one, which takes the order's earlier disputes.
+// The caller has to check that `by` is one of `State.judges`, and that the ruling undoes no final
+// one, which takes the order's earlier disputes.
 pub fn Dispute.rule(edit self, by: Str, shares: Map<Text, Amount>, reason: Reason, now: Moment) {
   require not @claimants.has(by) and not @ruled_by.has(by)
   claim succeeds == (old @status is :escalated and @is_divided_by(shares))

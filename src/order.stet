@@ -11,6 +11,8 @@ import ./split { Split }
 pub data StageDates is Json { lead: Date, proposal: Date, close: Date }
   where lead <= proposal <= close, "must be in the order lead, proposal, close"
 
+pub fn StageDates.days(self) -> [Date; 3] { [@lead, @proposal, @close] }
+
 // `was` is the dates that it replaced.
 pub data Correction is Json { at: Moment, was: StageDates }
 

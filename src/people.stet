@@ -86,66 +86,59 @@ pub fn OrgChart.managers_of(self, id: Str) -> List<Text> {
   managers
 }
 
+// The people whom a dispute's judge can't be. `could_claim` is those who could claim its order.
+pub data Involved { claimants: [Text], earlier_judges: [Text], could_claim: [Text] }
+
 // Whether this person is a shared manager of the claimants who needn't be passed over.
-pub spec fn OrgChart.could_judge(
-  self,
-  id: Text,
-  claimants: [Text],
-  earlier_judges: [Text],
-  interested: [Text],
-) -> Bool {
-  not claimants.is_empty()
-    and every claimant in claimants { @is_above(id, claimant) }
-    and not claimants.has(id)
-    and not interested.has(id)
+pub spec fn OrgChart.could_judge(self, id: Text, involved: Involved) -> Bool {
+  not involved.claimants.is_empty()
+    and every claimant in involved.claimants { @is_above(id, claimant) }
+    and not involved.claimants.has(id)
+    and not involved.could_claim.has(id)
     and @people.row(id)?.role != :former
-    and every judge in earlier_judges { judge != id and not @is_above(judge, id) }
+    and every judge in involved.earlier_judges { judge != id and not @is_above(judge, id) }
 }
 
 // Returns who may rule on a dispute. That's the claimants' lowest shared manager, passing over any
-// who is a claimant, is `interested` in the order or has left. On appeal it also passes over those
-// who have ruled, and anyone below them. If no manager is left, it's each arbiter who isn't a
-// claimant, interested or an earlier judge.
-pub fn OrgChart.judges(
-  self,
-  claimants: [Text],
-  earlier_judges: [Text],
-  interested: [Text],
-) -> List<Text> {
+// who is a claimant, could claim the order or has left. On appeal it also passes over those who
+// have ruled, and anyone below them. If no manager is left, it's each arbiter who isn't involved.
+pub fn OrgChart.judges(self, involved: Involved) -> List<Text> {
   claim every judge in result {
-    not claimants.has(judge) and not earlier_judges.has(judge) and not interested.has(judge)
+    not involved.claimants.has(judge)
+      and not involved.earlier_judges.has(judge)
+      and not involved.could_claim.has(judge)
   }
 
   // If any manager could judge, there's one judge, who could, and all the others are above them.
   claim every other: Text {
-    if @could_judge(other, claimants, earlier_judges, interested) {
+    if @could_judge(other, involved) {
       result is [judge]
-        and @could_judge(judge, claimants, earlier_judges, interested)
+        and @could_judge(judge, involved)
         and (other == judge or @is_above(other, judge))
     }
   }
 
   // Otherwise it's just the neutral arbiters.
-  claim if not any id: Text { @could_judge(id, claimants, earlier_judges, interested) } {
+  claim if not any id: Text { @could_judge(id, involved) } {
     every id: Text {
       result.has(id)
         == (@people.row(id)?.role == :arbiter
-          and not claimants.has(id)
-          and not earlier_judges.has(id)
-          and not interested.has(id))
+          and not involved.claimants.has(id)
+          and not involved.earlier_judges.has(id)
+          and not involved.could_claim.has(id))
     }
   }
 
-  involved = claimants + earlier_judges + interested
-  chains = claimants.map(claimant => @managers_of(claimant))
+  barred = involved.claimants + involved.earlier_judges + involved.could_claim
+  chains = involved.claimants.map(claimant => @managers_of(claimant))
   manager = lowest_shared(chains, id => {
-    not involved.has(id)
+    not barred.has(id)
       and @person(id).role is not :former
-      and not @managers_of(id).any(above => earlier_judges.has(above))
+      and not @managers_of(id).any(above => involved.earlier_judges.has(above))
   })
 
   if manager is some(id) { return [id] }
-  @people.all_with_key(it => it.role, Role.arbiter.name).keys().filter(id => not involved.has(id))
+  @people.all_with_key(it => it.role, Role.arbiter.name).keys().filter(id => not barred.has(id))
 }
 
 // Each chain is one person's managers, from the bottom up. The chart is a tree, so the managers

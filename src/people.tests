@@ -1,6 +1,6 @@
 type Seat = Int where 0 <= it <= 5
-type Part = bystander | claimant | earlier_judge | could_claim
-data Hire { role: Role, manager: Seat?, part: Part }
+type Involvement = bystander | claimant | earlier_judge | could_claim
+data Hire { role: Role, manager: Seat?, involvement: Involvement }
 
 // The model numbers people by their place in the list, and a manager is always earlier in it.
 fn manager_of(hires: [Hire], person: Int) -> Int? {
@@ -42,11 +42,11 @@ test "whoever leaves, everyone has the same people above them" (
 test "the judge is the lowest shared manager who may rule, or else any arbiter" (hires: [Hire; 7]) {
   chart = chart_of(hires)
   everyone = List.filled_by(hires.size, at => at)
-  claimants = everyone.filter(at => hires[at].part is :claimant or at == 6)
-  earlier = everyone.filter(at => hires[at].part is :earlier_judge and at != 6)
-  interested = everyone.filter(at => hires[at].part is :could_claim)
+  claimants = everyone.filter(at => hires[at].involvement is :claimant or at == 6)
+  earlier = everyone.filter(at => hires[at].involvement is :earlier_judge and at != 6)
+  could_claim = everyone.filter(at => hires[at].involvement is :could_claim)
   neutral = everyone.filter(
-    at => not (claimants + earlier + interested).has(at) and hires[at].role is not :former
+    at => not (claimants + earlier + could_claim).has(at) and hires[at].role is not :former
   )
   shared = neutral
     .filter(boss => claimants.all(claimant => is_above(hires, boss, claimant)))
@@ -58,9 +58,9 @@ test "the judge is the lowest shared manager who may rule, or else any arbiter" 
     lowest
   }
 
-  expect chart.judges(
-    claimants.map(at => "{at}"),
-    earlier.map(at => "{at}"),
-    interested.map(at => "{at}"),
-  ) == expected.map(at => "{at}")
+  expect chart.judges(Involved {
+    claimants: claimants.map(at => "{at}"),
+    earlier_judges: earlier.map(at => "{at}"),
+    could_claim: could_claim.map(at => "{at}"),
+  }) == expected.map(at => "{at}")
 }

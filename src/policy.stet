@@ -32,8 +32,9 @@ pub data StageCredit is Json {
   amount: Amount,
 }
 
-// Whether this person held the order's account at one of its stages. It's for claims and rules,
-// which check `reconstruct` and its callers against it.
+// Whether this person held the order's account at one of its stages. It's only for claims and
+// rules, which check `reconstruct` and `State.who_could_claim` against it, so those mustn't call
+// it.
 pub fn had_a_stage(ownership: Ownership, order: Order, person: Str) -> Bool {
   ownership.holder(order.account, order.dates.lead)?.person == person
     or ownership.holder(order.account, order.dates.proposal)?.person == person
@@ -48,7 +49,7 @@ pub fn Policy.reconstruct(self, ownership: Ownership, order: Order) -> List<Stag
     if had_a_stage(ownership, order, person) { result.any(stage => stage.credited_to == person) }
   }
 
-  days = [order.dates.lead, order.dates.proposal, order.dates.close]
+  days = order.dates.days()
   holders = days.map(day => ownership.holder(order.account, day))
   amounts = Money(order.value).split_by_weights([@weights.lead, @weights.proposal, @weights.close])
     else panic("the weights add up to 100")

@@ -7,6 +7,7 @@ import ./access
 import ./dispute { Dispute }
 import ./money { Amount }
 import ./order { Order }
+import ./people { Involved }
 import ./quarter { Quarter }
 import ./routes/dispute_replies
 import ./routes/paging { Paging }
@@ -23,11 +24,16 @@ spec fn sees_all_pay(state: State, caller: SignedIn<Text>) -> Bool {
 }
 
 fn judges_today(state: State, dispute: Dispute) -> List<Text> {
-  interested = state.interested_in(state.disputed_order(dispute))
-  state.chart.judges(dispute.claimants, dispute.ruled_by, interested)
+  could_claim = state.who_could_claim(state.disputed_order(dispute))
+  state.chart.judges(Involved {
+    claimants: dispute.claimants,
+    earlier_judges: dispute.ruled_by,
+    could_claim,
+  })
 }
 
-// `judges` are those whom the org chart gives for the dispute today.
+// `judges` are those who may rule on the dispute by today's org chart, passing over anyone who
+// could claim its order today.
 spec fn is_insider(state: State, caller: SignedIn<Text>, dispute: Dispute, judges: [Text]) -> Bool {
   is_judge =
     dispute.ruled_by.has(caller.id) or (dispute.status is :escalated and judges.has(caller.id))

@@ -9,6 +9,7 @@ import time
 import server/saved_state { Tx }
 import ./dispute { Dispute, Event, Proposal }
 import ./order { Correction }
+import ./people { Involved }
 import ./policy { had_a_stage, split_by_stage }
 import ./quarter { Quarter }
 import ./state { State, admin_role }

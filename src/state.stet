@@ -12,7 +12,7 @@ import ./money { Money }
 import ./order { Order, OrderIndexes }
 import ./ownership { Ownership }
 import ./payout { Line, LineIndexes, Payout }
-import ./people { OrgChart }
+import ./people { Involved, OrgChart }
 import ./policy { Policy, default_policy, had_a_stage }
 import ./quarter { Quarter }
 import ./rules

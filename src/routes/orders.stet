@@ -118,8 +118,8 @@ fn check_has_plan(state: State, order: Order) {
 
 data Admission is Json { person: Text }
 
-// Lets someone claim the order without a part in the sale. It moves no credit, so the quarter may
-// be closed.
+// Adds someone to those who could claim the order. It moves no credit, so the quarter may be
+// closed.
 fn admit(caller: SignedIn<Text>, request: Request, id: Reference, sent: Admission) -> Response {
   database.write(request, caller, (state, tx) => {
     access.writer(state, tx).permit(:keep_books)

@@ -5,7 +5,8 @@ pub inline fn check_disputes(before: State, after: State, edit tx: Tx) {
   var kept = tx.keeps_rule("a dispute keeps its terms", terms_are_kept(before, after))
   proved require kept
 
-  kept = tx.keeps_rule("a claim needs a part in the sale", claimants_have_a_part(before, after))
+  kept =
+    tx.keeps_rule("a new claimant could claim the order", new_claimants_could_claim(before, after))
   proved require kept
 
   kept = tx.keeps_rule("nobody acts in someone else's name", in_own_name(before, after, tx))
@@ -41,9 +42,9 @@ fn terms_are_kept(before: State, after: State) -> Bool {
   })
 }
 
-// Nobody becomes a claimant without a share of the order, its account at one of its stages or the
-// admin's leave. Those who are claimants already aren't asked again.
-fn claimants_have_a_part(before: State, after: State) -> Bool {
+// Nobody becomes a claimant unless they could claim the order: they have a share, held its account
+// at one of its stages or were admitted. Those who are claimants already aren't asked again.
+fn new_claimants_could_claim(before: State, after: State) -> Bool {
   after.disputes.all_changes(before.disputes, (_, earlier, changed) => {
     dispute = changed else return true
     if earlier?.claimants == dispute.claimants { return true }

@@ -32,7 +32,7 @@ test "a dispute starts from the policy in force" {
     == (terms == state.policy and weighing == state.policy)
 }
 
-test "nobody becomes a claimant without a part in the sale or the admin's leave" {
+test "nobody becomes a claimant unless they could claim the order" {
   var state = each(booked(), disputed())
   (admitted, holder) = (each("mia", "fay"), each("mia", "bo"))
   set_admitted(edit state, [admitted])
@@ -41,7 +41,7 @@ test "nobody becomes a claimant without a part in the sale or the admin's leave"
     == (admitted == "mia" or holder == "mia")
 }
 
-test "a saved claimant who has no part in the sale can still counter, and others can join them" {
+test "a saved claimant who couldn't claim today can still counter, and others can join them" {
   var state = disputed()
   act(edit state, dispute => dispute.join("fay", "Mine.", Moment.epoch()))
   expect is_allowed(state, "fay", after => {

@@ -7,7 +7,7 @@ pub inline fn check_rulings(before: State, after: State, edit tx: Tx) {
 
   kept = tx.keeps_rule(
     "nobody rules on an order that they could claim",
-    judges_have_no_part(before, after, tx),
+    judges_could_not_claim(before, after, tx),
   )
   proved require kept
 
@@ -27,23 +27,24 @@ pub inline fn check_rulings(before: State, after: State, edit tx: Tx) {
   proved require kept
 }
 
-// A ruling comes from a judge whom the org chart gives for all of the claimants, and is recorded so
-// that an appeal passes over them. `OrgChart.judges` has the claims that say who that is.
+// A ruling comes from one of the dispute's judges, and is recorded so that an appeal passes over
+// them. Who that is depends on the org chart, on earlier rulings and on who could claim the order,
+// as the claims on `OrgChart.judges` say.
 fn judges_rule(before: State, after: State, tx: Tx) -> Bool {
   after.disputes.all_changes(before.disputes, (_, earlier, changed) => {
     dispute = changed else return true
     was = earlier else return dispute.current.source is not :ruling
     if not has_new_ruling(was, dispute) { return true }
-    was.status is :escalated
-      and before.orders.get(was.order) is some(order)
-      and before.chart.judges(was.claimants, was.ruled_by, before.interested_in(order))
-        .has(tx.user_id)
-      and dispute.ruled_by.has(tx.user_id)
+    if was.status is not :escalated { return false }
+    order = before.orders.get(was.order) else return false
+    could_claim = before.who_could_claim(order)
+    involved = Involved { claimants: was.claimants, earlier_judges: was.ruled_by, could_claim }
+    before.chart.judges(involved).has(tx.user_id) and dispute.ruled_by.has(tx.user_id)
   })
 }
 
 // Nobody rules on an order that they could claim. An earlier ruling isn't checked again.
-fn judges_have_no_part(before: State, after: State, tx: Tx) -> Bool {
+fn judges_could_not_claim(before: State, after: State, tx: Tx) -> Bool {
   after.disputes.all_changes(before.disputes, (_, earlier, changed) => {
     (some(was), some(dispute)) = (earlier, changed) else return true
     if not has_new_ruling(was, dispute) { return true }

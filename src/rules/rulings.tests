@@ -64,7 +64,7 @@ test "nobody rules on an order that they could claim" {
   // Another rule may refuse this too, so it asks just the one.
   var after = copy state
   rule_as(edit after, "mia")
-  expect judges_have_no_part(state, after, saved_state.fake_tx("mia", Moment.epoch()))
+  expect judges_could_not_claim(state, after, saved_state.fake_tx("mia", Moment.epoch()))
     == (admitted != "mia" and holder != "mia")
 }
 

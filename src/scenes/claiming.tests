@@ -58,7 +58,7 @@ test "an order that nobody else has a claim to can't be disputed" {
   })
 }
 
-test "someone with no part in the sale can't claim it, see its dispute or block an agreement" {
+test "someone with no share, stage or admission can't claim, see the dispute or block an agreement" {
   with_server(() => {
     company = found_company([contested("SO-1", "1000"), contested("SO-2", "1000")])
     Company { mia, ann, bo, dee, fay, .. } = company
@@ -92,7 +92,7 @@ test "an admission lets someone claim just that order, and doesn't claim it for 
   })
 }
 
-test "a part in the sale goes by today's history, on the days of its stages" {
+test "who could claim goes by today's history, on the days of its stages" {
   with_server(() => {
     company = found_company([contested("SO-1", "1000")])
     Company { admin, ann, dee, .. } = company
@@ -115,7 +115,7 @@ test "a part in the sale goes by today's history, on the days of its stages" {
   })
 }
 
-test "a claimant who has no part in the sale today is still one after a restart, and can counter" {
+test "a claimant who couldn't claim today is still one after a restart, and can counter" {
   with_server(() => {
     company = found_company([contested("SO-1", "1000")])
     Company { admin, ann, dee, .. } = company
@@ -130,7 +130,7 @@ test "a claimant who has no part in the sale today is still one after a restart,
   })
 }
 
-test "holding the account at a stage that earns nothing is still a part in the sale" {
+test "whoever held the account at a stage that earns nothing can still claim" {
   with_server(() => {
     Company { admin, ann, .. } = found_company([contested("SO-1", "1000")])
     _ = admin.set_policy([0, 0, 100], negotiation_days: 1, appeal_days: 1)
@@ -138,7 +138,7 @@ test "holding the account at a stage that earns nothing is still a part in the s
   })
 }
 
-test "someone who has left can claim only the orders that they had a part in, or are admitted to" {
+test "someone who has left can claim by a stage or an admission, and learns of no other order" {
   with_server(() => {
     Company { admin, ann, cy, .. } = found_company([contested("SO-1", "1000")])
     for leaver in [ann, cy] { _ = enroll(admin, leaver, "former") }

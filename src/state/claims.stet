@@ -1,8 +1,10 @@
 // Who could claim an order, and the dispute that a claim opens.
 part of state
 
-// Returns those who could claim the order today, some perhaps twice.
-pub fn State.interested_in(self, order: Order) -> List<Text> {
+// Returns those who could claim the order today, some perhaps twice. Someone "could claim" it if
+// they have a share, held its account at one of its stages or were admitted to it. Their claim may
+// still be refused for another reason, such as a final ruling.
+pub fn State.who_could_claim(self, order: Order) -> List<Text> {
   claim every person: Text {
     result.has(person)
       == (order.credit.share(person) > 0
@@ -10,7 +12,7 @@ pub fn State.interested_in(self, order: Order) -> List<Text> {
         or order.admitted.has(person))
   }
 
-  holders = @policy.reconstruct(@ownership, order).map(stage => stage.credited_to)
+  holders = order.dates.days().filter_map(day => @ownership.holder(order.account, day)?.person)
   order.credit.shares.keys() + holders + order.admitted
 }
 

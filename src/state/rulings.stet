@@ -2,10 +2,15 @@
 part of state
 
 // Returns who may rule on the dispute now. It goes by today's org chart, history and dates, so a
-// dispute doesn't stay with a manager who has moved or left, or turns out to have a part in it.
+// dispute doesn't stay with a manager who has moved or left, or who could now claim the order.
 pub fn State.judges(self, dispute: Dispute) -> List<Text> {
   if dispute.status is not :escalated { return [] }
-  @chart.judges(dispute.claimants, dispute.ruled_by, @interested_in(@disputed_order(dispute)))
+  could_claim = @who_could_claim(@disputed_order(dispute))
+  @chart.judges(Involved {
+    claimants: dispute.claimants,
+    earlier_judges: dispute.ruled_by,
+    could_claim,
+  })
 }
 
 // Returns the disputes whose ruling is past its time to appeal, and hasn't yet taken effect.

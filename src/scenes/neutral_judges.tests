@@ -5,7 +5,7 @@ import ./company { Company, found_company, usual_orders }
 
 with scenarios
 
-test "a manager whom corrections give a part in the sale is passed over" {
+test "a manager who could claim the order after corrections is passed over" {
   with_server(() => {
     company = found_company(usual_orders)
     Company { admin, vic, mia, ann, bo, .. } = company
@@ -54,7 +54,7 @@ test "an appeal passes over whoever held the account at any stage, and over nobo
   })
 }
 
-test "a ruling stands, even if its judge gets a part later" {
+test "a ruling stands, even if its judge could claim the order later" {
   with_server(() => {
     company = found_company(usual_orders)
     Company { admin, mia, ann, .. } = company
