@@ -1,9 +1,12 @@
-// Who may do what. Handlers ask here, and don't test the caller's role themselves.
+// Who may do what. Handlers ask here, and don't test the caller's role themselves. Each `permit`
+// method is the whole check for its request, as is each one that returns what a request acts on.
 import error
+import time
 import server/http { SignedIn }
 import server/saved_state { Tx }
 import ./dispute { Dispute }
 import ./order { Order }
+import ./payroll { NextPayout }
 import ./people { Role }
 import ./policy { had_a_stage }
 import ./quarter { Quarter }
@@ -45,18 +48,28 @@ pub fn Viewer.permit(self, action: Action) {
 
 // A plan holds until the next one, so it can reach any later quarter.
 pub fn Viewer.permit_plan(self, state: State, from: Quarter) {
+  @permit(:manage_pay)
+  state.check_open(from)
   if state.credited_quarters(@id).any(quarter => quarter >= from) { fail own_pay() }
 }
 
 // A closing takes in the earlier quarters that are still open.
-pub fn Viewer.permit_closing(self, state: State, through: Quarter) {
+pub fn Viewer.permit_closing(self, state: State, through: Quarter, now: Moment) {
+  @permit(:manage_pay)
+  if time.date(now) <= through.last_day() {
+    fail error.conflict("that quarter hasn't ended", code: "not_ended")
+  }
+
   quarters = state.credited_quarters(@id)
   if quarters.any(quarter => quarter <= through and not state.is_closed(quarter)) { fail own_pay() }
 }
 
-// This is for the payout that was just made. If it fails, the caller's change saves nothing.
-pub fn Viewer.permit_payout(self, state: State, number: Int) {
-  if state.lines.has((@id, number)) { fail own_pay() }
+// Returns the next payout, unless the viewer would have a line in it.
+pub fn Viewer.payout_to_make(self, state: State, through: Quarter) -> NextPayout {
+  @permit(:manage_pay)
+  next = payroll.next_payout(state, through)
+  if next.lines.has(@id) { fail own_pay() }
+  next
 }
 
 // A statement is for its owner, even after they've left, and for their managers.

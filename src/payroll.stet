@@ -1,12 +1,15 @@
 // Works out the next payout from the stored data, and saves it.
 import error
+import json { Json }
 import ./money { Money }
 import ./payout { Earnings, Line, Payout, next_line }
 import ./quarter { Quarter }
 import ./state { State }
 
-// Returns the lines that a payout through this quarter would have now, by person.
-pub fn lines_due(state: State, through: Quarter) -> Map<Text, Line> {
+// A payout that has been worked out, and isn't yet saved. Its lines are by person.
+pub data NextPayout is Json { through: Quarter, total: Money, lines: Map<Text, Line> }
+
+pub fn next_payout(state: State, through: Quarter) -> NextPayout {
   check_payable(state, through)
   quarters = quarters_with_orders(state).filter(quarter => quarter <= through)
   named = disputes_to_name(state)
@@ -19,17 +22,14 @@ pub fn lines_due(state: State, through: Quarter) -> Map<Text, Line> {
     if not line.is_empty() { lines[person] = line }
   }
 
-  lines
+  NextPayout { through, total: lines.values().sum(line => line.pay), lines }
 }
 
-pub fn total_pay(lines: Map<Text, Line>) -> Money { lines.values().sum(line => line.pay) }
-
-// Saves the next payout, and returns its number.
-pub fn pay(edit state: State, through: Quarter, by: Str, now: Moment) -> Int {
-  lines = lines_due(state, through)
+// Saves a payout that was worked out from this very state, and returns its number.
+pub fn save_payout(edit state: State, next: NextPayout, by: Str, now: Moment) -> Int {
   number = state.payouts.size() + 1
-  state.payouts.insert(number, Payout { through, at: now, by, total: total_pay(lines) })
-  for person, line in lines { state.lines.insert((person, number), line) }
+  state.payouts.insert(number, Payout { through: next.through, at: now, by, total: next.total })
+  for person, line in next.lines { state.lines.insert((person, number), line) }
   number
 }
 

@@ -220,8 +220,9 @@ test "payouts and corrections agree with the model" (
         if covers_more and season + 1 < Season.all.size { season += 1 }
         expected = model_payout(state, past, Season.all[season].quarter())
         if not state.is_closed(expected.through) { state.closed_through = expected.through }
-        expect lines_due(state, expected.through) == expected.lines
-        expect pay(edit state, expected.through, "fay", now) == past.size + 1
+        next = next_payout(state, expected.through)
+        expect next.lines == expected.lines
+        expect save_payout(edit state, next, "fay", now) == past.size + 1
 
         // Claims, agreements, rejections and corrections take nothing back.
         expect has_credit_moved
@@ -246,7 +247,7 @@ test "a dispute that ended before there were payouts is named in the first, and 
   resolve(edit state, 0, 500, true)
   state.ended_after_payout.clear()
   for id in ["000000", "000001"] {
-    _ = pay(edit state, Season.summer.quarter(), "fay", now)
+    _ = save_payout(edit state, next_payout(state, Season.summer.quarter()), "fay", now)
     expect state.lines_of("bo").last()?.quarters.map(entry => entry.disputes) == [[id]]
     open_dispute(edit state, 0, :bo)
     resolve(edit state, 0, 900, true)

@@ -122,5 +122,5 @@ fn rule_as(edit state: State, judge: Str) {
 }
 
 fn pay_as(edit state: State, by: Str, now: Moment = Moment.epoch()) {
-  _ = payroll.pay(edit state, first_quarter, by, now)
+  _ = payroll.save_payout(edit state, payroll.next_payout(state, first_quarter), by, now)
 }

@@ -30,10 +30,7 @@ data NewPlan is Json { tiers: Tiers }
 
 fn set_plan(caller: SignedIn<Text>, request: Request, quarter: Quarter, new: NewPlan) -> Response {
   database.write(request, caller, (state, tx) => {
-    viewer = access.writer(state, tx)
-    viewer.permit(:manage_pay)
-    state.check_open(quarter)
-    viewer.permit_plan(state, quarter)
+    access.writer(state, tx).permit_plan(state, quarter)
     state.plans.put(quarter, Plan { tiers: new.tiers })
     http.empty(204)
   })
@@ -42,13 +39,7 @@ fn set_plan(caller: SignedIn<Text>, request: Request, quarter: Quarter, new: New
 // Closes this quarter and all earlier ones.
 fn close(caller: SignedIn<Text>, request: Request, quarter: Quarter) -> Response {
   database.write(request, caller, (state, tx) => {
-    viewer = access.writer(state, tx)
-    viewer.permit(:manage_pay)
-    if time.date(tx.now) <= quarter.last_day() {
-      fail error.conflict("that quarter hasn't ended", code: "not_ended")
-    }
-
-    viewer.permit_closing(state, quarter)
+    access.writer(state, tx).permit_closing(state, quarter, tx.now)
     if not state.is_closed(quarter) { state.closed_through = quarter }
     http.empty(204)
   })

@@ -6,9 +6,8 @@ import json { Json }
 import server/http { Later, Request, Response, SignedIn }
 import server/verbs { Verbs }
 import /src/access
-import /src/money { Money }
 import /src/payout { Line, Payout }
-import /src/payroll
+import /src/payroll { NextPayout }
 import /src/quarter { Quarter }
 import /src/state { State, database, long_change }
 import ./paging { Listing, Paging }
@@ -42,22 +41,16 @@ fn make(caller: SignedIn<Text>, request: Request, sent: Later<NewPayout>) -> Res
   access.viewer(database.state(), caller).permit(:manage_pay)
   through = sent.read().through
   database.write(request, caller, (state, tx) => {
-    viewer = access.writer(state, tx)
-    viewer.permit(:manage_pay)
-    number = payroll.pay(edit state, through, tx.user_id, tx.now)
-    viewer.permit_payout(state, number)
+    next = access.writer(state, tx).payout_to_make(state, through)
+    number = payroll.save_payout(edit state, next, tx.user_id, tx.now)
     http.json_of(201, reply_for(state, number))
   })
 }
 
-data PayoutPreview is Json { through: Quarter, total: Money, lines: Map<Text, Line> }
-
-fn preview(caller: SignedIn<Text>, request: Request, sent: Later<NewPayout>) -> PayoutPreview {
+fn preview(caller: SignedIn<Text>, request: Request, sent: Later<NewPayout>) -> NextPayout {
   database.read(request, state => {
     access.viewer(state, caller).permit(:manage_pay)
-    through = sent.read().through
-    lines = payroll.lines_due(state, through)
-    PayoutPreview { through, total: payroll.total_pay(lines), lines }
+    payroll.next_payout(state, sent.read().through)
   })
 }
 
