@@ -52,12 +52,12 @@ fn quarters_with_orders(state: State) -> List<Quarter> {
 }
 
 fn earnings(state: State, person: Str, quarter: Quarter, disputes: [Text]) -> Earnings {
-  plan = state.plan_for(quarter) else panic("an order's quarter has a plan")
-  sales = state.sales(person, quarter)
-  undisputed =
-    sales.filter(sale => state.disputes.count_by(it => it.open_for_order, sale.order) == 0)
-  earned = plan.commissions(sales).sum()
-  Earnings { quarter, earned, at_risk: earned - plan.commissions(undisputed).sum(), disputes }
+  ledger = state.ledger(person, quarter)
+  earned = ledger.commission()
+  undisputed = ledger.commission_without(
+    sale => state.disputes.count_by(it => it.open_for_order, sale.order) > 0
+  )
+  Earnings { quarter, earned, at_risk: earned - undisputed, disputes }
 }
 
 // Returns the disputes that the next payout names, by claimant and quarter, oldest first.

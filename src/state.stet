@@ -8,6 +8,7 @@ import server/store
 import ./commission { Plan, Sale }
 import ./dispute { Dispute, DisputeIndexes, Reason }
 import ./effect { Effect, effect_of }
+import ./ledger { Ledger }
 import ./money { Money }
 import ./order { Order, OrderIndexes }
 import ./ownership { Ownership }

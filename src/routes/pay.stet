@@ -1,12 +1,11 @@
 // The routes for quarters, their commission plans, and statements.
 import error
 import json { Json }
-import time { Date }
 import server/http { Request, Response, SignedIn }
 import server/verbs { Verbs }
 import /src/access
 import /src/commission { Plan, Tiers }
-import /src/money { Amount, Money }
+import /src/ledger { Statement }
 import /src/quarter { Quarter }
 import /src/state { State, database }
 
@@ -45,9 +44,6 @@ fn close(caller: SignedIn<Text>, request: Request, quarter: Quarter) -> Response
   })
 }
 
-pub data StatementLine is Json { order: Text, closed: Date, share: Amount, commission: Money }
-pub data Statement is Json { credited: Money, commission: Money, sales: List<StatementLine> }
-
 fn statement(caller: SignedIn<Text>, request: Request, id: Str, quarter: Quarter) -> Statement {
   database.read(request, state => statement_of(state, caller, id, quarter))
 }
@@ -55,17 +51,5 @@ fn statement(caller: SignedIn<Text>, request: Request, id: Str, quarter: Quarter
 // privacy.stet proves that this shows nothing to anyone who may not read the statement.
 pub fn statement_of(state: State, caller: SignedIn<Text>, id: Str, quarter: Quarter) -> Statement {
   access.viewer(state, caller).permit_statement(state, id)
-  sales = state.sales(id, quarter)
-  commissions = error.found(state.plan_for(quarter)).commissions(sales)
-  lines = List.filled_by(sales.size, at => {
-    sale = sales[at]
-    StatementLine {
-      order: sale.order,
-      closed: sale.closed,
-      share: sale.share,
-      commission: commissions[at],
-    }
-  })
-
-  Statement { credited: sales.sum(sale => sale.share), commission: commissions.sum(), sales: lines }
+  error.found(state.find_ledger(id, quarter)).statement()
 }

@@ -56,7 +56,8 @@ fn endings_are_true(before: State, after: State) -> Bool {
 }
 
 // After a payout, all of a person's pay, less what they owe, plus what's held, is the commission on
-// their statements for the covered quarters.
+// their statements for the covered quarters. This doesn't use a Ledger, or a slip there would
+// change the rule along with the payout.
 fn payouts_balance(before: State, after: State) -> Bool {
   after.payouts.all_changes(before.payouts, (number, _, changed) => {
     payout = changed else return true

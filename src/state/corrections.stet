@@ -21,6 +21,5 @@ pub fn State.save_correction(edit self, id: Str, was: Order, order: Order) {
 // If the order's quarter is closed, returns the commission for it of each person who has a share.
 fn State.closed_commissions(self, order: Order) -> List<Money> {
   if not @is_closed(order.quarter()) { return [] }
-  plan = @plan_for(order.quarter()) else panic("an order's quarter has a plan")
-  order.credit.shares.map((person, _) => plan.commissions(@sales(person, order.quarter())).sum())
+  order.credit.shares.map((person, _) => @ledger(person, order.quarter()).commission())
 }

@@ -31,6 +31,16 @@ pub fn State.sales(self, person: Str, quarter: Quarter) -> List<Sale> {
   })
 }
 
+// Returns none if the quarter has no plan.
+pub fn State.find_ledger(self, person: Str, quarter: Quarter) -> Ledger? {
+  Ledger { plan: try @plan_for(quarter), sales: @sales(person, quarter) }
+}
+
+// This is for a quarter that has an order, though it needn't be this person's.
+pub fn State.ledger(self, person: Str, quarter: Quarter) -> Ledger {
+  @find_ledger(person, quarter) else panic("an order's quarter has a plan")
+}
+
 // Returns the quarters in which a person has a share, oldest first. It reads one order of each.
 pub fn State.credited_quarters(self, person: Str) -> List<Quarter> {
   var quarters = List<Quarter>()

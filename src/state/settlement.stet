@@ -20,14 +20,14 @@ pub fn State.current_effects(self, id: Str, dispute: Dispute) -> Map<Text, Effec
 
 pub fn State.effect_on(self, person: Str, dispute: Dispute, split: Split) -> Effect {
   order = @disputed_order(dispute)
-  plan = @plan_for(order.quarter()) else panic("an order's quarter has a plan")
+  ledger = @ledger(person, order.quarter())
   disputed = Sale {
     order: dispute.order,
     closed: order.dates.close,
     share: dispute.original.share(person),
   }
 
-  effect_of(plan, @sales(person, order.quarter()), disputed, split.share(person))
+  effect_of(ledger.plan, ledger.sales, disputed, split.share(person))
 }
 
 // Saves a dispute that was open, along with whatever follows from its latest step, and returns it.
