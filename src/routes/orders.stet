@@ -2,12 +2,13 @@
 // looking them up.
 import error
 import json { Json }
-import time
+import time { Date }
 import server/http { Later, Request, Response, SignedIn }
 import server/verbs { Verbs }
 import /src/access
 import /src/money { Amount }
 import /src/order { Correction, Order, StageDates }
+import /src/quarter { Quarter }
 import /src/reference { Reference }
 import /src/split { Split }
 import /src/state { State, database, long_change }
@@ -57,25 +58,17 @@ fn book(caller: SignedIn<Text>, request: Request, new: NewOrder) -> Response {
   database.write(request, caller, (state, tx) => {
     access.writer(state, tx).permit(:keep_books)
     NewOrder { id, account, value, dates, credit_former } = new
-    check_has_closed(dates, tx.now)
-    if state.orders.has(id) {
-      fail error.conflict("that order is already booked", code: "taken")
-    }
-
-    closer = holder_at_close(state, account, dates)
-    order = Order { account, value, dates, credit: Split.whole(closer, value) }
-    state.check_open(order.quarter())
-    check_has_plan(state, order)
+    closer = check_closing_day(state, :booking(id), account, dates.close, tx.now)
     if state.chart.person(closer).role is :former and not credit_former {
       fail error.conflict("whoever held the account at the close has left", code: "holder_left")
     }
 
+    order = Order { account, value, dates, credit: Split.whole(closer, value) }
     state.orders.insert(id, order)
     http.json_of(201, reply_for(id, order))
   })
 }
 
-// The shares stay as they are, whoever held the account on the new closing day.
 fn correct_dates(
   caller: SignedIn<Text>,
   request: Request,
@@ -88,32 +81,41 @@ fn correct_dates(
     dates = sent.read()
     if dates == was.dates { return http.json_of(200, reply_for(id, was)) }
 
+    // The shares stay as they are, so it doesn't matter who held the account on the new day. But
+    // somebody has to have, since the policy's split needs a holder at the close.
+    _ = check_closing_day(state, :correction, was.account, dates.close, tx.now)
     var order = copy was
     order.correct_dates(dates, tx.now)
-    check_has_closed(dates, tx.now)
-    _ = holder_at_close(state, order.account, dates)
-    check_has_plan(state, order)
     state.save_correction(id, was, order)
     http.json_of(200, reply_for(id, order))
   })
 }
 
-fn check_has_closed(dates: StageDates, now: Moment) {
+// A booking has the new order's id.
+type Purpose = booking(Reference) | correction
+
+// Checks an order's closing day, and returns who held its account then. Callers can see which
+// refusal comes first, so a booking's own two keep their places among the rest. A correction may
+// stay in a closed quarter, which is left to `State.save_correction`.
+fn check_closing_day(state: State, purpose: Purpose, account: Str, day: Date, now: Moment) -> Text {
   // The company's date may be a day ahead of the date in UTC.
-  if time.days_between(time.date(now), dates.close) > 1 {
+  if time.days_between(time.date(now), day) > 1 {
     fail error.bad_request("the order hasn't closed yet", code: "not_closed_yet")
   }
-}
 
-fn holder_at_close(state: State, account: Str, dates: StageDates) -> Text {
-  state.ownership.holder(account, dates.close)?.person
+  if purpose is :booking(id) and state.orders.has(id) {
+    fail error.conflict("that order is already booked", code: "taken")
+  }
+
+  holder = state.ownership.holder(account, day)
     else fail error.conflict("nobody held the account at the close", code: "not_held")
-}
-
-fn check_has_plan(state: State, order: Order) {
-  if state.plan_for(order.quarter()) is none {
+  quarter = Quarter.containing(day)
+  if purpose is :booking(_) { state.check_open(quarter) }
+  if state.plan_for(quarter) is none {
     fail error.conflict("finance hasn't set a plan for that quarter", code: "no_plan")
   }
+
+  holder.person
 }
 
 data Admission is Json { person: Text }
