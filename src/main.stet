@@ -14,10 +14,11 @@ import ./routes/company_policy
 import ./routes/disputes
 import ./routes/history
 import ./routes/orders
-import ./routes/pay
 import ./routes/payouts
+import ./routes/quarters
 import ./routes/sessions
 import ./routes/staff
+import ./routes/statements
 import ./settling
 import ./state { database }
 
@@ -26,7 +27,8 @@ fn add_routes(edit router: http.Router<Text>) {
   staff.add_routes(edit router)
   history.add_routes(edit router)
   orders.add_routes(edit router)
-  pay.add_routes(edit router)
+  quarters.add_routes(edit router)
+  statements.add_routes(edit router)
   payouts.add_routes(edit router)
   company_policy.add_routes(edit router)
   disputes.add_routes(edit router)

@@ -11,8 +11,8 @@ import ./people { Involved }
 import ./quarter { Quarter }
 import ./routes/dispute_replies
 import ./routes/paging { Paging }
-import ./routes/pay
 import ./routes/payouts
+import ./routes/statements
 import ./state { State, admin_role }
 
 spec fn is_staff(state: State, caller: SignedIn<Text>) -> Bool {
@@ -107,9 +107,9 @@ pub fn statement_is_hidden(
   spec may_read = sees_all_pay(state, caller)
     or caller.id == owner
     or (is_staff(state, caller) and state.chart.is_above(caller.id, owner))
-  before = refusal(() => pay.statement_of(state, caller, owner, quarter))
+  before = refusal(() => statements.statement_of(state, caller, owner, quarter))
   state.orders.put(order_id, other_order)
-  after = refusal(() => pay.statement_of(state, caller, owner, quarter))
+  after = refusal(() => statements.statement_of(state, caller, owner, quarter))
   proof_only(may_read or (before is not none and identical(before, after)))
 }
 
@@ -125,8 +125,8 @@ pub fn chart_is_hidden(
 
   spec may_tell =
     caller.role >= admin_role or is_staff(state, caller) or caller.id == one or caller.id == another
-  for_one = refusal(() => pay.statement_of(state, caller, one, quarter))
-  for_another = refusal(() => pay.statement_of(state, caller, another, quarter))
+  for_one = refusal(() => statements.statement_of(state, caller, one, quarter))
+  for_another = refusal(() => statements.statement_of(state, caller, another, quarter))
   proof_only(may_tell or identical(for_one, for_another))
 }
 

@@ -1,19 +1,16 @@
-// The routes for quarters, their commission plans, and statements.
-import error
+// The routes for quarters, their commission plans and their closing.
 import json { Json }
 import server/http { Request, Response, SignedIn }
 import server/verbs { Verbs }
 import /src/access
 import /src/commission { Plan, Tiers }
-import /src/ledger { Statement }
 import /src/quarter { Quarter }
-import /src/state { State, database }
+import /src/state { database }
 
 pub fn add_routes(edit router: http.Router<Text>) {
   router.read("GET /quarters/:quarter", show_quarter)
   router.write("PUT /quarters/:quarter/plan", set_plan)
   router.write("POST /quarters/:quarter/close", close)
-  router.read("GET /people/:id/statements/:quarter", statement)
 }
 
 data QuarterReply is Json { quarter: Quarter, is_closed: Bool, plan: Plan? }
@@ -42,14 +39,4 @@ fn close(caller: SignedIn<Text>, request: Request, quarter: Quarter) -> Response
     if not state.is_closed(quarter) { state.closed_through = quarter }
     http.empty(204)
   })
-}
-
-fn statement(caller: SignedIn<Text>, request: Request, id: Str, quarter: Quarter) -> Statement {
-  database.read(request, state => statement_of(state, caller, id, quarter))
-}
-
-// privacy.stet proves that this shows nothing to anyone who may not read the statement.
-pub fn statement_of(state: State, caller: SignedIn<Text>, id: Str, quarter: Quarter) -> Statement {
-  access.viewer(state, caller).permit_statement(state, id)
-  error.found(state.find_ledger(id, quarter)).statement()
 }
