@@ -1,6 +1,6 @@
 // A service that resolves competing claims to a sale. routes/ has the HTTP API, access.stet says
-// who may use it, state.stet has the data, and rules.stet checks each change. NOTES.md lists
-// what must always hold.
+// who may use it, state.stet has the data, and rules/ checks each change. NOTES.md lists what must
+// always hold.
 import cores
 import settings
 import system
@@ -20,6 +20,7 @@ import ./routes/sessions
 import ./routes/staff
 import ./routes/statements
 import ./settling
+import ./startup
 import ./state { database }
 
 fn add_routes(edit router: http.Router<Text>) {
@@ -48,11 +49,11 @@ pub fn main() {
   // Check the settings first, since opening the data may upgrade it, and that can't be undone.
   http_config.validate(host)
   with saved_state.Store = database.open() {
-    sessions.replace_admin_from_env()
+    startup.replace_admin_from_env()
 
     // Take the port first, so that a start which can't serve begins nobody's days to appeal.
     config.reserve_port(host, port)
-    disputes.restart_lapsed_appeals()
+    startup.restart_lapsed_appeals()
     cores.each(config.core_count(port), _ => {
       http.serve(
         host,

@@ -3,7 +3,6 @@ import error
 import json { Json }
 import server/http { Request, Response, SignedIn }
 import server/jobs
-import server/rules
 import server/saved_state { Tx }
 import server/verbs { Verbs }
 import /src/access
@@ -171,26 +170,6 @@ fn pass_deadline(edit state: State, edit tx: Tx, id: Str) {
   dispute = state.disputes.get(id) else panic("a row that's due is there")
   if dispute.deadline() is none { panic("a row that's due has a deadline") }
   _ = state.save_dispute(id, dispute, tx.now)
-}
-
-// Call this just before serving. The job at a deadline hasn't acted on these rulings, so their time
-// to appeal ran out while the service was down. More may run out as it works, so it looks again.
-pub fn restart_lapsed_appeals() {
-  loop {
-    lapsed = database.state().lapsed_rulings(Clock.now())
-    if lapsed.is_empty() { return }
-
-    // Each has a change of its own, since a few of the largest disputes would fill one.
-    for id in lapsed {
-      database.change(rules.no_caller(), (state, tx) => {
-        tx.allow_when_full()
-        var dispute = state.disputes.get(id) else panic("disputes are never removed")
-        if not dispute.has_lapsed(tx.now) { return }  // The clock was set back.
-        dispute.restart_appeal_days(tx.now)
-        state.disputes.put(id, dispute)
-      })
-    }
-  }
 }
 
 fn save(edit state: State, tx: Tx, id: Str, take dispute: Dispute) -> Response {

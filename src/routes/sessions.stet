@@ -1,12 +1,11 @@
-// Signing up, logging in and out, and the admin's account. Accounts are never deleted, since credit
-// refers to them.
+// The routes for signing up, logging in and out, and changing a password. Accounts are never
+// deleted, since credit refers to them.
 import json { Json }
 import server/account { Password }
 import server/http { Anyone, NoLimit, Request, Response, SignedIn }
 import server/members
-import server/saved_state { Draft }
 import server/verbs { Verbs }
-import /src/state { admin_role, database }
+import /src/state { database }
 
 pub fn add_routes(edit router: http.Router<Text>) {
   router.write("POST /logout", log_out)
@@ -42,23 +41,5 @@ fn change_password(caller: SignedIn<Text>, request: Request, sent: PasswordChang
     sent.new_password,
     database,
     (_, member) => member.to_response(),
-  )
-}
-
-// If ADMIN_NAME is new, adds that admin and shuts out the earlier ones, in one change. They keep
-// their role, so that they can't be enrolled.
-pub fn replace_admin_from_env() {
-  members.add_admin_from_env_with(
-    "ADMIN_NAME",
-    "ADMIN_PASSWORD",
-    database,
-    admin_role,
-    (Draft { tx, .. }, admin) => {
-      for member in tx.members.list().items {
-        if member.role >= admin_role and member.id != admin.id {
-          members.disable(edit tx, member.id, members.allowed_by_app(), database)
-        }
-      }
-    },
   )
 }
