@@ -70,6 +70,10 @@ pub State is saved_state.Stored {
       ended_after_payout: _,
     } = after
 
+    // A function passes its callees' `proved require` lines on to its callers only if it has one
+    // too. Without this, the rules would have to hold of any two states, and couldn't be proved.
+    proved require true
+
     rules.check_books(before, after, edit tx)
     rules.check_credit(before, after, edit tx)
     rules.check_disputes(before, after, edit tx)

@@ -1,7 +1,7 @@
 // Rules on what only the admin writes: people, history, policy and orders.
 part of rules
 
-pub inline fn check_books(before: State, after: State, edit tx: Tx) {
+pub fn check_books(before: State, after: State, edit tx: Tx) {
   var kept = tx.keeps_rule("only the admin keeps the books", admin_keeps_books(before, after, tx))
   proved require kept
 

@@ -1,7 +1,7 @@
 // Rules on an order's shares, and on the settlement that moves them.
 part of rules
 
-pub inline fn check_credit(before: State, after: State, edit tx: Tx) {
+pub fn check_credit(before: State, after: State, edit tx: Tx) {
   var kept = tx.keeps_rule("an order's shares add up to its value", fully_credited(before, after))
   proved require kept
 

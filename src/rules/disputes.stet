@@ -1,7 +1,7 @@
 // Rules on who is in a dispute, on the terms that it keeps, and on its record of each step.
 part of rules
 
-pub inline fn check_disputes(before: State, after: State, edit tx: Tx) {
+pub fn check_disputes(before: State, after: State, edit tx: Tx) {
   var kept = tx.keeps_rule("a dispute keeps its terms", terms_are_kept(before, after))
   proved require kept
 

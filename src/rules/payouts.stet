@@ -1,7 +1,7 @@
 // Rules on who makes a payout, on what it adds up to, and on the record that it leaves.
 part of rules
 
-pub inline fn check_payouts(before: State, after: State, edit tx: Tx) {
+pub fn check_payouts(before: State, after: State, edit tx: Tx) {
   var kept =
     tx.keeps_rule("finance pays closed quarters, in order", finance_pays(before, after, tx))
   proved require kept

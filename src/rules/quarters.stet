@@ -1,7 +1,7 @@
 // Rules on plans and closed quarters, and on finance's own pay.
 part of rules
 
-pub inline fn check_quarters(before: State, after: State, edit tx: Tx) {
+pub fn check_quarters(before: State, after: State, edit tx: Tx) {
   var kept = tx.keeps_rule(
     "finance sets pay, and a closing is for good",
     finance_sets_pay(before, after, tx),

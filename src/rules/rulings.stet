@@ -1,7 +1,7 @@
 // Rules on who may rule, on appeals, and on what a final ruling bars.
 part of rules
 
-pub inline fn check_rulings(before: State, after: State, edit tx: Tx) {
+pub fn check_rulings(before: State, after: State, edit tx: Tx) {
   var kept = tx.keeps_rule("only a dispute's judge rules on it", judges_rule(before, after, tx))
   proved require kept
 
