@@ -81,7 +81,7 @@ pub fn Plan.commission(self, sold: Money, share: Amount) -> Money {
 // One person's share of one order.
 pub data Sale { order: Text, closed: Date, share: Amount }
 
-// Sales count toward a quarter's total by day, and then by order number.
+// Sales count toward a quarter's total by day, and then by the order's id, compared as text.
 pub fn Sale.is_before(self, other: Sale) -> Bool {
   claim result == counts_before(self, other)
 

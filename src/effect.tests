@@ -3,6 +3,7 @@ import ./commission { Tier }
 import ./dispute { Dispute }
 import ./order { Order, StageDates }
 import ./quarter { Quarter }
+import ./sales_model { model_sales }
 import ./split { Split }
 import ./state { State }
 
@@ -57,21 +58,11 @@ fn order_for(booking: Booking) -> Order {
   }
 }
 
-// Finds a person's sales with no index.
-fn plain_sales(state: State, person: Str, quarter: Quarter) -> List<Sale> {
-  sales = state.orders.all().to_list().filter_map(((id, order)) => {
-    if order.quarter() != quarter { return none }
-    Sale { order: id, closed: order.dates.close, share: try order.credit.shares.get(person) }
-  })
-
-  sales.sorted_by(sale => (sale.closed, sale.order[..]))
-}
-
 // A person's commission on each order, as their statement has it. This also checks the index, which
 // the proof in settling.stet takes on trust.
 fn earnings(state: State, person: Str, quarter: Quarter) -> Map<Text, Money> {
   sales = state.sales(person, quarter)
-  expect sales == plain_sales(state, person, quarter)
+  expect sales == model_sales(state, person, quarter)
   commissions = plan.commissions(sales)
   Map.of_pairs(List.filled_by(sales.size, at => (sales[at].order, commissions[at])))
 }

@@ -1,11 +1,12 @@
-// Compares payouts and corrections of dates with a slow model that follows the tickets' words, over
-// generated histories.
+// Compares payouts and corrections of dates with a slow model of what README.md says about them,
+// over generated histories.
 import time { Date }
-import ./commission { Plan, Sale, Tier }
+import ./commission { Plan, Tier }
 import ./money { Amount }
 import ./order { Order, StageDates }
 import ./payout { Entry }
 import ./people { Person }
+import ./sales_model { model_sales }
 import ./split { Split }
 
 type Seller = ann | bo | cy
@@ -46,15 +47,6 @@ fn open_disputes(state: State) -> List<Text> {
   state.disputes.all().to_list().filter_map(((id, dispute)) => {
     if dispute.status is :settled | :rejected { none } else { id }
   })
-}
-
-fn model_sales(state: State, person: Str, quarter: Quarter) -> List<Sale> {
-  sales = state.orders.all().to_list().filter_map(((id, order)) => {
-    if order.quarter() != quarter { return none }
-    Sale { order: id, closed: order.dates.close, share: try order.credit.shares.get(person) }
-  })
-
-  sales.sorted_by(sale => (sale.closed, sale.order[..]))
 }
 
 fn model_commission(state: State, person: Str, quarter: Quarter, lost: [Text]) -> Money {

@@ -32,9 +32,8 @@ pub data StageCredit is Json {
   amount: Amount,
 }
 
-// Whether this person held the order's account at one of its stages. It's only for claims and
-// rules, which check `reconstruct` and `State.who_could_claim` against it, so those mustn't call
-// it.
+// Whether this person held the order's account at one of its stages. Claims and rules check
+// `reconstruct` and `State.who_could_claim` against it, so those two mustn't call it.
 pub fn had_a_stage(ownership: Ownership, order: Order, person: Str) -> Bool {
   ownership.holder(order.account, order.dates.lead)?.person == person
     or ownership.holder(order.account, order.dates.proposal)?.person == person

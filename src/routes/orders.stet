@@ -120,8 +120,7 @@ fn check_closing_day(state: State, purpose: Purpose, account: Str, day: Date, no
 
 data Admission is Json { person: Text }
 
-// Adds someone to those who could claim the order. It moves no credit, so the quarter may be
-// closed.
+// Adds someone to those who could claim the order. It moves no credit, so a closed quarter is fine.
 fn admit(caller: SignedIn<Text>, request: Request, id: Reference, sent: Admission) -> Response {
   database.write(request, caller, (state, tx) => {
     access.writer(state, tx).permit(:keep_books)

@@ -4,7 +4,7 @@ import ./company { Company, found_company, usual_orders }
 
 with scenarios
 
-test "a statement pays a quarter's sales in order of day, and then of order number" {
+test "a statement pays a quarter's sales in order of day, and then of id" {
   with_server(() => {
     Company { admin, bo, .. } = found_company([])
     for (id, value, day) in [

@@ -19,7 +19,7 @@ pub fn State.plan_for(self, quarter: Quarter) -> Plan? {
   @plans.all().through(quarter).reversed().limit(1).values().first()
 }
 
-// Returns a person's sales for a quarter, by day and then by order number.
+// Returns a person's sales for a quarter, by day and then by the order's id, compared as text.
 pub fn State.sales(self, person: Str, quarter: Quarter) -> List<Sale> {
   rows = @orders
     .all_by(it => it.credited)
