@@ -222,101 +222,103 @@ who is enrolled and hasn't left.
 A settled dispute and its last proposal keep the `effects` of the moment when it settled, unless
 that was before the service had payouts.
 
-## What's proved, and what's tested
+## What's proved, and what's only tested
 
 The proofs take the store's library, sign-in and the machine's clock on trust. They're about
-accounts, and not the people behind them. The admin chooses who is in finance and who manages whom,
-and nothing stops them from giving those roles to a second account of their own.
+accounts, and not the people behind them. Nothing stops the admin from making a second account of
+their own a manager, or putting it in finance.
 
-**Proved for every route and background job** (src/rules.stet, and the claims on `Dispute`, `Split`
-and `OrgChart.judges`):
-- An order's shares add up to exactly its value.
-- Nobody's share is reduced unless they accepted that split, or it's a ruling and they've either
-  used their appeal on an earlier ruling or let the time to appeal run out. This rests on the
-  order's shares not having moved since its dispute began, which is checked each time that a dispute
-  is updated. It protects the share, and not the commission on it.
-- A ruling that was appealed never takes effect. The dispute waits for a new one.
-- Each step in a dispute is recorded with its true time, and its history is only added to.
-- Days to appeal count from the ruling. They begin again only once they've run out, from the true
-  time, and never at a signed-in user's request. That each start does this for the rulings whose
-  time ran out in an outage is only tested.
-- A dispute starts from its order's credit and the policy in force, and keeps those terms. Working
-  out who held the account, and the policy's split from that, is only tested.
-- When a dispute settles, the order gets the shares that were agreed or ruled. A dispute that has
-  ended never changes.
-- Nobody becomes a claimant unless they have a share of the order, held its account at one of its
-  stages or were admitted to it. Finding who held an account on a day is only tested.
-- Nobody opens a dispute over an order on which they've had a final ruling. In one that someone else
-  opens, no new ruling gives them more than it began with, and any outcome but a ruling takes every
+- **Proved** means for every route and background job, by the rules in src/rules/ and the claims on
+  `Dispute`, `Split` and `OrgChart.judges`.
+- **Proved of a function** means of the one that the routes call. That each route passes it the
+  right values, sends its answer and refuses nothing more is only tested.
+- **Checked** means that the service tests it at each such request, and saves nothing if it fails.
+
+Requests that race, recovery from crashes and a failing disk, and that the background job runs at
+each deadline are only tested, whatever the subject.
+
+### Orders and shares
+- **Proved:** An order's shares add up to exactly its value. They change only when a dispute
+  settles, and then to what was agreed or ruled. Nobody's share is reduced unless they accepted that
+  split, or it's a ruling and they've used their appeal on an earlier one or let the time to appeal
+  run out. That protects the share, and not the commission on it.
+- **Proved:** Only the admin edits people, history and policy, books orders, admits people to them
+  and corrects their dates. A correction changes no value or share, and is listed on the order for
+  good, with its true time and the dates that it replaced. In an open quarter it can change
+  commission, without anyone's agreement.
+- **Checked:** An order's shares haven't moved since its open dispute began, which the proofs rest
+  on.
+- **Only tested:** Who held an account on a day, who is first credited with an order, `holder_left`,
+  which corrections are refused, that the org chart and acquisitions have no loops, that leaving
+  changes nobody's managers, and that a new admin shuts out the earlier ones.
+
+### Claims and negotiation
+- **Proved:** Nobody becomes a claimant unless they could claim the order. Nobody joins, accepts,
+  counters, rules or appeals in someone else's name. Before the deadline, nobody ends a negotiation
+  until each other claimant has accepted or countered, and nobody uses up someone else's counters.
+- **Proved:** A dispute starts from its order's credit and the policy in force, and keeps those
+  terms. Its times are true, its history is only added to, and once it has ended it never changes.
+- **Proved of a function:** No employee who could claim an order gets `no_part`. A dispute's own
+  checks turn away no valid step, and give each claimant just 25 counters.
+- **Only tested:** The policy's split, and that the history lists each step and who took it.
+
+### Rulings and appeals
+- **Proved:** Nobody rules on an order that they could claim at that moment. Within a dispute, no
+  claimant rules, nobody rules twice and nobody appeals twice. An appealed ruling never takes
+  effect.
+- **Proved:** A ruling comes from the claimants' lowest shared manager, passing over claimants,
+  those who could claim or have left, and earlier judges and anyone below them. If there's none, it
+  comes from an arbiter, who may report to any of those.
+- **Proved:** Days to appeal count from the ruling. They begin again only once they've run out, from
+  the true time, and never at a signed-in user's request.
+- **Proved:** Nobody opens a dispute over an order on which they've had a final ruling. In someone
+  else's, no new ruling gives them more than it began with, and any other outcome takes every
   claimant's agreement. A ruling that was saved before this rule isn't checked again.
-- Before its deadline, nobody ends a negotiation until each other claimant has accepted a proposal
-  or countered. Nobody uses up someone else's counters.
-- Within a dispute, no claimant rules, nobody rules twice and nobody appeals twice.
-- Nobody rules on an order if at that moment they have a share of it, are admitted to it or held its
-  account at one of its stages.
-- A ruling comes from the claimants' lowest shared manager, passing over claimants, those who could
-  claim or have left, and earlier judges and anyone below them. If there's none, it comes from an
-  arbiter who isn't a claimant or an earlier judge and couldn't claim, though they may report to
-  one.
-- Nobody joins a dispute, accepts, counters, rules or appeals in someone else's name.
-- Credit in a closed quarter moves only by the act of someone in finance who isn't a claimant.
-- Only finance sets plans and closes quarters. A quarter closes only after its last day, and then it
-  stays closed and its plan can't be edited.
-- Nobody sets the plan for a quarter if they have a share in it or a later one, closes a quarter in
-  which they have a share, or makes a payout with a line of their own. Finding the quarters in which
-  someone has a share is only tested.
-- Only the admin edits people, history and policy, books orders and admits people to them.
-- Only the admin changes an order's dates. That changes neither its value nor anyone's share, and
-  takes no share into or out of a closed quarter. Each change is listed on the order for good, with
-  its true time and the dates that it replaced. In an open quarter it can change commission, without
-  anyone's agreement.
-- Only finance makes a payout, in their own name, through a closed quarter that's not before the
-  last one's. It changes no share, plan or dispute. Neither it nor its lines ever change afterward.
-- A dispute's effects are saved as it settles, and never change.
+- **Proved of a function:** An earlier dispute bars a ruling for no other reason. An agreement, or a
+  ruling that finance rejected, doesn't count as final.
+- **Only tested:** That a start begins the days to appeal again if they ran out in an outage.
 
-**Checked on every payout, which is refused if it fails:** all of each person's pay so far, less
-what they owe, plus what's held, is their commission for the covered quarters.
+### Commission and effects
+- **Proved:** A dispute's effects are saved as it settles, and never change.
+- **Proved of a function:** A commission pays each cent of a share at the rate of its own tier,
+  rounded once, and is never negative or more than the share.
+- **Proved of a function:** If nothing else changes first, settling a proposal changes each
+  claimant's commission by just what its effects showed, on that order, on each other sale and in
+  total. Nobody else's share moves, and the dispute goes on to show those effects
+  (src/settling.stet).
+- **Only tested:** Finding a quarter's plan and a person's sales in order, adding them up on a
+  statement, and that each share is on just the statement for its closing day's quarter.
 
-**Checked on every correction of dates, which is refused if it fails:** nobody's total commission
-for a closed quarter changes. The commission on each sale in it still can, since they may be
-reordered.
+### Closed quarters and payouts
+- **Proved:** Only finance sets plans and closes quarters. A quarter closes only after its last day,
+  and then stays closed and keeps its plan. Its credit moves only by the act of someone in finance
+  who isn't a claimant, and no correction of dates takes a share into or out of it.
+- **Proved:** Only finance makes a payout, in their own name, through a closed quarter that's not
+  before the last one's. It changes no share, plan or dispute, and neither it nor its lines ever
+  change.
+- **Proved:** Nobody sets the plan for a quarter if they have a share in it or a later one, closes a
+  quarter in which they have a share, or makes a payout with a line of their own.
+- **Proved of a function:** If a person's earlier lines add up, and their next one covers those
+  quarters too, then all of their pay, less what they owe, plus what's held, equals their
+  commission. A line takes nothing back for a quarter unless its commission has fallen below what
+  was paid for it. It holds no more than open disputes put at risk, and pays out none of that.
+- **Checked:** That sum is right for everyone at each payout. A correction of dates changes nobody's
+  total commission for a closed quarter, though it can change that on each sale.
+- **Only tested:** Finding the quarters in which someone has a share, a payout's commissions, what's
+  at risk, and the disputes to name.
 
-**Proved of the functions that the routes call.** That each route passes them the right values,
-sends their answer and refuses nothing more is only tested.
-- A commission pays each cent of a share at the rate of its own tier, rounded once, and is never
-  negative or more than the share. Finding the quarter's plan is only tested.
-- If nothing else changes first, settling a proposal changes each claimant's commission by just what
-  its effects showed: on that order, on each other sale and in total. Nobody else's share moves
-  (src/settling.stet). Finding a person's sales for the quarter, in order, is only tested. A new
-  order, a new plan or corrected dates can change the effects, even after someone has accepted.
-- A dispute that settles goes on to show each claimant the effect that it showed just before.
-- After a person's next line in a payout, all of their pay, less what they owe, plus what's held,
-  equals their commission. The line takes nothing back for a quarter unless its commission has
-  fallen below what was paid for it. It holds no more than open disputes put at risk, and pays out
-  none of that. Finding the commission, what's at risk and the disputes to name is only tested.
-- A valid step is never turned away by the dispute's own checks, whether it's to join, accept,
-  counter, escalate, rule, appeal or review. Each claimant gets just 25 counters.
-- No employee is refused a claim for want of a part if they have one, or were admitted.
-- An earlier dispute bars a ruling only if that would raise the share of someone who has had a final
-  one. An agreement or a rejection by finance doesn't count as a final ruling.
-- A dispute may be read by just its claimants, finance, the admin, and its present and past judges
-  who haven't left. Anyone else who asks for it, a proposal or a preview is refused as if it didn't
-  exist (src/privacy.stet). That the list and the routes that write hide it too is only tested.
-- A statement is refused to all but its owner, their managers who haven't left, finance and the
-  admin, and the refusal doesn't depend on any order. It doesn't tell someone who has left who is
-  enrolled, either.
-- Saved payouts are refused to all but finance and the admin, in the same words whatever is asked
-  for, except that a person may list their own lines. That list has nobody else's. That only finance
-  gets a preview, or a repeated request's reply, is only tested.
+### Who can read what
+- **Proved of a function:** A dispute may be read by just its claimants, finance, the admin, and its
+  present and past judges who haven't left. Anyone else who asks for it, a proposal or a preview is
+  refused as if it didn't exist (src/privacy.stet).
+- **Proved of a function:** A statement is refused to all but its owner, their managers who haven't
+  left, finance and the admin. The refusal doesn't depend on any order, and doesn't tell someone who
+  has left who is enrolled.
+- **Proved of a function:** Saved payouts are refused to all but finance and the admin, in the same
+  words whatever is asked for. A person may still list their own lines, and that list has nobody
+  else's.
+- **Only tested:** That the list of disputes and the routes that write hide a dispute too, that
+  `no_part` doesn't tell whether there is one, that only finance gets a payout's preview or a
+  repeated request's reply, and that only staff read the books.
 
-**Those last three rules don't keep commission secret.** All staff can read orders and plans, and so
-can work out a colleague's. A dispute's effects show each claimant's changes in commission to the
-others, even one who has left. No proof of privacy covers how long a reply takes.
-
-**Also only tested:** who is first credited with an order, that it's someone who has left only if
-the admin asks, that each share is on just the statement for its closing day's quarter, which
-corrections are refused, that the org chart and acquisitions have no loops, that someone's leaving
-changes nobody's managers, that only staff read the books, that a new admin shuts out the earlier
-ones, that a claim from someone with no part doesn't tell them whether there's a dispute, that the
-background job runs at each deadline, requests that race, and recovery from crashes and a failing
-disk.
+None of this keeps commission secret, and no proof covers how long a reply takes.
