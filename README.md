@@ -238,10 +238,10 @@ Requests that race, recovery from crashes and a failing disk, and that the backg
 each deadline are only tested, whatever the subject.
 
 ### Orders and shares
-- **Proved:** An order's shares add up to exactly its value. They change only when a dispute
-  settles, and then to what was agreed or ruled. Nobody's share is reduced unless they accepted that
-  split, or it's a ruling and they've used their appeal on an earlier one or let the time to appeal
-  run out. That protects the share, and not the commission on it.
+- **Proved:** An order's shares add up to exactly its value. When a dispute settles they become what
+  was agreed or ruled, and nothing else changes them. Nobody's share is reduced unless they accepted
+  that split, or it's a ruling and they've used their appeal on an earlier one or let the time to
+  appeal run out. That protects the share, and not the commission on it.
 - **Proved:** Only the admin edits people, history and policy, books orders, admits people to them
   and corrects their dates. A correction changes no value or share, and is listed on the order for
   good, with its true time and the dates that it replaced. In an open quarter it can change
